@@ -1,0 +1,39 @@
+test "a frequency is exact, and above zero" {
+  expect parse_frequency("146.52") == parse_frequency("146.520000")
+  expect parse_frequency("446.00625") == Mhz.units(446_006_250)
+  expect parse_frequency(each("", "0", "-146", "146,52", "2m", "146.5200001", "1e99")) is none
+}
+
+test "a frequency is shown with three places, or all that it needs" {
+  expect frequency_text(146.52) == "146.520" and frequency_text(440) == "440.000"
+  expect frequency_text(446.00625) == "446.00625"
+}
+
+test "a frequency that's shown reads back the same" (frequency: Mhz) {
+  if frequency > 0 {
+    expect parse_frequency(frequency_text(frequency)) == frequency
+  }
+}
+
+test "a band includes both of its ends" {
+  band = parse_band("144-148") else panic("that's a band")
+  expect band.covers(144) and band.covers(148) and band.text() == "144-148"
+  expect not band.covers(143.999999) and not band.covers(148.000001)
+  expect parse_band("146.52") == Band { low: 146.52, high: 146.52 }
+  expect parse_band(each("148-144", "144-", "-148", "144-148-150")) is none
+}
+
+test "tones are read as repeater directories write them" {
+  expect parse_tone("100") == :ctcss(100.0) and parse_tone("1750") == :burst
+  expect parse_tone("d023")?.text() == "DCS 023" and parse_tone("88.5")?.text() == "88.5 Hz"
+  expect parse_tone(each("", "100.1", "88.54", "D23", "D089", "D000", "ctcss")) is none
+}
+
+test "a radio sends only the kinds of tone that it has" {
+  expect ToneRange.any_ctcss.includes(:ctcss(88.5)) and ToneRange.any_dcs.includes(:dcs(0o23))
+  expect not ToneRange.any_ctcss.includes(each(Tone.dcs(0o23), Tone.burst))
+  expect not ToneRange.any_dcs.includes(each(Tone.ctcss(88.5), Tone.burst))
+
+  fitted = parse_tone_range("100.0") else panic("that's a tone")
+  expect fitted.includes(:ctcss(100.0)) and not fitted.includes(:ctcss(88.5))
+}
