@@ -1,0 +1,108 @@
+// Reads the rows of a CSV file that a person keeps, and says where each mistake is.
+import csv
+import unicode
+
+// Something that the coordinator should look at.
+pub data Problem { file: Text, line: Int, message: Text }
+
+pub Problem is Shown {
+  fn text(self) -> Text { "{@file} line {@line}: {@message}" }
+}
+
+// Every mistake that was found, so that they can all be mended at once.
+pub data Problems { all: List<Problem> }
+
+// Why one row can't be used.
+pub data BadRow { message: Text }
+
+pub type Row { pub readonly line: Int, cells: Map<Text, Text> }
+
+pub fn Row.text(self, column: Str) -> Str {
+  @cells.get(column) else panic("a column that's read is in its file's list")
+}
+
+pub fn Row.required_text(self, column: Str) -> Str {
+  text = @text(column)
+  if text.is_empty() { fail BadRow { message: "\"{column}\" is blank" } }
+  text
+}
+
+// Returns none for a blank cell.
+pub fn Row.optional<T: Plain>(self, column: Str, expected: Str, parse: fn(Str) -> T?) -> T? {
+  text = @text(column)
+  if text.is_empty() { return none }
+  some(parse(text) else fail unexpected(column, text, expected))
+}
+
+pub fn Row.required<T: Plain>(self, column: Str, expected: Str, parse: fn(Str) -> T?) -> T {
+  text = @required_text(column)
+  parse(text) else fail unexpected(column, text, expected)
+}
+
+// Reads a cell that has any number of values, with spaces between them.
+pub fn Row.several<T: Plain>(self, column: Str, expected: Str, parse: fn(Str) -> T?) -> List<T> {
+  var values = List<T>()
+  for word in @text(column).words() {
+    values.push(parse(word.trim_suffix(",")) else fail unexpected(column, word, expected))
+  }
+
+  values
+}
+
+pub fn Row.is_yes(self, column: Str) -> Bool { @required(column, "yes or no", parse_yes_or_no) }
+
+fn parse_yes_or_no(text: Str) -> Bool? {
+  match text.lower_ascii() {
+    "yes" | "y" => true
+    "no" | "n" => false
+    else => none
+  }
+}
+
+fn unexpected(column: Str, found: Str, expected: Str) -> BadRow {
+  BadRow { message: "\"{column}\" should be {expected}, not \"{found}\"" }
+}
+
+// Passes each row that isn't blank to `add`, and returns the mistakes. Every one of `columns` has
+// to be there, even if its cells may be blank, so that a misspelled heading can't hide a tone.
+pub fn each_row(file: Str, text: Str, columns: [Str], add: fn(Row) fails BadRow) -> List<Problem> {
+  var problems = List<Problem>(), reader = csv.reader(text, ',')
+  {
+    headings = if reader.next() { reader.row.map(cell => unicode.name_key(cell)) } else { [] }
+    if heading_mistake(headings, columns) is some(message) {
+      return [Problem { file, line: reader.line, message }]
+    }
+
+    while reader.next() {
+      if reader.row.all(cell => cell.is_blank()) { continue }
+      add(to_row(reader.line, headings, reader.row)) catch e {
+        problems.push(Problem { file, line: reader.line, message: e.message })
+      }
+    }
+  } catch e {
+    problems.push(Problem { file, line: e.line, message: "{e.kind.message()}" })
+  }
+
+  problems
+}
+
+fn heading_mistake(headings: [Text], columns: [Str]) -> Text? {
+  for column in columns {
+    if headings.count(heading => heading == column) > 1 {
+      return "two columns are headed \"{column}\""
+    }
+  }
+
+  missing = columns.filter(column => not headings.any(heading => heading == column))
+  if missing.is_empty() { none } else { "these headings are missing: {missing.join(", ")}" }
+}
+
+fn to_row(line: Int, headings: [Text], cells: [Text]) -> Row {
+  if cells.size != headings.size {
+    fail BadRow { message: "expected {headings.size} cells, but found {cells.size}" }
+  }
+
+  var row = Row { line, cells: Map() }
+  for at, cell in cells { row.cells[headings[at]] = unicode.trim(cell) }
+  row
+}

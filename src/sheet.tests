@@ -1,0 +1,36 @@
+// Returns the rows that were read, and then the mistakes.
+fn read(text: Str) -> List<Text> {
+  var lines = List<Text>()
+  problems = each_row("x.csv", text, ["call", "battery"], row => {
+    lines.push("{row.required_text("call")}={row.is_yes("battery")}")
+  })
+
+  lines + problems.map(problem => problem.text())
+}
+
+test "a spreadsheet's export is read, whatever the order and case of its columns" {
+  export = "\u{feff}Battery, Call ,notes,,\r\nYes, K1A ,\"one,\ntwo\",,\r\n,,,,\r\n\r\nn,K2B,,,\r\n"
+  expect read(export) == ["K1A=true", "K2B=false"]
+}
+
+test "every bad row is reported with its line" {
+  expect read("call,battery\nK1A,maybe\n\n,yes\nK3C\nK4D,yes,\nK5E,no\n") == [
+    "K5E=false",
+    `x.csv line 2: "battery" should be yes or no, not "maybe"`,
+    `x.csv line 4: "call" is blank`,
+    "x.csv line 5: expected 2 cells, but found 1",
+    "x.csv line 6: expected 2 cells, but found 3",
+  ]
+}
+
+test "a missing or repeated heading is a mistake" {
+  expect read("") == ["x.csv line 1: these headings are missing: call, battery"]
+  expect read("call,batery\nK1A,yes") == ["x.csv line 1: these headings are missing: battery"]
+  expect read("call,battery,Call") == [`x.csv line 1: two columns are headed "call"`]
+}
+
+test "a quote that isn't closed is reported" {
+  expect read("call,battery\n\"K1A,yes\n") == ["x.csv line 2: a quote isn't closed"]
+}
+
+test "no text makes the reader panic" (rows: Text) { _ = read("call,battery\n{rows}") }
