@@ -1,0 +1,35 @@
+// What the coordinator knows: who owns which radios, and the repeaters.
+import ./signal { Band, Mhz, Mode, Tone, ToneRange }
+
+// A position in `Network.volunteers`.
+pub type Person = Size
+pub type RadioId = index of Network.radios
+pub type RepeaterId = index of Network.repeaters
+
+pub data Network {
+  volunteers: List<Volunteer> = [],
+  radios: List<Radio> = [],
+  repeaters: List<Repeater> = [],
+}
+
+pub data Volunteer { call: Text, name: Text, radios: List<RadioId> }
+
+pub data Radio {
+  name: Text,
+  transmits: List<Band>,
+  receives: List<Band>,
+  modes: List<Mode>,
+  sends_tones: List<ToneRange>,
+  needs_tone: Tone?,  // Its speaker stays silent without this.
+  has_battery: Bool,
+}
+
+// A repeater listens on `input`, and rebroadcasts on `output`. It's always FM.
+pub data Repeater {
+  name: Text,
+  input: Mhz,
+  output: Mhz,
+  needs_tone: Tone?,
+  sends_tone: Tone?,
+  has_battery: Bool,
+}
