@@ -1,11 +1,15 @@
 // Turns the coordinator's files into a Network.
+import time { Date }
 import unicode { name_key }
-import ./network { Network, Person, Radio, RadioId, Repeater, RepeaterId, Volunteer }
-import ./sheet { BadRow, Problems, Row }
-import ./signal { parse_band, parse_frequency, parse_mode, parse_tone, parse_tone_range }
+import ./network {
+  Network, Path, Person, Radio, RadioId, RangeTest, Repeater, RepeaterId, Station, Volunteer,
+}
+import ./sheet { BadRow, Problem, Problems, Row, each_row }
+import ./signal { Mode, parse_band, parse_frequency, parse_mode, parse_tone, parse_tone_range }
 
 pub const radios_file = "radios.csv"
 pub const repeaters_file = "repeaters.csv"
+pub const tests_file = "tests.csv"
 
 const radio_columns: [Str] = [
   "call", "name", "radio", "transmits", "receives", "modes", "sends tones", "needs tone", "battery",
@@ -15,6 +19,10 @@ const repeater_columns: [Str] = [
   "repeater", "input", "output", "needs tone", "sends tone", "battery",
 ]
 
+const test_columns: [Str] = [
+  "date", "from", "from radio", "to", "to radio", "frequency", "mode", "heard",
+]
+
 const a_frequency = "a frequency in MHz, such as 146.520"
 const a_band = "MHz, such as 144-148 or 146.520"
 const a_mode = "FM, AM, USB or LSB"
@@ -22,23 +30,33 @@ const a_tone = "a standard tone, such as 100.0, D023 or 1750"
 const a_tone_range = "CTCSS, DCS or a standard tone, such as 100.0, D023 or 1750"
 
 // The text of each file.
-pub data Files { radios: Text, repeaters: Text }
+pub data Files { radios: Text, repeaters: Text, tests: Text }
+
+pub data Loaded { network: Network, warnings: List<Problem> }
 
 // Volunteers and repeaters share one set of names, because a range test can name either.
 type Named = volunteer(Person) | repeater(RepeaterId)
 
-type Loader { network: Network = Network {}, names: Map<Text, Named> = Map() }
+type Loader {
+  network: Network = Network {},
+  names: Map<Text, Named> = Map(),
+  warnings: List<Problem> = [],
+}
 
-pub fn read(files: Files) -> Network {
+pub fn read(files: Files, today: Date) -> Loaded {
   var loader = Loader {}
-  var problems =
-    sheet.each_row(radios_file, files.radios, radio_columns, row => loader.add_radio(row))
-  problems += sheet.each_row(repeaters_file, files.repeaters, repeater_columns, row => {
+  var problems = each_row(radios_file, files.radios, radio_columns, row => loader.add_radio(row))
+  problems += each_row(repeaters_file, files.repeaters, repeater_columns, row => {
     loader.add_repeater(row)
   })
 
+  // Tests name the equipment, so one bad radio would make every test of it look wrong too.
+  if problems.is_empty() {
+    problems = each_row(tests_file, files.tests, test_columns, row => loader.add_test(row, today))
+  }
+
   if not problems.is_empty() { fail Problems { all: problems } }
-  loader.network
+  Loaded { network: loader.network, warnings: loader.warnings }
 }
 
 fn Loader.add_radio(edit self, row: Row) {
@@ -116,4 +134,73 @@ fn Loader.add_repeater(edit self, row: Row) {
 
   @network.repeaters.push(repeater)
   @names[key] = :repeater(RepeaterId.at(@network.repeaters, @network.repeaters.size - 1))
+}
+
+fn Loader.add_test(edit self, row: Row, today: Date) {
+  path = @read_path(row)
+  was_heard = row.is_yes("heard")
+  var date = row.optional("date", "a date, such as 2027-01-31", text => Date.parse(text))
+
+  // A mistyped year would outrank every real failure. It isn't refused, since a laptop's clock may
+  // be wrong after a power cut. The day's grace is for time zones.
+  if date is some(day) and time.days_between(today, day) > 1 {
+    message = "{day} is in the future, so the test counts as undated"
+    @warnings.push(Problem { file: tests_file, line: row.line, message })
+    date = none
+  }
+
+  @network.tests.push(RangeTest { path, was_heard, date })
+}
+
+fn Loader.read_path(self, row: Row) -> Path {
+  from = @read_station(row, "from", "from radio")
+  to = @read_station(row, "to", "to radio")
+  if name_key(row.text("from")) == name_key(row.text("to")) {
+    fail BadRow { message: `"from" and "to" are the same` }
+  }
+
+  frequency = match (from, to) {
+    (:radio(_), :radio(_)) => row.required("frequency", a_frequency, parse_frequency)
+    (:radio(_), :repeater(id)) => @network.repeaters[id].input
+    (:repeater(id), :radio(_)) => @network.repeaters[id].output
+    (:repeater(_), :repeater(_)) => fail BadRow { message: "one end has to be a volunteer" }
+  }
+
+  if row.optional("frequency", a_frequency, parse_frequency) is some(given) and given != frequency {
+    expected = signal.frequency_text(frequency)
+    fail BadRow {
+      message: "the repeater uses {expected} in this direction, not {row.text("frequency")}",
+    }
+  }
+
+  mode = row.optional("mode", a_mode, parse_mode) else Mode.fm
+  if mode != :fm and (from is :repeater(_) or to is :repeater(_)) {
+    fail BadRow { message: "a repeater is FM, not {mode.title}" }
+  }
+
+  Path { from, to, frequency, mode }
+}
+
+fn Loader.read_station(self, row: Row, column: Str, radio_column: Str) -> Station {
+  name = row.required_text(column)
+  radio = row.text(radio_column)
+  named = @names.get(name_key(name))
+    else fail BadRow { message: "no volunteer or repeater is called \"{name}\"" }
+  match named {
+    :volunteer(person) => :radio(@tested_radio(person, radio, radio_column))
+    :repeater(id) if radio.is_empty() => :repeater(id)
+    :repeater(_) => fail BadRow {
+      message: "{name} is a repeater, so \"{radio_column}\" should be blank",
+    }
+  }
+}
+
+// A test may leave out the radio only if there's no doubt which one it was.
+fn Loader.tested_radio(self, owner: Person, name: Str, column: Str) -> RadioId {
+  volunteer = @network.volunteers[owner]
+  if name.is_empty() and volunteer.radios is [only] { return only }
+  if @radio_named(owner, name) is some(id) { return id }
+
+  choices = volunteer.radios.map(id => @network.radios[id].name).join(", ")
+  fail BadRow { message: "\"{column}\" should be one of {volunteer.call}'s radios: {choices}" }
 }

@@ -1,17 +1,22 @@
-fn files(radios: Str = "", repeaters: Str = "") -> Files {
+const today = Date { year: 2027, month: 1, day: 9 }
+
+fn files(radios: Str = "", repeaters: Str = "", tests: Str = "") -> Files {
   Files {
     radios: "{radio_columns.join(",")}\n{radios}",
     repeaters: "{repeater_columns.join(",")}\n{repeaters}",
+    tests: "{test_columns.join(",")}\n{tests}",
   }
 }
 
+fn network_of(given: Files) -> Network { read(given, today).network }
+
 fn mistakes(given: Files) -> List<Text> {
-  _ = read(given) catch e { return e.all.map(problem => problem.text()) }
+  _ = read(given, today) catch e { return e.all.map(problem => problem.text()) }
   []
 }
 
 test "each row is a radio, and a call sign in any case is one volunteer" {
-  loaded = read(files("""
+  loaded = network_of(files("""
     K1A,,Handheld,"144-148, 430-450",136-174,,CTCSS 1750,,yes
     K2B,Bo,Scanner,,118-174,fm am,,D023,no
     k1a,Ann,Base,3.5-4,,LSB,,,no
@@ -36,7 +41,7 @@ test "each row is a radio, and a call sign in any case is one volunteer" {
 }
 
 test "a repeater has two frequencies, and may have two tones" {
-  expect read(files(repeaters: "Knob,146.34,146.94,100,88.5,no")).repeaters == [
+  expect network_of(files(repeaters: "Knob,146.34,146.94,100,88.5,no")).repeaters == [
     Repeater {
       name: "Knob",
       input: 146.34,
@@ -73,5 +78,67 @@ test "every mistake in the equipment is reported at once" {
     `repeaters.csv line 2: a volunteer or a repeater is already called "k1a"`,
     "repeaters.csv line 3: a repeater's input and output have to differ",
     "repeaters.csv line 4: \"needs tone\" should be {a_tone}, not \"101\"",
+  ]
+}
+
+const two_volunteers = """
+  K1A,Ann,Handheld,144-148,,,,,yes
+  K1A,Ann,Base,144-148,,,,,no
+  K2B,Bo,Mobile,144-148,,,,,yes
+  """
+const two_repeaters = "Knob,146.34,146.94,,,no\nRidge,147.6,147,,,no"
+
+test "a range test keeps its direction and its radios, and a repeater supplies its frequency" {
+  tests = """
+    2027-01-02,k1a,base,K2B,,146.52,usb,yes
+    ,K2B,,knob,,,,no
+    ,Knob,,K1A,Handheld,146.940,FM,yes
+    """
+  loaded = network_of(files(two_volunteers, two_repeaters, tests))
+  radios = [0, 1, 2].map(at => Station.radio(RadioId.at(loaded.radios, at)))
+  knob = Station.repeater(RepeaterId.at(loaded.repeaters, 0))
+  expect loaded.tests.map(each => each.path) == [
+    Path { from: radios[1], to: radios[2], frequency: 146.52, mode: :usb },
+    Path { from: radios[2], to: knob, frequency: 146.34, mode: :fm },
+    Path { from: knob, to: radios[0], frequency: 146.94, mode: :fm },
+  ]
+  expect loaded.tests.map(each => each.was_heard) == [true, false, true]
+  expect loaded.tests[0].date == Date.of(2027, 1, 2) and loaded.tests[1].date is none
+}
+
+test "a test that's dated after tomorrow counts as undated, with a warning" {
+  tests = "2027-01-10,K2B,,Knob,,,,yes\n2027-01-11,K2B,,Knob,,,,yes"
+  loaded = read(files(two_volunteers, two_repeaters, tests), today)
+  expect loaded.network.tests.map(each => each.date) == [Date.of(2027, 1, 10), none]
+  expect loaded.warnings.map(warning => warning.text())
+    == ["tests.csv line 3: 2027-01-11 is in the future, so the test counts as undated"]
+}
+
+test "a range test that's unclear is refused" {
+  tests = """
+    ,K9Z,,K2B,,146.52,,yes
+    ,K1A,,K2B,,146.52,,yes
+    ,K1A,Base,K2B,Base,146.52,,yes
+    ,K1A,Base,K1A,Handheld,146.52,,yes
+    ,K1A,Base,K2B,,,,yes
+    ,K2B,,Knob,,146.94,,yes
+    ,K2B,,Knob,,,AM,yes
+    ,K2B,,Knob,Base,,,yes
+    ,Ridge,,Knob,,,,yes
+    ,K2B,,Knob,,,,
+    1/2/27,K2B,,Knob,,,,yes
+    """
+  expect mistakes(files(two_volunteers, two_repeaters, tests)) == [
+    `tests.csv line 2: no volunteer or repeater is called "K9Z"`,
+    `tests.csv line 3: "from radio" should be one of K1A's radios: Handheld, Base`,
+    `tests.csv line 4: "to radio" should be one of K2B's radios: Mobile`,
+    `tests.csv line 5: "from" and "to" are the same`,
+    `tests.csv line 6: "frequency" is blank`,
+    "tests.csv line 7: the repeater uses 146.340 in this direction, not 146.94",
+    "tests.csv line 8: a repeater is FM, not AM",
+    `tests.csv line 9: Knob is a repeater, so "to radio" should be blank`,
+    "tests.csv line 10: one end has to be a volunteer",
+    `tests.csv line 11: "heard" is blank`,
+    `tests.csv line 12: "date" should be a date, such as 2027-01-31, not "1/2/27"`,
   ]
 }

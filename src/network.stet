@@ -1,4 +1,5 @@
-// What the coordinator knows: who owns which radios, and the repeaters.
+// What the coordinator knows: who owns which radios, the repeaters, and the range tests.
+import time { Date }
 import ./signal { Band, Mhz, Mode, Tone, ToneRange }
 
 // A position in `Network.volunteers`.
@@ -10,6 +11,7 @@ pub data Network {
   volunteers: List<Volunteer> = [],
   radios: List<Radio> = [],
   repeaters: List<Repeater> = [],
+  tests: List<RangeTest> = [],
 }
 
 pub data Volunteer { call: Text, name: Text, radios: List<RadioId> }
@@ -33,3 +35,10 @@ pub data Repeater {
   sends_tone: Tone?,
   has_battery: Bool,
 }
+
+pub type Station = radio(RadioId) | repeater(RepeaterId)
+
+// One direction between two stations, on one frequency and in one mode.
+pub data Path { from: Station, to: Station, frequency: Mhz, mode: Mode }
+
+pub data RangeTest { path: Path, was_heard: Bool, date: Date? }
