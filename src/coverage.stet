@@ -1,0 +1,232 @@
+// Decides whether one radio can be heard by another, and with which settings.
+import ./evidence { is_proven, proven_paths }
+import ./network { Network, Path, Radio, RadioId, Repeater, RepeaterId, Station }
+import ./signal { Mhz, Mode, Tone }
+
+pub type Power = normal | blackout
+
+pub type Channel = simplex(Mhz, Mode) | repeater(RepeaterId)
+
+// One direction of a contact: what the sender transmits, and where the receiver listens.
+pub data Leg {
+  sender: RadioId,
+  receiver: RadioId,
+  repeater: RepeaterId?,
+  mode: Mode,
+  transmit: Mhz,
+  tone: Tone?,
+  receive: Mhz,
+}
+
+// Why a leg doesn't work.
+pub type Obstacle =
+  | no_battery(Station)
+  | lacks_mode(RadioId)
+  | cant_transmit
+  | cant_receive
+  | cant_send_tone(Tone)
+  | repeater_lacks_tone(Tone)
+  | unproven(Path)
+
+// The rule, for any settings at all. It calls none of the code below, which is proved against it.
+pub spec fn gets_through(net: Network, power: Power, leg: Leg) -> Bool {
+  sender = net.radios.get(Int(leg.sender)) else return false
+  receiver = net.radios.get(Int(leg.receiver)) else return false
+  can_be_set_up(sender, receiver, leg)
+    and (power is :normal or (sender.has_battery and receiver.has_battery))
+    and match leg.repeater {
+      none => leg.transmit == leg.receive
+        and opens(receiver.needs_tone, leg.tone)
+        and is_proven(net.tests, Path {
+          from: :radio(leg.sender),
+          to: :radio(leg.receiver),
+          frequency: leg.transmit,
+          mode: leg.mode,
+        })
+      some(id) => net.repeaters.get(Int(id)) is some(repeater)
+        and (power is :normal or repeater.has_battery)
+        and leg.mode is :fm
+        and leg.transmit == repeater.input
+        and leg.receive == repeater.output
+        and opens(repeater.needs_tone, leg.tone)
+        and opens(receiver.needs_tone, repeater.sends_tone)
+        and is_proven(net.tests, Path {
+          from: :radio(leg.sender),
+          to: :repeater(id),
+          frequency: leg.transmit,
+          mode: :fm,
+        })
+        and is_proven(net.tests, Path {
+          from: :repeater(id),
+          to: :radio(leg.receiver),
+          frequency: leg.receive,
+          mode: :fm,
+        })
+    }
+}
+
+spec fn can_be_set_up(sender: Radio, receiver: Radio, leg: Leg) -> Bool {
+  sender.modes.has(leg.mode)
+    and receiver.modes.has(leg.mode)
+    and (any band in sender.transmits { band.low <= leg.transmit <= band.high })
+    and (any band in receiver.receives { band.low <= leg.receive <= band.high })
+    and match leg.tone {
+      none => true
+      some(tone) => sender.sends_tones.has(:only(tone))
+        or (tone is :ctcss(_) and sender.sends_tones.has(:any_ctcss))
+        or (tone is :dcs(_) and sender.sends_tones.has(:any_dcs))
+    }
+}
+
+spec fn opens(needed: Tone?, sent: Tone?) -> Bool { needed is none or sent == needed }
+
+// `channels` has those that each radio has been tested on as the sender, whatever the result. No
+// other channel can be proven, so they're the only ones worth trying.
+pub type Coverage {
+  pub readonly net: Network,
+  proven: Set<Path>,
+  channels: Map<RadioId, List<Channel>>,
+}
+  claim every path: Path { @proven.has(path) == is_proven(@net.tests, path) }
+  claim every tried in @net.tests { is_listed(@channels, tried.path) }
+
+spec fn is_listed(channels: Map<RadioId, List<Channel>>, path: Path) -> Bool {
+  :radio(sender) = path.from else return true
+  channels.get(sender) is some(listed) and listed.has(channel_of(path))
+}
+
+fn channel_of(path: Path) -> Channel {
+  if path.to is :repeater(id) { :repeater(id) } else { :simplex(path.frequency, path.mode) }
+}
+
+pub fn Coverage.new(take net: Network) -> Coverage {
+  claim result.net == old net
+
+  var channels = Map<RadioId, List<Channel>>()
+  for at, tried in net.tests {
+    invariant every done in net.tests[..at] { is_listed(channels, done.path) }
+
+    if tried.path.from is :radio(sender) {
+      _ = channels.get_or_insert(sender, []).push_unique(channel_of(tried.path))
+    }
+  }
+
+  Coverage { proven: proven_paths(net.tests), channels, net }
+}
+
+// Every way for `sender` to be heard by `receiver`.
+pub fn Coverage.legs(self, power: Power, sender: RadioId, receiver: RadioId) -> List<Leg> {
+  claim every leg in result {
+    leg.sender == sender and leg.receiver == receiver and gets_through(@net, power, leg)
+  }
+
+  claim every leg: Leg {
+    if leg.sender == sender and leg.receiver == receiver and gets_through(@net, power, leg) {
+      any found in result { found.mode == leg.mode }
+    }
+  }
+
+  attempts = @attempts(sender, receiver)
+  prove every leg: Leg {
+    if leg.sender == sender and leg.receiver == receiver and gets_through(@net, power, leg) {
+      any attempt in attempts {
+        attempt.mode == leg.mode and gets_through(@net, power, attempt)
+      }
+    }
+  } by {
+    is_attempted(self, power, leg, attempts)
+  }
+
+  attempts.filter(leg => @obstacle(power, leg) is none)
+}
+
+// Settings that work have a passed test, which puts their channel among the attempts.
+proof fn is_attempted(coverage: Coverage, power: Power, leg: Leg, attempts: [Leg]) {
+  require attempts == coverage.attempts(leg.sender, leg.receiver)
+  require gets_through(coverage.net, power, leg)
+  claim any attempt in attempts {
+    attempt.mode == leg.mode and gets_through(coverage.net, power, attempt)
+  }
+
+  channel = channel_of(leg.paths().0)
+  prove is_proven(coverage.net.tests, leg.paths().0)
+  prove is_listed(coverage.channels, leg.paths().0)
+  attempt = tune(coverage.net, leg.sender, leg.receiver, channel)
+  prove attempts.has(attempt)
+  prove attempt.mode == leg.mode and gets_through(coverage.net, power, attempt)
+}
+
+// The settings for each channel that the sender has been tested on, whether or not they work.
+pub fn Coverage.attempts(self, sender: RadioId, receiver: RadioId) -> List<Leg> {
+  channels = @channels.get(sender) else return []
+  channels.map(channel => tune(@net, sender, receiver, channel))
+}
+
+fn tune(net: Network, sender: RadioId, receiver: RadioId, channel: Channel) -> Leg {
+  match channel {
+    :simplex(frequency, mode) => {
+      tone = net.radios[receiver].needs_tone
+      Leg { sender, receiver, repeater: none, mode, transmit: frequency, tone, receive: frequency }
+    }
+    :repeater(id) => {
+      repeater = net.repeaters[id]
+      Leg {
+        sender,
+        receiver,
+        repeater: id,
+        mode: :fm,
+        transmit: repeater.input,
+        tone: repeater.needs_tone,
+        receive: repeater.output,
+      }
+    }
+  }
+}
+
+// What stops one of the `attempts`, or none if it works. Power comes last, so that a blackout is
+// blamed only for what would otherwise work.
+pub fn Coverage.obstacle(self, power: Power, leg: Leg) -> Obstacle? {
+  equipment_obstacle(@net, leg) else @range_obstacle(leg) else power_obstacle(@net, power, leg)
+}
+
+fn equipment_obstacle(net: Network, leg: Leg) -> Obstacle? {
+  sender = net.radios[leg.sender]
+  receiver = net.radios[leg.receiver]
+  if not sender.transmits.any(band => band.covers(leg.transmit)) { return :cant_transmit }
+  if not receiver.receives.any(band => band.covers(leg.receive)) { return :cant_receive }
+  if not sender.modes.has(leg.mode) { return :lacks_mode(leg.sender) }
+  if not receiver.modes.has(leg.mode) { return :lacks_mode(leg.receiver) }
+  if leg.tone is some(tone) and not sender.sends_tones.any(range => range.includes(tone)) {
+    return :cant_send_tone(tone)
+  }
+
+  // A repeater strips the sender's tone, so only its own can open the receiver.
+  repeater = net.repeaters[try leg.repeater]
+  needed = try receiver.needs_tone
+  if repeater.sends_tone == needed { none } else { :repeater_lacks_tone(needed) }
+}
+
+fn Coverage.range_obstacle(self, leg: Leg) -> Obstacle? {
+  (first, second) = leg.paths()
+  if not @proven.has(first) { return :unproven(first) }
+  if second is some(path) and not @proven.has(path) { return :unproven(path) }
+  none
+}
+
+// The path from the sender, and then the one from the repeater if there is one.
+pub fn Leg.paths(self) -> (Path, Path?) {
+  direct = Path { from: :radio(@sender), to: :radio(@receiver), frequency: @transmit, mode: @mode }
+  id = @repeater else return (direct, none)
+  (
+    Path { ..direct, to: :repeater(id) },
+    Path { ..direct, from: :repeater(id), frequency: @receive },
+  )
+}
+
+fn power_obstacle(net: Network, power: Power, leg: Leg) -> Obstacle? {
+  if power is :normal { return none }
+  if not net.radios[leg.sender].has_battery { return :no_battery(:radio(leg.sender)) }
+  if not net.radios[leg.receiver].has_battery { return :no_battery(:radio(leg.receiver)) }
+  id = try leg.repeater
+  if net.repeaters[id].has_battery { none } else { :no_battery(:repeater(id)) }
+}
