@@ -1,0 +1,96 @@
+// Decides whether two volunteers can talk, which takes a working leg in each direction.
+import ./coverage { Coverage, Leg, Power, gets_through }
+import ./network { Network, Person, RadioId }
+
+// One radio at each end, each set to one channel. The two directions may be on different
+// frequencies, or go through different repeaters.
+pub data Link { out: Leg, back: Leg }
+
+pub spec fn is_contact(net: Network, power: Power, near: Person, far: Person, link: Link) -> Bool {
+  near != far
+    and owns(net, near, link.out.sender)
+    and owns(net, far, link.out.receiver)
+    and is_two_way(net, power, link)
+}
+
+spec fn owns(net: Network, person: Person, radio: RadioId) -> Bool {
+  net.volunteers.get(person) is some(volunteer) and volunteer.radios.has(radio)
+}
+
+spec fn is_two_way(net: Network, power: Power, link: Link) -> Bool {
+  link.back.sender == link.out.receiver
+    and link.back.receiver == link.out.sender
+    and link.back.mode == link.out.mode
+    and gets_through(net, power, link.out)
+    and gets_through(net, power, link.back)
+}
+
+pub spec fn can_talk(net: Network, power: Power, near: Person, far: Person) -> Bool {
+  any link: Link { is_contact(net, power, near, far, link) }
+}
+
+// Every way for two volunteers to talk directly, the most convenient first.
+pub fn links(air: Coverage, power: Power, near: Person, far: Person) -> List<Link> {
+  claim every link in result { is_contact(air.net, power, near, far, link) }
+  claim result.is_empty() == not can_talk(air.net, power, near, far)
+
+  var found = List<Link>()
+  if near == far { return found }
+  for mine in air.net.volunteers[near].radios {
+    for theirs in air.net.volunteers[far].radios { found += radio_links(air, power, mine, theirs) }
+  }
+
+  found.sort_by(link => (link.is_split(), link.needs_mains(air), link.uses_repeater()))
+  found
+}
+
+fn radio_links(air: Coverage, power: Power, mine: RadioId, theirs: RadioId) -> List<Link> {
+  claim every link in result {
+    link.out.sender == mine and link.out.receiver == theirs and is_two_way(air.net, power, link)
+  }
+
+  claim every link: Link {
+    if link.out.sender == mine
+        and link.out.receiver == theirs
+        and is_two_way(air.net, power, link) {
+      not result.is_empty()
+    }
+  }
+
+  outs = air.legs(power, mine, theirs)
+  if outs.is_empty() { return [] }
+  backs = air.legs(power, theirs, mine)
+  outs.flat_map(out => backs.filter(back => back.mode == out.mode).map(back => Link { out, back }))
+}
+
+// Whether the two directions are on different channels, which takes more setting up.
+pub fn Link.is_split(self) -> Bool {
+  @out.repeater != @back.repeater or @out.transmit != @back.transmit
+}
+
+fn Link.uses_repeater(self) -> Bool { @out.repeater is not none or @back.repeater is not none }
+
+pub fn Link.needs_mains(self, air: Coverage) -> Bool {
+  air.obstacle(:blackout, @out) is not none or air.obstacle(:blackout, @back) is not none
+}
+
+// The harm to rule out in a blackout is being sent to equipment that's dead.
+pub proof fn blackout_uses_only_batteries(air: Coverage, near: Person, far: Person) {
+  claim every link in links(air, :blackout, near, far) {
+    every leg in [link.out, link.back] {
+      air.net.radios[leg.sender].has_battery
+        and air.net.radios[leg.receiver].has_battery
+        and if leg.repeater is some(id) { air.net.repeaters[id].has_battery }
+    }
+  }
+}
+
+// The harm to rule out with range tests is calling someone whose answer can't be heard.
+pub proof fn each_end_has_been_heard(air: Coverage, power: Power, near: Person, far: Person) {
+  claim every link in links(air, power, near, far) {
+    every radio in [link.out.sender, link.out.receiver] {
+      (any pass in air.net.tests { pass.was_heard and pass.path.from == :radio(radio) })
+        and (any pass in air.net.tests { pass.was_heard and pass.path.to == :radio(radio) })
+    }
+  }
+}
