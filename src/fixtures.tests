@@ -15,3 +15,16 @@ pub fn network_from(radios: Str, repeaters: Str, tests: Str) -> Network {
   loaded = load.read(files, today) catch e { panic("{e.all}") }
   loaded.network
 }
+
+const example_radios: Str = embed "../example/radios.csv"
+const example_repeaters: Str = embed "../example/repeaters.csv"
+const example_tests: Str = embed "../example/tests.csv"
+
+pub fn example_files() -> load.Files {
+  load.Files { radios: example_radios, repeaters: example_repeaters, tests: example_tests }
+}
+
+pub fn example() -> Network {
+  loaded = load.read(example_files(), today) catch e { panic("{e.all}") }
+  loaded.network
+}

@@ -1,0 +1,47 @@
+import ./fixtures
+
+// Describes everyone's standing with Ada, by their first names.
+fn from_ada(power: Power) -> List<Text> {
+  survey = Survey.new(fixtures.example())
+  names = survey.air.net.volunteers.map(volunteer => Text(volunteer.name.cut(' ').0))
+  standings = survey.standings(power, 0)
+  List.filled_by(names.size, person => match standings[person] {
+    :reached(chain) => chain.map(each => names[each]).join(" ")
+    :cut_off(_) => "{names[person]} is cut off"
+    :out_of_reach => "{names[person]} is out of reach"
+  })
+}
+
+test "with mains power, Ada raises everyone in the example but Jo" {
+  expect from_ada(:normal) == [
+    "Ada",
+    "Ada Ben",
+    "Ada Cho",
+    "Ada Dev",
+    "Ada Ben Eli",
+    "Ada Fay",
+    "Ada Fay Gus",
+    "Ada Dev Hal",
+    "Ada Ida",
+    "Jo is out of reach",
+    "Ada Kit",
+    "Ada Kit Lou",
+  ]
+}
+
+test "a blackout makes some chains longer, and breaks others" {
+  expect from_ada(:blackout) == [
+    "Ada",
+    "Ada Ben",
+    "Ada Cho",
+    "Dev is cut off",
+    "Ada Ben Eli",
+    "Ada Ben Eli Fay",
+    "Ada Ben Eli Fay Gus",
+    "Hal is cut off",
+    "Ada Ida",
+    "Jo is out of reach",
+    "Kit is cut off",
+    "Lou is cut off",
+  ]
+}
