@@ -1,17 +1,22 @@
 // Where the user is in the network, and how each action moves them. It knows nothing of the screen.
 import unicode { name_key }
+import ./contact { Link }
 import ./load { Loaded }
 import ./network { Network, Person, Volunteer }
 import ./sheet { Problem }
-import ./survey { Survey }
+import ./survey { Standing, Survey }
 import ./tally { Tally, tallies }
 
 // What's worked out once, at the start.
 type Facts { survey: Survey, tallies: List<Tally>, warnings: List<Problem> }
 
+pub type Screen = roster | contacts(picked: Person)
+
 // The App is copied for each key, so whatever is large is Frozen.
 pub type App {
   facts: Frozen<Facts>,
+  pub readonly screen: Screen = :roster,
+  standings: Frozen<List<Standing>> = Frozen.of([]),  // with the picked volunteer
   pub readonly listed: List<Person> = [],
   pub readonly cursor: Size = 0,  // a position in `listed`
 }
@@ -20,7 +25,7 @@ pub fn App.new(take loaded: Loaded) -> App {
   all = Survey.new(loaded.network)
   facts = Facts { tallies: tallies(all, :normal), survey: all, warnings: loaded.warnings }
   var app = App { facts: Frozen.of(facts) }
-  app.relist()
+  app.relist(none)
   app
 }
 
@@ -32,6 +37,12 @@ pub fn App.warnings(self) -> [Problem] { @facts.warnings }
 
 pub fn App.tallies(self) -> [Tally] { @facts.tallies }
 
+pub fn App.standing(self, person: Person) -> read Standing { @standings.value[person] }
+
+pub fn App.links(self, near: Person, far: Person) -> List<Link> {
+  contact.links(@facts.survey.air, :normal, near, far)
+}
+
 // The person under the cursor, unless the list is empty.
 pub fn App.current(self) -> Person? { @listed.get(@cursor) }
 
@@ -39,7 +50,38 @@ pub fn App.move_to(edit self, row: Size) {
   if row < @listed.size { @cursor = row }
 }
 
-fn App.relist(edit self) {
-  everyone: List<Person> = List.filled_by(@net().volunteers.size, person => person)
-  @listed = everyone.sorted_by(person => name_key(@volunteer(person).call))
+// Narrows the roster to those whom the person under the cursor can raise.
+pub fn App.pick(edit self) {
+  person = @current() else return
+  @screen = :contacts(person)
+  @relist(none)
+}
+
+pub fn App.go_back(edit self) {
+  :contacts(picked) = @screen else return
+  @screen = :roster
+  @relist(picked)
+}
+
+// Lists the people for this screen, with the cursor on `keep` if they're among them.
+fn App.relist(edit self, keep: Person?) {
+  var people: List<Person> = List.filled_by(@net().volunteers.size, person => person)
+  people.sort_by(person => name_key(@volunteer(person).call))
+  if @screen is :contacts(picked) {
+    @standings = Frozen.of(@facts.survey.standings(:normal, picked))
+    people.retain(person => person != picked and @standing(person) is not :out_of_reach)
+    people.sort_by(person => rank(@standing(person)))
+  }
+
+  @cursor = people.find_where(person => person == keep) else 0
+  @listed = people
+}
+
+// Those who are cut off come first, so that a long list can't hide them.
+fn rank(standing: Standing) -> Int {
+  match standing {
+    :cut_off(_) => 0
+    :reached(chain) => chain.size
+    :out_of_reach => Int.max_value()
+  }
 }

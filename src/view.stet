@@ -7,6 +7,9 @@ import ./words
 
 const strong = Style { bold: true }
 const faint = Style { dim: true }
+const good = Style { color: :green }
+const indirect = Style { color: :cyan }
+const bad = Style { color: :red, bold: true }
 const caution = Style { color: :yellow }
 
 const roster_columns = [
@@ -18,12 +21,30 @@ const roster_columns = [
   ui.TableColumn { title: "", width: :fixed(20) },
 ]
 
+const contact_columns = [
+  ui.TableColumn { title: "Call", width: :at_most(16) },
+  ui.TableColumn { title: "Name", width: :at_most(20) },
+  ui.TableColumn { title: "Contact", width: :fixed(12) },
+  ui.TableColumn { title: "Through" },
+]
+
 // This runs again after every key, so it changes the state only inside a handler.
 pub fn show(edit state: App) {
-  ui.label(" Who Can Raise Whom", style: strong)
-  roster(edit state)
+  ui.label(" {title(state)}", style: strong)
+  match state.screen {
+    :roster => roster(edit state)
+    :contacts(picked) => contacts(edit state, picked)
+  }
+
   if ui.is_pressed(:char('q'), help: "quit") { ui.quit() }
   ui.key_help()
+}
+
+fn title(state: App) -> Text {
+  match state.screen {
+    :roster => "Who Can Raise Whom"
+    :contacts(picked) => "Who can {words.full_name(state.volunteer(picked))} raise?"
+  }
 }
 
 fn roster(edit state: App) {
@@ -43,6 +64,7 @@ fn roster(edit state: App) {
 
   if state.current() is some(person) { equipment(state, person) }
   move_by_letters(edit state)
+  if is_forward_pressed("pick") { state.pick() }
 }
 
 fn roster_summary(state: App) -> Text {
@@ -70,6 +92,52 @@ fn equipment(state: App, person: Person) {
     for id in volunteer.radios { ui.text(words.radio_summary(state.net().radios[id])) }
   })
 }
+
+fn contacts(edit state: App, picked: Person) {
+  ui.label(" {contacts_summary(state, picked)}")
+  ui.panel("Contacts", height: :fill, () => {
+    if state.listed.is_empty() { return ui.text("Nobody.") }
+    state.move_to(
+      ui.table_list("contacts", contact_columns, state.listed.size, state.cursor, (row, column) => {
+        contact_cell(state, picked, state.listed[row], column)
+      })
+    )
+  })
+
+  move_by_letters(edit state)
+  if is_back_pressed() { state.go_back() }
+  if ui.is_pressed(:char('p'), help: "pick") { state.pick() }
+}
+
+fn contacts_summary(state: App, picked: Person) -> Text {
+  tally = state.tallies()[picked]
+  others = state.tallies().size - 1 - tally.reached()
+  "{tally.direct} direct, {tally.relayed} through relays, {others} out of reach"
+}
+
+fn contact_cell(state: App, picked: Person, person: Person, column: Size) {
+  match column {
+    0 => ui.label(state.volunteer(person).call)
+    1 => ui.label(state.volunteer(person).name)
+    2 => match state.standing(person) {
+      :reached([_, _]) => ui.label("direct", style: good)
+      :reached(chain) => ui.label((chain.size - 2).with_noun("relay", "relays"), style: indirect)
+      :cut_off(_) => ui.label("CUT OFF", style: bad)
+      :out_of_reach => ui.label("out of reach", style: faint)
+    }
+    else => match state.standing(person) {
+      :reached([_, _]) => ui.label(words.route(state.net(), state.links(picked, person)[0]))
+      :reached(chain) => ui.label(words.relays(state.net(), chain))
+      :cut_off(_) | :out_of_reach => ui.label("")
+    }
+  }
+}
+
+fn is_forward_pressed(help: Str) -> Bool {
+  ui.is_pressed(:enter, help: help) or ui.is_pressed(:right)
+}
+
+fn is_back_pressed() -> Bool { ui.is_pressed(:escape, help: "back") or ui.is_pressed(:left) }
 
 // The list itself takes the arrows, Home, End and the page keys.
 fn move_by_letters(edit state: App) {

@@ -52,3 +52,34 @@ test "a warning from loading is shown" {
   start = App.new(Loaded { network: fixtures.example(), warnings: [warning, warning] })
   expect lines_after("", start).has("tests.csv line 2: odd (and 1 more)")
 }
+
+// Returns the rows of the table on the screen, below its headings.
+fn rows_after(keys: Str) -> List<Text> { lines_after(keys).filter(line => line.starts_with("KX1")) }
+
+test "picking a volunteer narrows the roster to direct contacts, and then relayed ones" {
+  expect lines_after("\r").has("6 direct, 4 through relays, 1 out of reach")
+  expect rows_after("\r") == [
+    "KX1BEN Ben Ruiz direct 146.520 FM simplex",
+    "KX1CHO Cho Min-seo direct Water Tower repeater",
+    "KX1DEV Dev Patel direct Bald Knob repeater",
+    "KX1FAY Fay Lindqvist direct Bald Knob repeater",
+    "KX1IDA Ida Moreau direct Water Tower repeater",
+    "KX1KIT Kit Adeyemi direct Bald Knob repeater",
+    "KX1ELI Eli Novak 1 relay KX1BEN",
+    "KX1GUS Gus Brandt 1 relay KX1FAY",
+    "KX1HAL Hal Whitaker 1 relay KX1DEV",
+    "KX1LOU Lou Ferreira 1 relay KX1KIT",
+  ]
+}
+
+test "p picks a contact in turn, and Esc goes back to their place in the roster" {
+  expect lines_after("\rjp").has("Who can KX1CHO Cho Min-seo raise?")
+  expect rows_after("\rjp").has("KX1GUS Gus Brandt 2 relays KX1ADA → KX1FAY")
+  expect selected_after("\rjp\x1b") == "KX1CHO"
+    and lines_after("\rjp\x1b").has("Who Can Raise Whom")
+}
+
+test "someone who can raise nobody has an empty list" {
+  jo = "j".repeat(9)
+  expect lines_after("{jo}\r").has("Nobody.") and lines_after("{jo}\rjp\r").has("Nobody.")
+}

@@ -1,5 +1,8 @@
 // Short descriptions that several screens share.
-import ./network { Radio, Volunteer }
+import ./contact { Link }
+import ./coverage { Leg }
+import ./network { Network, Person, Radio, Volunteer }
+import ./signal { frequency_text }
 
 pub fn full_name(volunteer: Volunteer) -> Text {
   if volunteer.name.is_empty() { volunteer.call } else { "{volunteer.call} {volunteer.name}" }
@@ -25,3 +28,21 @@ pub fn radio_summary(radio: Radio) -> Text {
   if radio.needs_tone is some(tone) { parts.push("needs {tone}") }
   "{radio.name}: {parts.join(", ")}"
 }
+
+// Names the channel that a link is on, or both channels if it's split.
+pub fn route(net: Network, link: Link) -> Text {
+  out = channel(net, link.out)
+  if link.is_split() { "out on {out}, back on {channel(net, link.back)}" } else { out }
+}
+
+pub fn channel(net: Network, leg: Leg) -> Text {
+  if leg.repeater is some(id) { return "{net.repeaters[id].name} repeater" }
+  "{frequency_text(leg.transmit)} {leg.mode.title} simplex"
+}
+
+pub fn calls(net: Network, people: [Person]) -> Text {
+  people.map(person => net.volunteers[person].call).join(" → ")
+}
+
+// The people between a chain's two ends.
+pub fn relays(net: Network, chain: [Person]) -> Text { calls(net, chain[1..chain.size - 1]) }
