@@ -1,6 +1,7 @@
 // Where the user is in the network, and how each action moves them. It knows nothing of the screen.
 import unicode { name_key }
 import ./contact { Link }
+import ./coverage { Coverage }
 import ./load { Loaded }
 import ./network { Network, Person, Volunteer }
 import ./sheet { Problem }
@@ -10,7 +11,7 @@ import ./tally { Tally, tallies }
 // What's worked out once, at the start.
 type Facts { survey: Survey, tallies: List<Tally>, warnings: List<Problem> }
 
-pub type Screen = roster | contacts(picked: Person)
+pub type Screen = roster | contacts(picked: Person) | opened(picked: Person, contact: Person)
 
 // The App is copied for each key, so whatever is large is Frozen.
 pub type App {
@@ -28,6 +29,8 @@ pub fn App.new(take loaded: Loaded) -> App {
   app.relist(none)
   app
 }
+
+pub fn App.air(self) -> read Coverage { @facts.survey.air }
 
 pub fn App.net(self) -> read Network { @facts.survey.air.net }
 
@@ -57,10 +60,25 @@ pub fn App.pick(edit self) {
   @relist(none)
 }
 
+// Opens the contact under the cursor.
+pub fn App.open(edit self) {
+  if @screen is :contacts(picked) and @current() is some(person) {
+    @screen = :opened(picked, person)
+  }
+}
+
 pub fn App.go_back(edit self) {
-  :contacts(picked) = @screen else return
-  @screen = :roster
-  @relist(picked)
+  match @screen {
+    :roster => {}
+    :contacts(picked) => {
+      @screen = :roster
+      @relist(picked)
+    }
+    :opened(picked, person) => {
+      @screen = :contacts(picked)
+      @relist(person)
+    }
+  }
 }
 
 // Lists the people for this screen, with the cursor on `keep` if they're among them.

@@ -3,6 +3,7 @@ import extra/term_ui as ui
 import extra/tui { Style }
 import ./app { App }
 import ./network { Person }
+import ./report
 import ./words
 
 const strong = Style { bold: true }
@@ -34,6 +35,7 @@ pub fn show(edit state: App) {
   match state.screen {
     :roster => roster(edit state)
     :contacts(picked) => contacts(edit state, picked)
+    :opened(picked, person) => opened(edit state, picked, person)
   }
 
   if ui.is_pressed(:char('q'), help: "quit") { ui.quit() }
@@ -44,6 +46,9 @@ fn title(state: App) -> Text {
   match state.screen {
     :roster => "Who Can Raise Whom"
     :contacts(picked) => "Who can {words.full_name(state.volunteer(picked))} raise?"
+    :opened(picked, person) => {
+      "{words.full_name(state.volunteer(picked))} to {words.full_name(state.volunteer(person))}"
+    }
   }
 }
 
@@ -105,6 +110,7 @@ fn contacts(edit state: App, picked: Person) {
   })
 
   move_by_letters(edit state)
+  if is_forward_pressed("open") { state.open() }
   if is_back_pressed() { state.go_back() }
   if ui.is_pressed(:char('p'), help: "pick") { state.pick() }
 }
@@ -131,6 +137,32 @@ fn contact_cell(state: App, picked: Person, person: Person, column: Size) {
       :cut_off(_) | :out_of_reach => ui.label("")
     }
   }
+}
+
+fn opened(edit state: App, picked: Person, person: Person) {
+  lines = match state.standing(person) {
+    :reached([_, _]) => report.direct(state.air(), :normal, picked, person)
+    :reached(chain) => report.relayed(state.air(), :normal, chain)
+    :cut_off(_) | :out_of_reach => []
+  }
+
+  ui.panel("Settings, in MHz", height: :fill, padding: (1, 0), () => {
+    ui.scroll_list(
+      "report",
+      lines.size,
+      at => ui.text(lines[at].text, style: style_of(lines[at].emphasis)),
+    )
+  })
+
+  if ui.is_pressed(:char('j')) { ui.scroll_by("report", 1) }
+  if ui.is_pressed(:char('k')) { ui.scroll_by("report", -1) }
+  if is_back_pressed() { state.go_back() }
+}
+
+table style_of(emphasis: report.Emphasis) -> Style {
+  :plain   => Style {}
+  :heading => strong
+  :faint   => faint
 }
 
 fn is_forward_pressed(help: Str) -> Bool {

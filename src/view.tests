@@ -83,3 +83,39 @@ test "someone who can raise nobody has an empty list" {
   jo = "j".repeat(9)
   expect lines_after("{jo}\r").has("Nobody.") and lines_after("{jo}\rjp\r").has("Nobody.")
 }
+
+test "a direct contact opens into both ends' settings, for each way that works" {
+  lines = lines_after("\r\r")
+  expect lines.has("Direct: 146.520 FM simplex") and lines.has("Or: Bald Knob repeater")
+  expect rows_after("\r\r") == [
+    "KX1ADA Ada Okafor to KX1BEN Ben Ruiz",
+    "KX1ADA 146.520 none 146.520 FM Handheld (battery)",
+    "KX1BEN 146.520 none 146.520 FM Mobile (battery)",
+    "KX1ADA 146.340 100.0 Hz 146.940 FM Base (mains)",
+    "KX1BEN 146.340 100.0 Hz 146.940 FM Mobile (battery)",
+  ]
+}
+
+test "a relayed contact opens into its chain, with each step's settings" {
+  expect rows_after("\rjjjjjj\r") == [
+    "KX1ADA Ada Okafor to KX1ELI Eli Novak",
+    "KX1ADA → KX1BEN → KX1ELI",
+    "KX1ADA 146.520 none 146.520 FM Handheld (battery)",
+    "KX1BEN 146.520 none 146.520 FM Mobile (battery)",
+    "KX1BEN 146.550 123.0 Hz 146.550 FM Mobile (battery)",
+    "KX1ELI 146.550 none 146.550 FM Truck (battery)",
+  ]
+  expect selected_after("\rjjjjjj\r\x1b") == "KX1ELI"
+}
+
+test "on a split contact, each end receives what the other transmits" {
+  net = fixtures.network_from(
+    "KX1A,,Radio,144-148,430-450,,,,yes\nKX1B,,Radio,430-450,144-148,,,,yes",
+    "",
+    ",KX1A,,KX1B,,146.52,,yes\n,KX1B,,KX1A,,446.00625,,yes",
+  )
+  lines = lines_after("\r\r", App.new(Loaded { network: net, warnings: [] }))
+  expect lines.has("Direct: out on 146.520 FM simplex, back on 446.00625 FM simplex")
+  expect lines.has("KX1A 146.520 none 446.00625 FM Radio (battery)")
+  expect lines.has("KX1B 446.00625 none 146.520 FM Radio (battery)")
+}

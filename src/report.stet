@@ -1,0 +1,63 @@
+// What a contact opens into: both ends' settings, for each step of the way.
+import unicode
+import ./contact { Link, links }
+import ./coverage { Coverage, Leg, Power }
+import ./network { Network, Person }
+import ./signal { frequency_text }
+import ./words
+
+pub type Emphasis = plain | heading | faint
+
+pub data Line { text: Text, emphasis: Emphasis = :plain }
+
+const blank = Line { text: "" }
+
+// Every way to talk directly. Split channels are left out unless there's nothing simpler.
+pub fn direct(air: Coverage, power: Power, near: Person, far: Person) -> List<Line> {
+  var ways = links(air, power, near, far)
+  if ways.any(link => not link.is_split()) { ways.retain(link => not link.is_split()) }
+
+  var lines = List<Line>()
+  for at, link in ways {
+    lines += settings(air.net, if at == 0 { "Direct" } else { "Or" }, near, far, link)
+  }
+
+  lines
+}
+
+// The most convenient link for each step of a chain.
+pub fn relayed(air: Coverage, power: Power, chain: [Person]) -> List<Line> {
+  var lines: List<Line> = [Line { text: words.calls(air.net, chain) }, blank]
+  for step in 1..chain.size {
+    (near, far) = (chain[step - 1], chain[step])
+    link = links(air, power, near, far).first() else panic("each step of a chain is a contact")
+    lines += settings(air.net, "Step {step} of {chain.size - 1}", near, far, link)
+  }
+
+  lines
+}
+
+fn settings(net: Network, title: Str, near: Person, far: Person, link: Link) -> List<Line> {
+  headings: List<Text> = ["Who", "Transmit", "Send tone", "Receive", "Mode", "Radio"]
+  rows = [headings, end_row(net, near, link.out, link.back), end_row(net, far, link.back, link.out)]
+
+  var lines: List<Line> = [Line { text: "{title}: {words.route(net, link)}", emphasis: :heading }]
+  for at, row in unicode.format_table(rows, []).lines() {
+    lines.push(Line { text: "  {row}", emphasis: if at == 0 { :faint } else { :plain } })
+  }
+
+  lines + [blank]
+}
+
+// Each end transmits as the leg that it sends says, and listens where the other leg arrives.
+fn end_row(net: Network, person: Person, sent: Leg, heard: Leg) -> List<Text> {
+  radio = net.radios[sent.sender]
+  [
+    net.volunteers[person].call,
+    frequency_text(sent.transmit),
+    if sent.tone is some(tone) { tone.text() } else { "none" },
+    frequency_text(heard.receive),
+    sent.mode.title,
+    "{radio.name} ({words.power_source(radio.has_battery)})",
+  ]
+}
