@@ -1,7 +1,7 @@
 // Where the user is in the network, and how each action moves them. It knows nothing of the screen.
 import unicode { name_key }
 import ./contact { Link }
-import ./coverage { Coverage }
+import ./coverage { Coverage, Power }
 import ./load { Loaded }
 import ./network { Network, Person, Volunteer }
 import ./sheet { Problem }
@@ -9,13 +9,14 @@ import ./survey { Standing, Survey }
 import ./tally { Tally, tallies }
 
 // What's worked out once, at the start.
-type Facts { survey: Survey, tallies: List<Tally>, warnings: List<Problem> }
+type Facts { survey: Survey, normal: List<Tally>, blackout: List<Tally>, warnings: List<Problem> }
 
 pub type Screen = roster | contacts(picked: Person) | opened(picked: Person, contact: Person)
 
 // The App is copied for each key, so whatever is large is Frozen.
 pub type App {
   facts: Frozen<Facts>,
+  pub readonly power: Power = :normal,
   pub readonly screen: Screen = :roster,
   standings: Frozen<List<Standing>> = Frozen.of([]),  // with the picked volunteer
   pub readonly listed: List<Person> = [],
@@ -24,7 +25,13 @@ pub type App {
 
 pub fn App.new(take loaded: Loaded) -> App {
   all = Survey.new(loaded.network)
-  facts = Facts { tallies: tallies(all, :normal), survey: all, warnings: loaded.warnings }
+  facts = Facts {
+    normal: tallies(all, :normal),
+    blackout: tallies(all, :blackout),
+    survey: all,
+    warnings: loaded.warnings,
+  }
+
   var app = App { facts: Frozen.of(facts) }
   app.relist(none)
   app
@@ -38,12 +45,27 @@ pub fn App.volunteer(self, person: Person) -> read Volunteer { @net().volunteers
 
 pub fn App.warnings(self) -> [Problem] { @facts.warnings }
 
-pub fn App.tallies(self) -> [Tally] { @facts.tallies }
+pub fn App.tallies(self) -> [Tally] {
+  match @power {
+    :normal => @facts.normal
+    :blackout => @facts.blackout
+  }
+}
+
+// How many people someone can usually raise, but can't now.
+pub fn App.lost(self, person: Person) -> Int {
+  @facts.normal[person].reached() - @tallies()[person].reached()
+}
+
+// Whether the blackout has taken all of someone's contacts.
+pub fn App.is_cut_off(self, person: Person) -> Bool {
+  @lost(person) > 0 and @tallies()[person].reached() == 0
+}
 
 pub fn App.standing(self, person: Person) -> read Standing { @standings.value[person] }
 
 pub fn App.links(self, near: Person, far: Person) -> List<Link> {
-  contact.links(@facts.survey.air, :normal, near, far)
+  contact.links(@facts.survey.air, @power, near, far)
 }
 
 // The person under the cursor, unless the list is empty.
@@ -81,14 +103,22 @@ pub fn App.go_back(edit self) {
   }
 }
 
+pub fn App.toggle_blackout(edit self) {
+  @power = if @power is :normal { :blackout } else { :normal }
+  @relist(@current())
+}
+
 // Lists the people for this screen, with the cursor on `keep` if they're among them.
 fn App.relist(edit self, keep: Person?) {
   var people: List<Person> = List.filled_by(@net().volunteers.size, person => person)
   people.sort_by(person => name_key(@volunteer(person).call))
-  if @screen is :contacts(picked) {
-    @standings = Frozen.of(@facts.survey.standings(:normal, picked))
-    people.retain(person => person != picked and @standing(person) is not :out_of_reach)
-    people.sort_by(person => rank(@standing(person)))
+  match @screen {
+    :roster => people.sort_by(person => (not @is_cut_off(person), -@lost(person)))
+    :contacts(picked) | :opened(picked, _) => {
+      @standings = Frozen.of(@facts.survey.standings(@power, picked))
+      people.retain(person => person != picked and @standing(person) is not :out_of_reach)
+      people.sort_by(person => rank(@standing(person)))
+    }
   }
 
   @cursor = people.find_where(person => person == keep) else 0

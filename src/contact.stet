@@ -1,6 +1,6 @@
 // Decides whether two volunteers can talk, which takes a working leg in each direction.
 import ./coverage { Coverage, Leg, Power, gets_through }
-import ./network { Network, Person, RadioId }
+import ./network { Network, Person, RadioId, Station }
 
 // One radio at each end, each set to one channel. The two directions may be on different
 // frequencies, or go through different repeaters.
@@ -40,7 +40,9 @@ pub fn links(air: Coverage, power: Power, near: Person, far: Person) -> List<Lin
     for theirs in air.net.volunteers[far].radios { found += radio_links(air, power, mine, theirs) }
   }
 
-  found.sort_by(link => (link.is_split(), link.needs_mains(air), link.uses_repeater()))
+  found.sort_by(
+    link => (link.is_split(), not link.on_mains(air.net).is_empty(), link.uses_repeater())
+  )
   found
 }
 
@@ -70,8 +72,17 @@ pub fn Link.is_split(self) -> Bool {
 
 fn Link.uses_repeater(self) -> Bool { @out.repeater is not none or @back.repeater is not none }
 
-pub fn Link.needs_mains(self, air: Coverage) -> Bool {
-  air.obstacle(:blackout, @out) is not none or air.obstacle(:blackout, @back) is not none
+// The radios and repeaters in a link that a blackout would switch off.
+pub fn Link.on_mains(self, net: Network) -> List<Station> {
+  var stations = List<Station>()
+  for leg in [@out, @back] {
+    if not net.radios[leg.sender].has_battery { stations.push(:radio(leg.sender)) }
+    if leg.repeater is some(id) and not net.repeaters[id].has_battery {
+      _ = stations.push_unique(:repeater(id))
+    }
+  }
+
+  stations
 }
 
 // The harm to rule out in a blackout is being sent to equipment that's dead.

@@ -6,7 +6,7 @@ import ./network { Network, Person }
 import ./signal { frequency_text }
 import ./words
 
-pub type Emphasis = plain | heading | faint
+pub type Emphasis = plain | heading | faint | bad
 
 pub data Line { text: Text, emphasis: Emphasis = :plain }
 
@@ -35,6 +35,44 @@ pub fn relayed(air: Coverage, power: Power, chain: [Person]) -> List<Line> {
   }
 
   lines
+}
+
+// Shows where a blackout breaks the chain that's usually used.
+pub fn cut_off(air: Coverage, usual: [Person]) -> List<Line> {
+  var lines: List<Line> = [
+    Line { text: "Cut off in a blackout. No chain works on batteries alone.", emphasis: :bad },
+    blank,
+    Line { text: "With mains power: {words.calls(air.net, usual)}", emphasis: :heading },
+  ]
+
+  for step in 1..usual.size {
+    ends = words.calls(air.net, usual[step - 1..=step])
+    if broken_link(air, usual[step - 1], usual[step]) is some(link) {
+      lines.push(Line { text: "  ✗ {ends} fails", emphasis: :bad })
+      lines.push(Line { text: "    {words.without_batteries(air.net, link)}" })
+    } else {
+      lines.push(Line { text: "  ✓ {ends} still works" })
+    }
+  }
+
+  lines + [blank]
+}
+
+// One line on where a blackout first breaks the chain that's usually used.
+pub fn first_break(air: Coverage, usual: [Person]) -> Text {
+  for step in 1..usual.size {
+    if broken_link(air, usual[step - 1], usual[step]) is some(link) {
+      return words.without_batteries(air.net, link)
+    }
+  }
+
+  panic("a chain that's cut off has a step that's broken")
+}
+
+// If two contacts can't talk in a blackout, returns their link that's closest to surviving it.
+fn broken_link(air: Coverage, near: Person, far: Person) -> Link? {
+  if not links(air, :blackout, near, far).is_empty() { return none }
+  links(air, :normal, near, far).min_by(link => link.on_mains(air.net).size)
 }
 
 fn settings(net: Network, title: Str, near: Person, far: Person, link: Link) -> List<Line> {

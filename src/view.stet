@@ -11,6 +11,7 @@ const faint = Style { dim: true }
 const good = Style { color: :green }
 const indirect = Style { color: :cyan }
 const bad = Style { color: :red, bold: true }
+const alarm = Style { color: :yellow, bold: true, reverse: true }
 const caution = Style { color: :yellow }
 
 const roster_columns = [
@@ -19,7 +20,7 @@ const roster_columns = [
   ui.TableColumn { title: "Direct", width: :fixed(6), align: :right },
   ui.TableColumn { title: "Relayed", width: :fixed(7), align: :right },
   ui.TableColumn { title: "Group", width: :fixed(5), align: :right },
-  ui.TableColumn { title: "", width: :fixed(20) },
+  ui.TableColumn { title: "", width: :fixed(12) },
 ]
 
 const contact_columns = [
@@ -31,11 +32,19 @@ const contact_columns = [
 
 // This runs again after every key, so it changes the state only inside a handler.
 pub fn show(edit state: App) {
-  ui.label(" {title(state)}", style: strong)
+  ui.row(() => {
+    ui.label(" {title(state)}", style: strong, width: :fill)
+    if state.power is :blackout { ui.label(" BLACKOUT: batteries only ", style: alarm) }
+  })
+
   match state.screen {
     :roster => roster(edit state)
     :contacts(picked) => contacts(edit state, picked)
     :opened(picked, person) => opened(edit state, picked, person)
+  }
+
+  if ui.is_pressed(:char('b'), help: if state.power is :normal { "blackout" } else { "mains" }) {
+    state.toggle_blackout()
   }
 
   if ui.is_pressed(:char('q'), help: "quit") { ui.quit() }
@@ -76,7 +85,13 @@ fn roster_summary(state: App) -> Text {
   groups = state.tallies().filter_map(tally => tally.group).max() else 0
   alone = state.tallies().count(tally => tally.reached() == 0)
   volunteers = state.tallies().size.with_noun("volunteer", "volunteers")
-  "{volunteers}, {groups.with_noun("group", "groups")}, {alone} with no contacts"
+  summary = "{volunteers}, {groups.with_noun("group", "groups")}"
+  if state.power is :normal { return "{summary}, {alone} with no contacts" }
+
+  cut_off = List
+    .filled_by(state.tallies().size, person => state.is_cut_off(person))
+    .count(is_cut_off => is_cut_off)
+  "{summary}, {cut_off} cut off, {alone - cut_off} with no contacts anyway"
 }
 
 fn roster_cell(state: App, person: Person, column: Size) {
@@ -87,13 +102,15 @@ fn roster_cell(state: App, person: Person, column: Size) {
     2 => ui.label("{tally.direct}", align: :right)
     3 => ui.label("{tally.relayed}", align: :right)
     4 => ui.label(if tally.group is some(number) { "{number}" } else { "-" }, align: :right)
+    _ if state.is_cut_off(person) => ui.label("CUT OFF", style: bad)
+    _ if state.lost(person) > 0 => ui.label("loses {state.lost(person)}", style: caution)
     else => ui.label(if tally.reached() == 0 { "no contacts" } else { "" }, style: faint)
   }
 }
 
 fn equipment(state: App, person: Person) {
   volunteer = state.volunteer(person)
-  ui.panel(words.full_name(volunteer), height: :fixed(5), () => {
+  ui.panel(words.full_name(volunteer), height: :at_most(10), () => {
     for id in volunteer.radios { ui.text(words.radio_summary(state.net().radios[id])) }
   })
 }
@@ -117,8 +134,9 @@ fn contacts(edit state: App, picked: Person) {
 
 fn contacts_summary(state: App, picked: Person) -> Text {
   tally = state.tallies()[picked]
-  others = state.tallies().size - 1 - tally.reached()
-  "{tally.direct} direct, {tally.relayed} through relays, {others} out of reach"
+  others = state.tallies().size - 1 - tally.reached() - state.lost(picked)
+  cut_off = if state.power is :blackout { " {state.lost(picked)} cut off," } else { "" }
+  "{tally.direct} direct, {tally.relayed} through relays,{cut_off} {others} out of reach"
 }
 
 fn contact_cell(state: App, picked: Person, person: Person, column: Size) {
@@ -134,16 +152,18 @@ fn contact_cell(state: App, picked: Person, person: Person, column: Size) {
     else => match state.standing(person) {
       :reached([_, _]) => ui.label(words.route(state.net(), state.links(picked, person)[0]))
       :reached(chain) => ui.label(words.relays(state.net(), chain))
-      :cut_off(_) | :out_of_reach => ui.label("")
+      :cut_off(usual) => ui.label(report.first_break(state.air(), usual))
+      :out_of_reach => ui.label("")
     }
   }
 }
 
 fn opened(edit state: App, picked: Person, person: Person) {
   lines = match state.standing(person) {
-    :reached([_, _]) => report.direct(state.air(), :normal, picked, person)
-    :reached(chain) => report.relayed(state.air(), :normal, chain)
-    :cut_off(_) | :out_of_reach => []
+    :reached([_, _]) => report.direct(state.air(), state.power, picked, person)
+    :reached(chain) => report.relayed(state.air(), state.power, chain)
+    :cut_off(usual) => report.cut_off(state.air(), usual)
+    :out_of_reach => []
   }
 
   ui.panel("Settings, in MHz", height: :fill, padding: (1, 0), () => {
@@ -163,6 +183,7 @@ table style_of(emphasis: report.Emphasis) -> Style {
   :plain   => Style {}
   :heading => strong
   :faint   => faint
+  :bad     => Style { color: :red }
 }
 
 fn is_forward_pressed(help: Str) -> Bool {

@@ -29,7 +29,10 @@ fn lines_after(keys: Str, take start: App = example_app()) -> List<Text> {
 }
 
 fn selected_after(keys: Str) -> Text {
-  Text(ui.highlighted_text(frame_after(keys)).words().first() else "")
+  Text(
+    ui.highlighted_text(frame_after(keys)).words().first_where(word => word.starts_with("KX1"))
+      else ""
+  )
 }
 
 test "the roster counts everyone's contacts" {
@@ -118,4 +121,48 @@ test "on a split contact, each end receives what the other transmits" {
   expect lines.has("Direct: out on 146.520 FM simplex, back on 446.00625 FM simplex")
   expect lines.has("KX1A 146.520 none 446.00625 FM Radio (battery)")
   expect lines.has("KX1B 446.00625 none 146.520 FM Radio (battery)")
+}
+
+test "in a blackout, the roster starts with those who lose the most" {
+  expect lines_after("b").has("12 volunteers, 2 groups, 2 cut off, 1 with no contacts anyway")
+  expect rows_after("b")[..5] == [
+    "KX1DEV Dev Patel 0 0 - CUT OFF",
+    "KX1HAL Hal Whitaker 0 0 - CUT OFF",
+    "KX1KIT Kit Adeyemi 1 0 2 loses 9",
+    "KX1LOU Lou Ferreira 1 0 2 loses 9",
+    "KX1ADA Ada Okafor 3 3 1 loses 4",
+  ]
+  expect lines_after("bb") == lines_after("")
+}
+
+test "in a blackout, a volunteer's list shows who is cut off and why" {
+  expect lines_after("\rb").has("3 direct, 3 through relays, 4 cut off, 1 out of reach")
+  expect rows_after("\rb") == [
+    "KX1DEV Dev Patel CUT OFF no battery: KX1ADA's Base, Bald Knob, KX1D…",
+    "KX1HAL Hal Whitaker CUT OFF no battery: KX1ADA's Base, Bald Knob, KX1D…",
+    "KX1KIT Kit Adeyemi CUT OFF no battery: KX1ADA's Base, Bald Knob",
+    "KX1LOU Lou Ferreira CUT OFF no battery: KX1ADA's Base, Bald Knob",
+    "KX1BEN Ben Ruiz direct 146.520 FM simplex",
+    "KX1CHO Cho Min-seo direct Water Tower repeater",
+    "KX1IDA Ida Moreau direct Water Tower repeater",
+    "KX1ELI Eli Novak 1 relay KX1BEN",
+    "KX1FAY Fay Lindqvist 2 relays KX1BEN → KX1ELI",
+    "KX1GUS Gus Brandt 3 relays KX1BEN → KX1ELI → KX1FAY",
+  ]
+}
+
+test "the cursor stays on its person when the power goes" {
+  expect selected_after("jb") == "KX1BEN" and selected_after("\rjb") == "KX1CHO"
+}
+
+test "a contact that's open is rerouted when the power goes" {
+  expect lines_after("\rjjj\r").has("Direct: Bald Knob repeater")
+  expect lines_after("\rjjj\rb").has("KX1ADA → KX1BEN → KX1ELI → KX1FAY")
+  expect not lines_after("\rjjj\rb").any(line => line.contains("(mains)") or line.contains("Knob"))
+}
+
+test "someone who's cut off opens into the step that fails" {
+  lines = lines_after("\rjjjjjjjjj\rb")
+  expect lines.has("✗ KX1ADA → KX1KIT fails") and lines.has("no battery: KX1ADA's Base, Bald Knob")
+  expect lines.has("✓ KX1KIT → KX1LOU still works")
 }

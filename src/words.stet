@@ -1,7 +1,7 @@
 // Short descriptions that several screens share.
 import ./contact { Link }
 import ./coverage { Leg }
-import ./network { Network, Person, Radio, Volunteer }
+import ./network { Network, Person, Radio, Station, Volunteer }
 import ./signal { frequency_text }
 
 pub fn full_name(volunteer: Volunteer) -> Text {
@@ -46,3 +46,19 @@ pub fn calls(net: Network, people: [Person]) -> Text {
 
 // The people between a chain's two ends.
 pub fn relays(net: Network, chain: [Person]) -> Text { calls(net, chain[1..chain.size - 1]) }
+
+pub fn station(net: Network, which: Station) -> Text {
+  match which {
+    :repeater(id) => net.repeaters[id].name
+    :radio(id) => {
+      owner = net.volunteers.first_where(each => each.radios.has(id))
+        else panic("every radio has an owner")
+      "{owner.call}'s {net.radios[id].name}"
+    }
+  }
+}
+
+// Says what a blackout switches off in a link.
+pub fn without_batteries(net: Network, link: Link) -> Text {
+  "no battery: {link.on_mains(net).map(each => station(net, each)).join(", ")}"
+}
