@@ -17,6 +17,7 @@ pub type Screen = roster | contacts(picked: Person) | opened(picked: Person, con
 pub type App {
   facts: Frozen<Facts>,
   pub readonly power: Power = :normal,
+  pub readonly lists_out_of_reach: Bool = false,
   pub readonly screen: Screen = :roster,
   standings: Frozen<List<Standing>> = Frozen.of([]),  // with the picked volunteer
   pub readonly listed: List<Person> = [],
@@ -108,6 +109,11 @@ pub fn App.toggle_blackout(edit self) {
   @relist(@current())
 }
 
+pub fn App.toggle_out_of_reach(edit self) {
+  @lists_out_of_reach = not @lists_out_of_reach
+  @relist(@current())
+}
+
 // Lists the people for this screen, with the cursor on `keep` if they're among them.
 fn App.relist(edit self, keep: Person?) {
   var people: List<Person> = List.filled_by(@net().volunteers.size, person => person)
@@ -116,7 +122,11 @@ fn App.relist(edit self, keep: Person?) {
     :roster => people.sort_by(person => (not @is_cut_off(person), -@lost(person)))
     :contacts(picked) | :opened(picked, _) => {
       @standings = Frozen.of(@facts.survey.standings(@power, picked))
-      people.retain(person => person != picked and @standing(person) is not :out_of_reach)
+      people.retain(person => person != picked)
+      if not @lists_out_of_reach {
+        people.retain(person => @standing(person) is not :out_of_reach)
+      }
+
       people.sort_by(person => rank(@standing(person)))
     }
   }

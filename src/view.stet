@@ -4,6 +4,7 @@ import extra/tui { Style }
 import ./app { App }
 import ./network { Person }
 import ./report
+import ./why
 import ./words
 
 const strong = Style { bold: true }
@@ -118,7 +119,10 @@ fn equipment(state: App, person: Person) {
 fn contacts(edit state: App, picked: Person) {
   ui.label(" {contacts_summary(state, picked)}")
   ui.panel("Contacts", height: :fill, () => {
-    if state.listed.is_empty() { return ui.text("Nobody.") }
+    if state.listed.is_empty() {
+      return ui.text("Nobody. Press o to list those out of reach, and see why.")
+    }
+
     state.move_to(
       ui.table_list("contacts", contact_columns, state.listed.size, state.cursor, (row, column) => {
         contact_cell(state, picked, state.listed[row], column)
@@ -130,6 +134,7 @@ fn contacts(edit state: App, picked: Person) {
   if is_forward_pressed("open") { state.open() }
   if is_back_pressed() { state.go_back() }
   if ui.is_pressed(:char('p'), help: "pick") { state.pick() }
+  if ui.is_pressed(:char('o'), help: "out of reach") { state.toggle_out_of_reach() }
 }
 
 fn contacts_summary(state: App, picked: Person) -> Text {
@@ -153,20 +158,14 @@ fn contact_cell(state: App, picked: Person, person: Person, column: Size) {
       :reached([_, _]) => ui.label(words.route(state.net(), state.links(picked, person)[0]))
       :reached(chain) => ui.label(words.relays(state.net(), chain))
       :cut_off(usual) => ui.label(report.first_break(state.air(), usual))
-      :out_of_reach => ui.label("")
+      :out_of_reach => ui.label("open to see why", style: faint)
     }
   }
 }
 
 fn opened(edit state: App, picked: Person, person: Person) {
-  lines = match state.standing(person) {
-    :reached([_, _]) => report.direct(state.air(), state.power, picked, person)
-    :reached(chain) => report.relayed(state.air(), state.power, chain)
-    :cut_off(usual) => report.cut_off(state.air(), usual)
-    :out_of_reach => []
-  }
-
-  ui.panel("Settings, in MHz", height: :fill, padding: (1, 0), () => {
+  (heading, lines) = contents(state, picked, person)
+  ui.panel(heading, height: :fill, padding: (1, 0), () => {
     ui.scroll_list(
       "report",
       lines.size,
@@ -177,6 +176,20 @@ fn opened(edit state: App, picked: Person, person: Person) {
   if ui.is_pressed(:char('j')) { ui.scroll_by("report", 1) }
   if ui.is_pressed(:char('k')) { ui.scroll_by("report", -1) }
   if is_back_pressed() { state.go_back() }
+}
+
+fn contents(state: App, picked: Person, person: Person) -> (Text, List<report.Line>) {
+  air = state.air()
+  if state.standing(person) is :reached([_, _]) {
+    return ("Settings, in MHz", report.direct(air, state.power, picked, person))
+  }
+
+  reasons = why.no_direct_contact(air, state.power, picked, person)
+  match state.standing(person) {
+    :reached(chain) => ("Relay chain, in MHz", report.relayed(air, state.power, chain) + reasons)
+    :cut_off(usual) => ("Cut off", report.cut_off(air, usual) + reasons)
+    :out_of_reach => ("Out of reach, even through relays", reasons)
+  }
 }
 
 table style_of(emphasis: report.Emphasis) -> Style {

@@ -19,11 +19,12 @@ fn frame_after(keys: Str, take start: App = example_app()) -> tui.Frame {
   render(edit session, edit state)
 }
 
-// Returns the screen's lines without their borders, and with one space between words.
+// Returns the screen's lines without borders or scrollbars, and with one space between words.
 fn lines_after(keys: Str, take start: App = example_app()) -> List<Text> {
   frame_after(keys, start)
     .text()
     .replace("│", " ")
+    .replace("┃", " ")
     .lines()
     .map(line => line.words().list().join(" "))
 }
@@ -84,7 +85,7 @@ test "p picks a contact in turn, and Esc goes back to their place in the roster"
 
 test "someone who can raise nobody has an empty list" {
   jo = "j".repeat(9)
-  expect lines_after("{jo}\r").has("Nobody.") and lines_after("{jo}\rjp\r").has("Nobody.")
+  expect lines_after("{jo}\r{each("", "jp\r")}").any(line => line.starts_with("Nobody."))
 }
 
 test "a direct contact opens into both ends' settings, for each way that works" {
@@ -107,6 +108,8 @@ test "a relayed contact opens into its chain, with each step's settings" {
     "KX1BEN 146.520 none 146.520 FM Mobile (battery)",
     "KX1BEN 146.550 123.0 Hz 146.550 FM Mobile (battery)",
     "KX1ELI 146.550 none 146.550 FM Truck (battery)",
+    "KX1ADA → KX1ELI",  // These two head the reasons that it isn't direct.
+    "KX1ELI → KX1ADA",
   ]
   expect selected_after("\rjjjjjj\r\x1b") == "KX1ELI"
 }
@@ -158,11 +161,32 @@ test "the cursor stays on its person when the power goes" {
 test "a contact that's open is rerouted when the power goes" {
   expect lines_after("\rjjj\r").has("Direct: Bald Knob repeater")
   expect lines_after("\rjjj\rb").has("KX1ADA → KX1BEN → KX1ELI → KX1FAY")
-  expect not lines_after("\rjjj\rb").any(line => line.contains("(mains)") or line.contains("Knob"))
+  expect lines_after("\rjjj\rb").filter(line => line.starts_with("Step")) == [
+    "Step 1 of 3: 146.520 FM simplex",
+    "Step 2 of 3: 146.550 FM simplex",
+    "Step 3 of 3: 146.550 FM simplex",
+  ]
+  expect not lines_after("\rjjj\rb").any(line => line.contains("(mains)"))
 }
 
 test "someone who's cut off opens into the step that fails" {
   lines = lines_after("\rjjjjjjjjj\rb")
   expect lines.has("✗ KX1ADA → KX1KIT fails") and lines.has("no battery: KX1ADA's Base, Bald Knob")
   expect lines.has("✓ KX1KIT → KX1LOU still works")
+}
+
+test "o adds those who are out of reach, and each opens into the reason" {
+  expect rows_after("\ro").last() == "KX1JO Jo Tanaka out of reach open to see why"
+  expect rows_after("\roo") == rows_after("\r")
+
+  lines = lines_after("\ro{"j".repeat(10)}\r")
+  expect lines.has("✓ Base to Handheld, Bald Knob repeater")
+  expect lines.has("KX1JO's Handheld to Bald Knob failed a test on 2026-10-03")
+}
+
+test "a page that's too long scrolls" {
+  keys = "\rjjjjjjj\rb"
+  expect lines_after(keys).has("KX1ADA → KX1BEN → KX1ELI → KX1FAY → KX1GUS")
+  expect not lines_after(keys).has("KX1GUS → KX1ADA")
+  expect lines_after("{keys}{each("j", down).repeat(20)}").has("KX1GUS → KX1ADA")
 }

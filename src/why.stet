@@ -1,0 +1,83 @@
+// Explains why two volunteers can't talk directly, so that the coordinator knows what to test or
+// mend.
+import ./coverage { Coverage, Leg, Obstacle, Power }
+import ./network { Network, Path, Person }
+import ./report { Line }
+import ./signal { frequency_text }
+import ./words { station }
+
+pub fn no_direct_contact(air: Coverage, power: Power, near: Person, far: Person) -> List<Line> {
+  (out, is_heard) = direction(air, power, near, far)
+  (back, can_hear) = direction(air, power, far, near)
+  var lines: List<Line> = [Line { text: "Why there's no direct contact", emphasis: :heading }]
+  lines += out + back
+  if is_heard and can_hear {
+    lines.push(Line { text: "Both directions have to work on the same two radios, in one mode." })
+  }
+
+  lines
+}
+
+// Describes what's been tried in one direction, and returns whether any of it works.
+fn direction(air: Coverage, power: Power, from: Person, to: Person) -> (List<Line>, Bool) {
+  net = air.net
+  var tried = List<Leg>()
+  for sender in net.volunteers[from].radios {
+    for receiver in net.volunteers[to].radios {
+      tried += air.attempts(sender, receiver).filter(leg => involves_receiver(net, leg))
+    }
+  }
+
+  var lines: List<Line> = [Line { text: words.calls(net, [from, to]) }]
+  if tried.is_empty() {
+    lines.push(Line {
+      text: "  ✗ no range test, direct or through a shared repeater",
+      emphasis: :bad,
+    })
+  }
+
+  for leg in tried {
+    way =
+      "{net.radios[leg.sender].name} to {net.radios[leg.receiver].name}, {words.channel(net, leg)}"
+    if air.obstacle(power, leg) is some(obstacle) {
+      lines.push(Line { text: "  ✗ {way}", emphasis: :bad })
+      lines.push(Line { text: "    {reason(net, leg, obstacle)}" })
+    } else {
+      lines.push(Line { text: "  ✓ {way}" })
+    }
+  }
+
+  (lines, tried.any(leg => air.obstacle(power, leg) is none))
+}
+
+// The sender has been tested on this channel, but perhaps only with other people.
+fn involves_receiver(net: Network, leg: Leg) -> Bool {
+  (first, second) = leg.paths()
+  downlink = second else return net.tests.any(tried => tried.path == first)
+  net.tests.any(tried => {
+    tried.path == downlink or (tried.path.from == downlink.to and tried.path.to == downlink.from)
+  })
+}
+
+fn reason(net: Network, leg: Leg, obstacle: Obstacle) -> Text {
+  sender = station(net, :radio(leg.sender))
+  receiver = station(net, :radio(leg.receiver))
+  match obstacle {
+    :no_battery(which) => "{station(net, which)} has no battery"
+    :lacks_mode(radio) => "{station(net, :radio(radio))} has no {leg.mode.title}"
+    :cant_transmit => "{sender} can't transmit on {frequency_text(leg.transmit)}"
+    :cant_receive => "{receiver} can't receive {frequency_text(leg.receive)}"
+    :cant_send_tone(tone) => "{sender} can't send the tone, {tone}"
+    :repeater_lacks_tone(tone) => "{receiver} needs {tone}, which the repeater doesn't send"
+    :unproven(path) => "{station(net, path.from)} to {station(net, path.to)} {verdict(net, path)}"
+  }
+}
+
+// What the tests say of a path that they don't prove.
+fn verdict(net: Network, path: Path) -> Text {
+  failures = net.tests.filter(tried => tried.path == path and not tried.was_heard)
+  if failures.is_empty() { return "hasn't been tested" }
+  if failures.any(failure => failure.date is none) { return "failed an undated test" }
+  last = failures.filter_map(failure => failure.date).max() else panic("they're all dated")
+  "failed a test on {last}"
+}
