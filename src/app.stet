@@ -1,4 +1,5 @@
 // Where the user is in the network, and how each action moves them. It knows nothing of the screen.
+import text_search
 import unicode { name_key }
 import ./contact { Link }
 import ./coverage { Coverage, Power }
@@ -7,6 +8,7 @@ import ./network { Network, Person, Volunteer }
 import ./sheet { Problem }
 import ./survey { Standing, Survey }
 import ./tally { Tally, tallies }
+import ./words
 
 // What's worked out once, at the start.
 type Facts { survey: Survey, normal: List<Tally>, blackout: List<Tally>, warnings: List<Problem> }
@@ -18,6 +20,7 @@ pub type App {
   facts: Frozen<Facts>,
   pub readonly power: Power = :normal,
   pub readonly lists_out_of_reach: Bool = false,
+  pub readonly query: Text? = none,  // what's been typed, during a search
   pub readonly screen: Screen = :roster,
   standings: Frozen<List<Standing>> = Frozen.of([]),  // with the picked volunteer
   pub readonly listed: List<Person> = [],
@@ -80,6 +83,7 @@ pub fn App.move_to(edit self, row: Size) {
 pub fn App.pick(edit self) {
   person = @current() else return
   @screen = :contacts(person)
+  @query = none
   @relist(none)
 }
 
@@ -87,6 +91,7 @@ pub fn App.pick(edit self) {
 pub fn App.open(edit self) {
   if @screen is :contacts(picked) and @current() is some(person) {
     @screen = :opened(picked, person)
+    @query = none
   }
 }
 
@@ -114,9 +119,19 @@ pub fn App.toggle_out_of_reach(edit self) {
   @relist(@current())
 }
 
+// Narrows the list to the calls and names that contain `query`. None ends the search.
+pub fn App.search(edit self, take query: Text?) {
+  @query = query
+  @relist(@current())
+}
+
 // Lists the people for this screen, with the cursor on `keep` if they're among them.
 fn App.relist(edit self, keep: Person?) {
   var people: List<Person> = List.filled_by(@net().volunteers.size, person => person)
+  if @query is some(query) {
+    people.retain(person => text_search.contains(words.full_name(@volunteer(person)), query))
+  }
+
   people.sort_by(person => name_key(@volunteer(person).call))
   match @screen {
     :roster => people.sort_by(person => (not @is_cut_off(person), -@lost(person)))

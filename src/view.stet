@@ -44,11 +44,13 @@ pub fn show(edit state: App) {
     :opened(picked, person) => opened(edit state, picked, person)
   }
 
-  if ui.is_pressed(:char('b'), help: if state.power is :normal { "blackout" } else { "mains" }) {
-    state.toggle_blackout()
+  // During a search, letters are for typing.
+  if state.query is none {
+    other_power = if state.power is :normal { "blackout" } else { "mains" }
+    if ui.is_pressed(:char('b'), help: other_power) { state.toggle_blackout() }
+    if ui.is_pressed(:char('q'), help: "quit") { ui.quit() }
   }
 
-  if ui.is_pressed(:char('q'), help: "quit") { ui.quit() }
   ui.key_help()
 }
 
@@ -69,17 +71,10 @@ fn roster(edit state: App) {
     ui.text(if others == 0 { " {first}" } else { " {first} (and {others} more)" }, style: caution)
   }
 
-  ui.panel("Roster", height: :fill, () => {
-    state.move_to(
-      ui.table_list("roster", roster_columns, state.listed.size, state.cursor, (row, column) => {
-        roster_cell(state, state.listed[row], column)
-      })
-    )
-  })
-
+  is_chosen = people_table(edit state, "Roster", roster_columns, roster_cell)
   if state.current() is some(person) { equipment(state, person) }
-  move_by_letters(edit state)
-  if is_forward_pressed("pick") { state.pick() }
+  if is_forward_pressed("pick") or is_chosen { state.pick() }
+  list_keys(edit state)
 }
 
 fn roster_summary(state: App) -> Text {
@@ -118,20 +113,13 @@ fn equipment(state: App, person: Person) {
 
 fn contacts(edit state: App, picked: Person) {
   ui.label(" {contacts_summary(state, picked)}")
-  ui.panel("Contacts", height: :fill, () => {
-    if state.listed.is_empty() {
-      return ui.text("Nobody. Press o to list those out of reach, and see why.")
-    }
-
-    state.move_to(
-      ui.table_list("contacts", contact_columns, state.listed.size, state.cursor, (row, column) => {
-        contact_cell(state, picked, state.listed[row], column)
-      })
-    )
+  is_chosen = people_table(edit state, "Contacts", contact_columns, (shown, person, column) => {
+    contact_cell(shown, picked, person, column)
   })
 
-  move_by_letters(edit state)
-  if is_forward_pressed("open") { state.open() }
+  if is_forward_pressed("open") or is_chosen { state.open() }
+  list_keys(edit state)
+  if state.query is not none { return }
   if is_back_pressed() { state.go_back() }
   if ui.is_pressed(:char('p'), help: "pick") { state.pick() }
   if ui.is_pressed(:char('o'), help: "out of reach") { state.toggle_out_of_reach() }
@@ -205,8 +193,54 @@ fn is_forward_pressed(help: Str) -> Bool {
 
 fn is_back_pressed() -> Bool { ui.is_pressed(:escape, help: "back") or ui.is_pressed(:left) }
 
-// The list itself takes the arrows, Home, End and the page keys.
-fn move_by_letters(edit state: App) {
+// Draws the listed people, below the search box if it's open. Returns true at Enter in that box.
+fn people_table(
+  edit state: App,
+  heading: Str,
+  columns: [ui.TableColumn],
+  cell: fn(App, Person, Size),
+) -> Bool {
+  var is_chosen = false
+  ui.panel(heading, height: :fill, () => {
+    if state.query is some(query) {
+      var typed = copy query
+      ui.autofocus("find")
+      is_chosen =
+        ui.text_input("find", edit typed, placeholder: "Type part of a call sign or a name")
+      if typed != query { state.search(typed) }
+    }
+
+    if state.listed.is_empty() { return ui.text(why_empty(state)) }
+    row = ui.table_list(
+      heading,
+      columns,
+      state.listed.size,
+      state.cursor,
+      takes_focus: state.query is none,
+      cell: (at, column) => { cell(state, state.listed[at], column) },
+    )
+
+    state.move_to(row)
+  })
+
+  is_chosen
+}
+
+fn why_empty(state: App) -> Str {
+  if state.query is not none { return "Nobody here matches." }
+  if state.screen is :roster { return "Nobody. Add a row to radios.csv for each radio." }
+  if state.lists_out_of_reach { return "Nobody else is on the roster." }
+  "Nobody. Press o to list those out of reach, and see why."
+}
+
+// The table itself takes the arrows, Home, End and the page keys.
+fn list_keys(edit state: App) {
+  if state.query is not none {
+    if ui.is_pressed(:escape, help: "stop searching") { state.search(none) }
+    return
+  }
+
+  if ui.is_pressed(:char('/'), help: "find") { state.search("") }
   if ui.is_pressed(:char('j')) { state.move_to(state.cursor + 1) }
   if ui.is_pressed(:char('k')) and state.cursor > 0 { state.move_to(state.cursor - 1) }
 }

@@ -190,3 +190,33 @@ test "a page that's too long scrolls" {
   expect not lines_after(keys).has("KX1GUS → KX1ADA")
   expect lines_after("{keys}{each("j", down).repeat(20)}").has("KX1GUS → KX1ADA")
 }
+
+test "/ narrows the list by call or name, and its letters aren't commands" {
+  expect rows_after("/lindq") == ["KX1FAY Fay Lindqvist 6 4 1"]
+  expect rows_after("/kx1b") == ["KX1BEN Ben Ruiz 5 5 1"]
+  expect lines_after("/zz\r").has("Nobody here matches.")
+}
+
+test "Enter acts on the match, and Esc leaves the cursor on it" {
+  expect lines_after("/gus\r").has("Who can KX1GUS Gus Brandt raise?")
+  expect lines_after("/kx1{down}\r").has("Who can KX1BEN Ben Ruiz raise?")
+  expect lines_after("\r/eli\r").has("KX1ADA → KX1BEN → KX1ELI")
+  expect selected_after("\r/eli\x1b") == "KX1ELI" and rows_after("\r/eli\x1b") == rows_after("\r")
+  expect selected_after("/eli\x1b{down}") == "KX1FAY"
+}
+
+test "an empty roster says what to do" {
+  start = App.new(Loaded { network: network.Network {}, warnings: [] })
+  expect lines_after("jk\rb\r", start).has("Nobody. Add a row to radios.csv for each radio.")
+}
+
+test "no keys on any size of screen lose the cursor" (choices: List<u8>, columns: u8, rows: u8) {
+  var state = example_app(), session = ui.Session.new((columns % 100, rows % 30))
+  _ = render(edit session, edit state)
+  for choice in choices.first_items(40) {
+    events = session.active_events().filter(event => event != :key(:char('q'), :plain))
+    session.send_event(events[choice % events.size])
+    _ = render(edit session, edit state)
+    expect state.listed.is_empty() or state.current() is not none
+  }
+}
