@@ -205,8 +205,11 @@ fn people_table(
     if state.query is some(query) {
       var typed = copy query
       ui.autofocus("find")
-      is_chosen =
-        ui.text_input("find", edit typed, placeholder: "Type part of a call sign or a name")
+      ui.row(() => {
+        ui.label("Find: ", style: strong)
+        is_chosen = ui.text_input("find", edit typed, placeholder: "part of a call sign or a name")
+      })
+
       if typed != query { state.search(typed) }
     }
 

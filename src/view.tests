@@ -194,6 +194,7 @@ test "a page that's too long scrolls" {
 test "/ narrows the list by call or name, and its letters aren't commands" {
   expect rows_after("/lindq") == ["KX1FAY Fay Lindqvist 6 4 1"]
   expect rows_after("/kx1b") == ["KX1BEN Ben Ruiz 5 5 1"]
+  expect lines_after("/kx1b").has("Find: kx1b")
   expect lines_after("/zz\r").has("Nobody here matches.")
 }
 
