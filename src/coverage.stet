@@ -147,13 +147,6 @@ proof fn is_attempted(coverage: Coverage, power: Power, leg: Leg, attempts: [Leg
   claim any attempt in attempts {
     attempt.mode == leg.mode and gets_through(coverage.net, power, attempt)
   }
-
-  channel = channel_of(leg.paths().0)
-  prove is_proven(coverage.net.tests, leg.paths().0)
-  prove is_listed(coverage.channels, leg.paths().0)
-  attempt = tune(coverage.net, leg.sender, leg.receiver, channel)
-  prove attempts.has(attempt)
-  prove attempt.mode == leg.mode and gets_through(coverage.net, power, attempt)
 }
 
 // The settings for each channel that the sender has been tested on, whether or not they work.

@@ -30,14 +30,12 @@ pub fn shortest_chains(talks: [List<Bool>], start: Person) -> List<Chain> {
   chains[start] = [start]
   spec var length = 1
   while not frontier.is_empty() {
-    invariant chains.size == talks.size and chains[start].size == 1 and length >= 1
-    invariant every end, chain in chains { chain.is_empty() or is_chain(talks, start, end, chain) }
     invariant every chain in chains { chain.size <= length }
-    invariant every person in frontier { person < chains.size and chains[person].size == length }
     invariant every person, chain in chains {
       if chain.size == length { frontier.has(person) }
     }
 
+    // This is why the chains are shortest: nobody is passed over while a shorter chain could grow.
     invariant is_settled(talks, chains, length)
 
     frontier = extend_chains(talks, frontier, edit chains)
@@ -70,16 +68,9 @@ fn extend_chains(
 
   var reached = List<Person>()
   for person in 0..chains.size {
-    invariant chains.size == talks.size
     invariant every done in reached { done < person }
     invariant every done in 0..person {
       is_extended(talks, frontier, old chains, done, chains[done], reached.has(done))
-    }
-
-    invariant every other in 0..talks.size {
-      if other >= person or not (old chains)[other].is_empty() {
-        chains[other] == (old chains)[other]
-      }
     }
 
     if not chains[person].is_empty() { continue }
@@ -91,6 +82,8 @@ fn extend_chains(
   reached
 }
 
+// What one round does to one person: they gain a relay's chain, or have one already, or have no
+// relay.
 spec fn is_extended(
   talks: [List<Bool>],
   frontier: [Person],
@@ -121,6 +114,7 @@ spec fn is_settled(talks: [List<Bool>], chains: [Chain], length: Int) -> Bool {
   }
 }
 
+// Once everyone is settled, each step of any other chain leads to someone whose own is no longer.
 proof fn none_is_shorter(
   talks: [List<Bool>],
   chains: [Chain],

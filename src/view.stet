@@ -31,7 +31,7 @@ const contact_columns = [
   ui.TableColumn { title: "Through" },
 ]
 
-// This runs again after every key, so it changes the state only inside a handler.
+// This runs again after every key, so it changes the state only in answer to an event.
 pub fn show(edit state: App) {
   ui.row(() => {
     ui.label(" {title(state)}", style: strong, width: :fill)
@@ -220,7 +220,7 @@ fn people_table(
       state.listed.size,
       state.cursor,
       takes_focus: state.query is none,
-      cell: (at, column) => { cell(state, state.listed[at], column) },
+      cell: (at, column) => cell(state, state.listed[at], column),
     )
 
     state.move_to(row)
