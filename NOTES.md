@@ -12,3 +12,16 @@
 4. Every step of a relay chain is a contact, and no chain could use fewer people.
 5. In a blackout, nothing that I'm shown depends on a radio or a repeater without a battery, and everyone I'd lose is shown as cut off.
 6. A row that can't be understood is reported with its file and line, and is never skipped or guessed at.
+
+## Other rules that a user would notice
+- A contact uses one radio at each end, and one mode. Its two directions may be on different frequencies or repeaters. Someone who relays may use a different radio for each step.
+- A passed test doesn't override the equipment list. If the radio can't send the tone or cover the frequency, there's no contact.
+- A repeater doesn't pass the sender's tone on. A radio that needs a tone hears a repeater only if the repeater sends that tone.
+- A repeater isn't a person, so a contact through one is direct.
+- Of several ways to talk, the first is on one channel for both directions, then survives a blackout, then needs no repeater. Ways that use two channels are shown only if there's no other.
+- Of equally short chains, the one whose last relay is earliest in radios.csv is shown.
+- A test that's dated after tomorrow counts as undated, and the roster warns of it.
+- Call signs and the names of radios and repeaters match in any case. A repeater can't share its name with a call sign, and a call sign can't have two names.
+- Mistakes in tests.csv are reported once the other two files have none.
+- Lists are in order of call sign, but those who are cut off come first. After them the roster goes by how many people each loses, and a volunteer's list by the fewest relays.
+- It exits with 0 after `q`, 130 after Ctrl-C, 1 for a bad file or no terminal, and 2 for a bad command line.
