@@ -58,7 +58,7 @@ Give it a folder of three CSV files in UTF-8, like those in example/. Every colu
 ## What's proved
 For any network that has been loaded:
 - A contact's settings work both ways. Each radio covers its frequencies and mode, every tone that a repeater or a receiver needs is sent, and each path has a passed test in its own direction that's later than any failure.
-- If any settings would work both ways between one radio at each end, the two people are found to be in contact.
+- If any settings would work both ways, in one mode and with one radio at each end, the two people are found to be in contact.
 - Every step of a relay chain is a contact, and no chain has fewer people. Someone is out of reach only if there's no chain at all.
 - In a blackout, those settings use only radios and repeaters that have batteries. The people that a picked volunteer loses are exactly those with a chain on mains power and none on batteries.
 
