@@ -5,14 +5,16 @@ import ./network { Network }
 
 pub const today = Date { year: 2027, month: 1, day: 9 }
 
-pub fn network_from(radios: Str, repeaters: Str, tests: Str) -> Network {
-  files = load.Files {
+pub fn files_from(radios: Str, repeaters: Str, tests: Str) -> load.Files {
+  load.Files {
     radios: "call,name,radio,transmits,receives,modes,sends tones,needs tone,battery\n{radios}",
     repeaters: "repeater,input,output,needs tone,sends tone,battery\n{repeaters}",
     tests: "date,from,from radio,to,to radio,frequency,mode,heard\n{tests}",
   }
+}
 
-  loaded = load.read(files, today) catch e { panic("{e.all}") }
+pub fn network_from(radios: Str, repeaters: Str, tests: Str) -> Network {
+  loaded = load.read(files_from(radios, repeaters, tests), today) catch e { panic("{e.all}") }
   loaded.network
 }
 

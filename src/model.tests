@@ -1,146 +1,114 @@
 // Compares the program, from the files' text on, with a plain model of the rules on small random
 // networks. The model works on the cells as they're written, and calls none of the program.
-import random
-import ./coverage { Power }
-import ./fixtures
-import ./load { Loaded }
 import ./app { App }
+import ./coverage { Power }
+import ./world { Hill, Rig, World, frequencies, modes, people, random_world }
 
-const people = 5
-const far = 99
+pub const far = 99
 
-data Rig {
-  owner: Int,
-  name: Text,
-  sends: Text,
-  hears: Text,
-  tones: Text,
-  needs: Text,
-  battery: Text,
+// One way for one radio to be heard by another.
+pub data Hop { from: Rig, to: Rig, hill: Hill?, transmit: Text, receive: Text, mode: Text }
+
+pub data Way { out: Hop, back: Hop }
+
+pub fn Hop.tone(self) -> Text { @hill?.needs else @to.needs }
+
+fn or_else(cell: Str, meaning_of_blank: Str) -> Text {
+  if cell.is_empty() { meaning_of_blank } else { cell }
 }
 
-data Hill { name: Text, input: Text, output: Text, needs: Text, sends: Text, battery: Text }
+fn mhz(text: Str) -> F64 {
+  text.to_float() else panic("a world's frequencies are numbers")
+}
 
-// `from` and `to` each hold two cells, a name and a radio.
-data Trial { day: Text, from: Text, to: Text, frequency: Text, heard: Text }
-data World { rigs: List<Rig> = [], hills: List<Hill> = [], trials: List<Trial> = [] }
+fn is_within(frequency: Str, bands: Str) -> Bool {
+  bands.words().any(band => {
+    (low, high) = band.cut('-')
+    mhz(low) <= mhz(frequency) <= mhz(high else low)
+  })
+}
 
-fn Rig.cells(self) -> Text { "P{@owner},{@name}" }
+fn can_send(rig: Rig, tone: Str) -> Bool {
+  kind = if tone.starts_with("D") { "DCS" } else if tone.contains(".") { "CTCSS" } else { tone }
+  tone.is_empty() or rig.tones.words().any(fitted => fitted == tone or fitted == kind)
+}
 
-fn one_of(edit rng: random.Rng, choices: [Str]) -> Text { choices[rng.below(choices.size)] }
+fn known_day(day: Str) -> Text {
+  if day > "2027-01-10" { "" } else { day }
+}
 
-fn random_world(seed: u64) -> World {
-  var rng = random.new(seed), world = World {}
-  for owner in 0..people {
-    for number in 0..=rng.below(2) {
-      world.rigs.push(Rig {
-        owner,
-        name: "Rig {number}",
-        sends: one_of(edit rng, ["146 147", "146 147", "146", "147"]),
-        hears: one_of(edit rng, ["146 147", "146 147", "146", "147"]),
-        tones: one_of(edit rng, ["100.0 D023", "100.0 D023", "100.0", ""]),
-        needs: one_of(edit rng, ["", "", "", "100.0", "D023"]),
-        battery: one_of(edit rng, ["yes", "yes", "no"]),
+fn passed(world: World, from: Str, to: Str, frequency: Str, mode: Str) -> Bool {
+  trials = world.trials.filter(trial => {
+    trial.from == from
+      and trial.to == to
+      and trial.frequency == frequency
+      and or_else(trial.mode, "FM") == mode
+  })
+
+  trials.any(
+    pass => pass.heard == "yes" and trials.all(other => {
+      other.heard == "yes" or "" < known_day(other.day) < known_day(pass.day)
+    })
+  )
+}
+
+fn works(world: World, power: Power, hop: Hop) -> Bool {
+  (a, b) = (hop.from, hop.to)
+  if power is :blackout and (a.battery == "no" or b.battery == "no") { return false }
+  if not [a.modes, b.modes].all(cell => or_else(cell, "FM").contains(hop.mode)) { return false }
+  if not is_within(hop.transmit, a.sends) or not can_send(a, hop.tone()) { return false }
+  if not is_within(hop.receive, or_else(b.hears, b.sends)) { return false }
+  hill = hop.hill else return passed(world, a.cells(), b.cells(), hop.transmit, hop.mode)
+  (power is :normal or hill.battery == "yes")
+    and (b.needs == "" or b.needs == hill.sends)
+    and passed(world, a.cells(), hill.cells(), hill.input, "FM")
+    and passed(world, hill.cells(), b.cells(), hill.output, "FM")
+}
+
+// Tries every channel that there is, from each of one person's radios to each of another's.
+pub fn hops(world: World, power: Power, sender: Int, receiver: Int) -> List<Hop> {
+  var all = List<Hop>()
+  for from in world.rigs.filter(rig => rig.owner == sender) {
+    for to in world.rigs.filter(rig => rig.owner == receiver and rig.owner != sender) {
+      for mode in modes {
+        all += frequencies.map(each => Hop {
+          from,
+          to,
+          hill: none,
+          transmit: each,
+          receive: each,
+          mode,
+        })
+      }
+
+      all += world.hills.map(hill => Hop {
+        from,
+        to,
+        hill,
+        transmit: hill.input,
+        receive: hill.output,
+        mode: "FM",
       })
     }
   }
 
-  for (input, output) in [("146", "147"), ("147", "146")] {
-    world.hills.push(Hill {
-      name: "Hill {input}",
-      input,
-      output,
-      needs: one_of(edit rng, ["", "100.0", "D023"]),
-      sends: one_of(edit rng, ["", "100.0", "D023"]),
-      battery: one_of(edit rng, ["yes", "no"]),
-    })
-  }
-
-  for rig in copy world.rigs {
-    var paths = List<(Text, Text, Text)>()
-    for other in world.rigs {
-      if other.owner != rig.owner {
-        paths.push((rig.cells(), other.cells(), one_of(edit rng, ["146", "147"])))
-      }
-    }
-
-    for hill in world.hills {
-      paths += [
-        (rig.cells(), "{hill.name},", hill.input),
-        ("{hill.name},", rig.cells(), hill.output),
-      ]
-    }
-
-    for (from, to, frequency) in paths {
-      for _ in 0..rng.below(3) {
-        day = one_of(edit rng, ["", "2026-01-01", "2026-01-02"])
-        world.trials.push(Trial {
-          day,
-          from,
-          to,
-          frequency,
-          heard: one_of(edit rng, ["yes", "yes", "yes", "no"]),
-        })
-      }
-    }
-  }
-
-  rng.shuffle(edit world.trials)
-  world
+  all.filter(hop => works(world, power, hop))
 }
 
-fn World.loaded(self) -> Loaded {
-  radios = @rigs.map(
-    rig => "P{rig.owner},,{rig.name},{rig.sends},{rig.hears},,{rig.tones},{rig.needs},{rig.battery}"
-  )
-  hills = @hills.map(
-    hill => "{hill.name},{hill.input},{hill.output},{hill.needs},{hill.sends},{hill.battery}"
-  )
-  trials =
-    @trials.map(trial => "{trial.day},{trial.from},{trial.to},{trial.frequency},,{trial.heard}")
-  Loaded {
-    network: fixtures.network_from(radios.join("\n"), hills.join("\n"), trials.join("\n")),
-    warnings: [],
-  }
-}
-
-fn World.passed(self, from: Str, to: Str, frequency: Str) -> Bool {
-  trials =
-    @trials.filter(trial => trial.from == from and trial.to == to and trial.frequency == frequency)
-  trials.any(
-    pass => pass.heard == "yes" and trials.all(other => {
-      other.heard == "yes" or (other.day != "" and other.day < pass.day)
-    })
-  )
-}
-
-fn World.is_heard(self, a: Rig, b: Rig, power: Power) -> Bool {
-  if power is :blackout and (a.battery == "no" or b.battery == "no") { return false }
-  simplex = a.sends.words().any(frequency => {
-    b.hears.contains(frequency)
-      and a.tones.contains(b.needs)
-      and @passed(a.cells(), b.cells(), frequency)
-  })
-
-  simplex or @hills.any(hill => {
-    (power is :normal or hill.battery == "yes")
-      and a.sends.contains(hill.input)
-      and a.tones.contains(hill.needs)
-      and b.hears.contains(hill.output)
-      and (b.needs == "" or b.needs == hill.sends)
-      and @passed(a.cells(), "{hill.name},", hill.input)
-      and @passed("{hill.name},", b.cells(), hill.output)
+pub fn ways(world: World, power: Power, a: Int, b: Int) -> List<Way> {
+  backs = hops(world, power, b, a)
+  hops(world, power, a, b).flat_map(out => {
+    backs
+      .filter(back => back.from == out.to and back.to == out.from and back.mode == out.mode)
+      .map(back => Way { out, back })
   })
 }
 
 // The fewest steps between each two people, by Floyd and Warshall's method.
-fn World.steps(self, power: Power) -> List<List<Int>> {
-  var steps = List.filled(people, List.filled(people, far))
-  for a in @rigs {
-    for b in @rigs {
-      if @is_heard(a, b, power) and @is_heard(b, a, power) { steps[a.owner][b.owner] = 1 }
-    }
-  }
+pub fn fewest_steps(world: World, power: Power) -> List<List<Int>> {
+  var steps = List.filled_by(people, a => {
+    List.filled_by(people, b => if ways(world, power, a, b).is_empty() { far } else { 1 })
+  })
 
   for via in 0..people {
     steps[via][via] = 0
@@ -156,7 +124,7 @@ fn World.steps(self, power: Power) -> List<List<Int>> {
 
 fn check_world(seed: u64, power: Power) {
   world = random_world(seed)
-  (steps, usual) = (world.steps(power), world.steps(:normal))
+  (steps, usual) = (fewest_steps(world, power), fewest_steps(world, :normal))
   var state = App.new(world.loaded())
   if power is :blackout { state.toggle_blackout() }
   for a in 0..people {
@@ -195,6 +163,21 @@ test "the program agrees with the model" {
 
 test "those worlds have long chains, and blackouts that cut people off" {
   worlds = List.filled_by(200, seed => random_world(u64(seed)))
-  expect worlds.count(world => world.steps(:normal)[0].has(3)) >= 10
-  expect worlds.count(world => world.steps(:normal)[0][1] < world.steps(:blackout)[0][1]) >= 10
+  expect worlds.count(world => fewest_steps(world, :normal)[0].has(3)) >= 10
+  expect worlds.count(
+    world => fewest_steps(world, :normal)[0][1] < fewest_steps(world, :blackout)[0][1]
+  ) >= 10
+}
+
+test "their contacts use every mode, every kind of tone, repeaters and split channels" {
+  var all = List<Way>()
+  for seed in 0..200 {
+    world = random_world(u64(seed))
+    for other in 1..people { all += ways(world, :normal, 0, other) }
+  }
+
+  for mode in modes { expect all.count(way => way.out.mode == mode) >= 10 }
+  for tone in ["100.0", "D023", "1750"] { expect all.count(way => way.out.tone() == tone) >= 10 }
+  expect all.count(way => way.out.hill is not none and way.out.hill == way.back.hill) >= 10
+  expect all.count(way => way.out.transmit != way.back.transmit) >= 10
 }
