@@ -2,7 +2,7 @@
 import extra/term_ui as ui
 import ./app { App }
 import ./coverage { Power }
-import ./model { Hop, Way, far, fewest_steps, ways }
+import ./model { Hop, Way, far, fewest_steps, hops, ways }
 import ./view
 import ./world { World, people, random_world }
 
@@ -133,33 +133,166 @@ fn Expected.check_relayed(self, a: Int, b: Int, page: [Text]) {
   }
 }
 
-// Opens everyone's page for everyone else.
-fn check_pages(expected: Expected) {
-  var browser = expected.browser()
-  for a in 0..people {
-    _ = browser.press("/{expected.call(a)}\r")
-    for b in everyone().filter(each => 0 < expected.steps[a][each] < far) {
-      screen = browser.press("/{expected.call(b)}\r")
-      expect screen[0].starts_with("{expected.call(a)} to {expected.call(b)}")
+// What a blackout switches off in the ways to talk that come closest to surviving it.
+fn Expected.dead_equipment(self, a: Int, b: Int) -> List<Text> {
+  all = ways(@world, :normal, a, b).map(on_mains)
+  all
+    .filter(names => all.all(other => names.size <= other.size))
+    .map(names => "no battery: {names.join(", ")}")
+}
 
-      // The last line has the keys.
-      page = screen[1..screen.find("Why there's no direct contact") else screen.size - 1]
-      if expected.steps[a][b] == 1 {
-        expected.check_direct(a, b, page)
-      } else {
-        expected.check_relayed(a, b, page)
-      }
+fn Expected.check_cut_off(self, a: Int, b: Int, page: [Text]) {
+  chain = chain_between(@usual, a, b)
+  expect page[0].starts_with("Cut off") and page[1] == "With mains power: {@calls(chain)}"
 
-      _ = browser.press("\x1b")
+  var at = 2
+  for step in 1..chain.size {
+    (near, next) = (chain[step - 1], chain[step])
+    if @steps[near][next] == 1 {
+      expect page[at] == "✓ {@calls([near, next])} still works"
+      at += 1
+    } else {
+      expect page[at] == "✗ {@calls([near, next])} fails"
+      expect @dead_equipment(near, next).has(page[at + 1])
+      at += 2
     }
+  }
 
-    _ = browser.press("\x1b")
+  expect page.size == at
+}
+
+// Each direction has a tick for just the channels that work.
+fn Expected.check_reasons(self, a: Int, b: Int, lines: [Text]) {
+  expect lines[0] == @calls([a, b])
+  turn = lines.find(@calls([b, a])) else panic("both directions are explained")
+  for (from, to, section) in [(a, b, lines[..turn]), (b, a, lines[turn..])] {
+    working = hops(@world, @power, from, to)
+      .map(hop => "✓ {hop.from.name} to {hop.to.name}, {channel(hop)}")
+    expect section.filter(line => line.starts_with("✓")).sorted() == working.sorted()
   }
 }
 
-test "each contact opens into the settings that the model finds" {
-  set_time_limit(120s)
+fn Expected.check_page(self, a: Int, b: Int, screen: [Text]) {
+  expect screen[0].starts_with("{@call(a)} to {@call(b)}")
+
+  body = screen[1..screen.size - 1]  // The last line has the keys.
+  if @steps[a][b] == 1 { return @check_direct(a, b, body) }
+
+  why = body.find("Why there's no direct contact") else panic("it says why")
+  @check_reasons(a, b, body[why + 1..])
+  if @steps[a][b] < far {
+    @check_relayed(a, b, body[..why])
+  } else if @usual[a][b] < far {
+    @check_cut_off(a, b, body[..why])
+  } else {
+    expect why == 0
+  }
+}
+
+fn Expected.direct(self, person: Int) -> Int { @steps[person].count(n => n == 1) }
+
+fn Expected.relayed(self, person: Int) -> Int { @steps[person].count(n => 1 < n < far) }
+
+fn Expected.is_lost(self, a: Int, b: Int) -> Bool { @usual[a][b] < far and @steps[a][b] == far }
+
+fn Expected.lost(self, a: Int) -> Int { everyone().count(b => @is_lost(a, b)) }
+
+fn Expected.is_alone(self, person: Int) -> Bool { @direct(person) == 0 }
+
+fn Expected.is_cut_off(self, person: Int) -> Bool { @is_alone(person) and @usual[person].has(1) }
+
+// The largest comes first, and then the one whose first member is earliest in radios.csv.
+fn Expected.groups(self) -> List<List<Int>> {
+  var groups = List<List<Int>>()
+  for a in everyone().filter(each => not @is_alone(each)) {
+    _ = groups.push_unique(everyone().filter(b => @steps[a][b] < far))
+  }
+
+  groups.sorted_by(members => -members.size)
+}
+
+fn Expected.roster_row(self, person: Int) -> Text {
+  counts = "{@call(person)} {@direct(person)} {@relayed(person)}"
+  if @is_cut_off(person) { return "{counts} - CUT OFF" }
+  group = @groups().find_where(members => members.has(person)) else return "{counts} - no contacts"
+  if @lost(person) > 0 {
+    "{counts} {group + 1} loses {@lost(person)}"
+  } else {
+    "{counts} {group + 1}"
+  }
+}
+
+fn table_rows(screen: [Text]) -> List<Text> { screen.filter(line => line.starts_with("P")) }
+
+fn Expected.check_roster(self, screen: [Text]) {
+  order = everyone().sorted_by(person => (not @is_cut_off(person), -@lost(person), @call(person)))
+  expect table_rows(screen) == order.map(person => @roster_row(person))
+
+  cut_off = everyone().count(person => @is_cut_off(person))
+  never_heard = everyone().count(person => not @usual[person].has(1))
+  expect screen[1]
+    == "{people} volunteers, {@groups().size.with_noun("group", "groups")}, " + match @power {
+      :normal => "{never_heard} with no contacts"
+      :blackout => "{cut_off} cut off, {never_heard} with no contacts anyway"
+    }
+}
+
+// The Contact and Through columns. There are several answers if two ways to talk tie.
+fn Expected.contact_cells(self, a: Int, b: Int) -> List<Text> {
+  if @usual[a][b] == far { return ["out of reach open to see why"] }
+  if @is_lost(a, b) {
+    chain = chain_between(@usual, a, b)
+    step = everyone().find_where(at => @steps[chain[at]][chain[at + 1]] > 1)
+      else panic("a step is broken")
+    return @dead_equipment(chain[step], chain[step + 1]).map(names => "CUT OFF {names}")
+  }
+
+  relays = @steps[a][b] - 1
+  if relays == 0 {
+    return most_convenient(ways(@world, @power, a, b)).map(way => "direct {route(way)}")
+  }
+
+  ["{relays.with_noun("relay", "relays")} {@calls(chain_between(@steps, a, b)[1..=relays])}"]
+}
+
+// Checks a list that includes those who are out of reach.
+fn Expected.check_contacts(self, a: Int, screen: [Text]) {
+  others =
+    everyone().filter(b => b != a).sorted_by(b => (not @is_lost(a, b), @steps[a][b], @call(b)))
+  rows = table_rows(screen)
+  expect rows.size == others.size
+  for at, b in others {
+    expect @contact_cells(a, b).map(cells => "{@call(b)} {cells}").has(rows[at])
+  }
+
+  cut_off = if @power is :blackout { " {@lost(a)} cut off," } else { "" }
+  rest = "{cut_off} {@usual[a].count(n => n == far)} out of reach"
+  expect screen[1] == "{@direct(a)} direct, {@relayed(a)} through relays,{rest}"
+}
+
+// Visits the roster, everyone's list, and every page of each.
+fn check_screens(seed: u64, power: Power) {
+  expected = Expected(seed, power)
+  var browser = expected.browser()
+  expected.check_roster(browser.press(""))
+  for a in 0..people {
+    in_reach = table_rows(browser.press("/{expected.call(a)}\r"))
+    whole_list = browser.press("o")
+    expected.check_contacts(a, whole_list)
+    expect in_reach == table_rows(whole_list).filter(row => not row.contains("out of reach"))
+
+    for b in everyone().filter(each => each != a) {
+      expected.check_page(a, b, browser.press("/{expected.call(b)}\r"))
+      _ = browser.press("\x1b")
+    }
+
+    _ = browser.press("o\x1b")
+  }
+}
+
+test "every screen shows what the model finds" {
+  set_time_limit(240s)
   for seed in 0..200 {
-    for power in Power.all { check_pages(Expected(u64(seed), power)) }
+    for power in Power.all { check_screens(u64(seed), power) }
   }
 }
