@@ -6,14 +6,14 @@ import ./network { Network, Person, RadioId, Station }
 // frequencies, or go through different repeaters.
 pub data Link { out: Leg, back: Leg }
 
-pub spec fn is_contact(net: Network, power: Power, near: Person, far: Person, link: Link) -> Bool {
+pub spec fn is_contact(net: Network, power: Power, near: Int, far: Int, link: Link) -> Bool {
   near != far
     and owns(net, near, link.out.sender)
     and owns(net, far, link.out.receiver)
     and is_two_way(net, power, link)
 }
 
-spec fn owns(net: Network, person: Person, radio: RadioId) -> Bool {
+spec fn owns(net: Network, person: Int, radio: RadioId) -> Bool {
   net.volunteers.get(person) is some(volunteer) and volunteer.radios.has(radio)
 }
 
@@ -25,7 +25,7 @@ spec fn is_two_way(net: Network, power: Power, link: Link) -> Bool {
     and gets_through(net, power, link.back)
 }
 
-pub spec fn can_talk(net: Network, power: Power, near: Person, far: Person) -> Bool {
+pub spec fn can_talk(net: Network, power: Power, near: Int, far: Int) -> Bool {
   any link: Link { is_contact(net, power, near, far, link) }
 }
 
@@ -103,5 +103,26 @@ pub proof fn each_end_has_been_heard(air: Coverage, power: Power, near: Person, 
       (any pass in air.net.tests { pass.was_heard and pass.path.from == :radio(radio) })
         and (any pass in air.net.tests { pass.was_heard and pass.path.to == :radio(radio) })
     }
+  }
+}
+
+// If I can talk to you, you can talk to me, on the same settings.
+pub proof fn contact_is_mutual(net: Network, power: Power, near: Int, far: Int) {
+  require can_talk(net, power, near, far)
+  claim can_talk(net, power, far, near)
+
+  prove every link: Link {
+    if is_contact(net, power, near, far, link) {
+      is_contact(net, power, far, near, Link { out: link.back, back: link.out })
+    }
+  }
+}
+
+pub proof fn blackout_adds_no_contact(net: Network, near: Int, far: Int) {
+  require can_talk(net, :blackout, near, far)
+  claim can_talk(net, :normal, near, far)
+
+  prove every link: Link {
+    if is_contact(net, :blackout, near, far, link) { is_contact(net, :normal, near, far, link) }
   }
 }

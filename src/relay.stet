@@ -5,6 +5,9 @@ import ./network { Person }
 // A chain lists everyone who handles a message, including both ends.
 pub type Chain = List<Person>
 
+// Any list of people at all. Unlike a Chain it has no limit on its size, so two can be joined.
+pub spec data Route { people: List<Person> }
+
 pub spec fn is_chain(talks: [List<Bool>], start: Person, end: Person, chain: [Person]) -> Bool {
   chain.size > 0
     and chain[0] == start
@@ -22,8 +25,8 @@ pub fn shortest_chains(talks: [List<Bool>], start: Person) -> List<Chain> {
 
   claim result.size == talks.size
   claim every end, chain in result { chain.is_empty() or is_chain(talks, start, end, chain) }
-  claim every end in 0..talks.size, other: Chain {
-    if is_chain(talks, start, end, other) { 0 < result[end].size <= other.size }
+  claim every end in 0..talks.size, other: Route {
+    if is_chain(talks, start, end, other.people) { 0 < result[end].size <= other.people.size }
   }
 
   var chains = List.filled(talks.size, Chain()), frontier: List<Person> = [start]
@@ -42,10 +45,10 @@ pub fn shortest_chains(talks: [List<Bool>], start: Person) -> List<Chain> {
     spec length += 1
   }
 
-  prove every end in 0..talks.size, other: Chain {
-    if is_chain(talks, start, end, other) { 0 < chains[end].size <= other.size }
+  prove every end in 0..talks.size, other: Route {
+    if is_chain(talks, start, end, other.people) { 0 < chains[end].size <= other.people.size }
   } by {
-    none_is_shorter(talks, chains, length, start, end, other)
+    none_is_shorter(talks, chains, length, start, end, other.people)
   }
 
   chains

@@ -2,7 +2,8 @@
 import ./contact { can_talk }
 import ./coverage { Coverage, Power }
 import ./network { Network, Person }
-import ./relay { Chain, shortest_chains }
+import ./reach { can_raise, can_relay, chain_raises }
+import ./relay { Chain, Route, is_chain, shortest_chains }
 
 pub type Survey { pub readonly air: Coverage, normal: List<List<Bool>>, blackout: List<List<Bool>> }
   claim is_table_of(@air.net, :normal, @normal) and is_table_of(@air.net, :blackout, @blackout)
@@ -19,35 +20,19 @@ spec fn is_table_of(net: Network, power: Power, talks: [List<Bool>]) -> Bool {
 }
 
 spec fn is_row_of(net: Network, power: Power, near: Int, row: [Bool]) -> Bool {
-  row.size == net.volunteers.size and Person.of(near) is some(person) and every far, talks in row {
-    Person.of(far) is some(other) and talks == can_talk(net, power, person, other)
-  }
+  row.size == net.volunteers.size
+    and every far, talks in row { talks == can_talk(net, power, near, far) }
 }
 
-spec fn can_relay(net: Network, power: Power, start: Person, end: Person, chain: [Person]) -> Bool {
-  chain.size > 0
-    and chain[0] == start
-    and chain[chain.size - 1] == end
-    and every at in 1..chain.size { can_talk(net, power, chain[at - 1], chain[at]) }
-}
-
-spec fn is_right(
-  net: Network,
-  power: Power,
-  start: Person,
-  end: Person,
-  standing: Standing,
-) -> Bool {
+pub spec fn is_right(net: Network, power: Power, start: Int, end: Int, standing: Standing) -> Bool {
   match standing {
-    :reached(chain) => can_relay(net, power, start, end, chain) and every other: Chain {
-      if can_relay(net, power, start, end, other) { chain.size <= other.size }
+    :reached(chain) => can_relay(net, power, start, end, chain) and every other: Route {
+      if can_relay(net, power, start, end, other.people) { chain.size <= other.people.size }
     }
-    :cut_off(usual) => can_relay(net, :normal, start, end, usual)
-      and every other: Chain { not can_relay(net, power, start, end, other) }
-    :out_of_reach => every other: Chain {
-      not can_relay(net, power, start, end, other)
-        and not can_relay(net, :normal, start, end, other)
-    }
+    :cut_off(usual) =>
+      can_relay(net, :normal, start, end, usual) and not can_raise(net, power, start, end)
+    :out_of_reach =>
+      not can_raise(net, power, start, end) and not can_raise(net, :normal, start, end)
   }
 }
 
@@ -88,15 +73,36 @@ pub fn Survey.standings(self, power: Power, start: Person) -> List<Standing> {
   })
 }
 
-fn Survey.chains(self, power: Power, start: Person) -> List<Chain> {
+// Returns a shortest chain from `start` to each person, which is empty if there's none.
+pub fn Survey.chains(self, power: Power, start: Person) -> List<Chain> {
   claim result.size == @air.net.volunteers.size
+  claim every end in 0..result.size {
+    result[end].is_empty() == not can_raise(@air.net, power, start, end)
+  }
+
   claim every end in 0..result.size {
     result[end].is_empty() or can_relay(@air.net, power, start, end, result[end])
   }
 
-  claim every end in 0..result.size, other: Chain {
-    if can_relay(@air.net, power, start, end, other) { 0 < result[end].size <= other.size }
+  claim every end in 0..result.size, other: Route {
+    if can_relay(@air.net, power, start, end, other.people) {
+      0 < result[end].size <= other.people.size
+    }
   }
 
-  shortest_chains(@talks(power), start)
+  talks = @talks(power)
+  chains = shortest_chains(talks, start)
+  prove every end in 0..chains.size, other: Route {
+    if can_relay(@air.net, power, start, end, other.people) {
+      is_chain(talks, start, end, other.people)
+    }
+  }
+
+  prove every end in 0..chains.size {
+    if not chains[end].is_empty() { can_raise(@air.net, power, start, end) }
+  } by {
+    chain_raises(@air.net, power, start, end, chains[end])
+  }
+
+  chains
 }
