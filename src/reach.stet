@@ -25,6 +25,12 @@ pub proof fn chain_raises(net: Network, power: Power, start: Int, end: Int, chai
   prove can_relay(net, power, start, end, route.people)
 }
 
+pub proof fn raises_self(net: Network, power: Power, person: Person) {
+  claim can_raise(net, power, person, person)
+
+  chain_raises(net, power, person, person, [person])
+}
+
 // A message can always be answered.
 pub proof fn raising_is_mutual(net: Network, power: Power, start: Int, end: Int) {
   require can_raise(net, power, start, end)

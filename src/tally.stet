@@ -1,7 +1,10 @@
 // Counts each volunteer's contacts, and finds the groups that the network falls into.
+part proofs/tally
+
+import ./contact { can_talk }
 import ./coverage { Power }
-import ./network { Person }
-import ./relay { shortest_chains }
+import ./network { Network, Person }
+import ./reach { can_raise }
 import ./survey { Survey }
 
 // A group is everyone who can pass a message to each other. They're numbered from 1, the largest
@@ -10,28 +13,129 @@ pub data Tally { direct: Int = 0, relayed: Int = 0, group: Int? = none }
 
 pub fn Tally.reached(self) -> Int { @direct + @relayed }
 
+pub spec fn are_tallies_of(net: Network, power: Power, counted: [Tally]) -> Bool {
+  counted.size == net.volunteers.size
+    and (every person, tally in counted { is_tally_of(net, power, person, tally) })
+    and every a in 0..counted.size, b in 0..counted.size {
+      if a != b {
+        can_raise(net, power, a, b)
+          == (counted[a].group is not none and counted[a].group == counted[b].group)
+      }
+    }
+}
+
+pub spec fn is_tally_of(net: Network, power: Power, person: Int, tally: Tally) -> Bool {
+  tally.direct == direct_count(net, power, person)
+    and tally.direct + tally.relayed == reach_count(net, power, person)
+    and (tally.group is none) == (reach_count(net, power, person) == 0)
+}
+
+pub spec fn direct_count(net: Network, power: Power, person: Int) -> Int {
+  range_list(0, net.volunteers.size).count(other => can_talk(net, power, person, other))
+}
+
+// How many others someone can raise, directly or not.
+pub spec fn reach_count(net: Network, power: Power, person: Int) -> Int {
+  range_list(0, net.volunteers.size)
+    .count(other => other != person and can_raise(net, power, person, other))
+}
+
 // Returns each volunteer's tally, by their place in the roster.
 pub fn tallies(all: Survey, power: Power) -> List<Tally> {
-  talks = all.talks(power)
-  var counted = List.filled(talks.size, Tally {})
-  for at, members in groups(talks) {
-    for person in members {
-      direct = talks[person].count(can_talk => can_talk)
-      counted[person] = Tally { direct, relayed: members.size - 1 - direct, group: at + 1 }
+  claim are_tallies_of(all.air.net, power, result)
+
+  spec net = all.air.net
+  found = groups(all, power)
+  counted =
+    List.filled_by(all.air.net.volunteers.size, person => tally_of(all, power, found, person))
+  prove every a in 0..counted.size, b in 0..counted.size {
+    if a != b {
+      can_raise(net, power, a, b)
+        == (counted[a].group is not none and counted[a].group == counted[b].group)
     }
+  } by {
+    prove is_numbered(found, a, counted[a].group) and is_numbered(found, b, counted[b].group)
+    same_number(net, power, found, a, b, counted[a].group, counted[b].group)
   }
 
   counted
 }
 
-fn groups(talks: [List<Bool>]) -> List<List<Person>> {
-  var found = List<List<Person>>(), is_placed = List.filled(talks.size, false)
-  for first in 0..talks.size {
+fn tally_of(all: Survey, power: Power, found: [List<Person>], person: Person) -> Tally {
+  proved require are_groups_of(all.air.net, power, found), person < all.air.net.volunteers.size
+
+  claim is_tally_of(all.air.net, power, person, result)
+  claim is_numbered(found, person, result.group)
+
+  proof direct_within_reach(all.air.net, power, person)
+  at = found.find_where(members => members.has(person)) else return Tally {}
+  direct = count_direct(all, power, person)
+  Tally { direct, relayed: found[at].size - 1 - direct, group: at + 1 }
+}
+
+fn count_direct(all: Survey, power: Power, person: Person) -> Int {
+  claim result == direct_count(all.air.net, power, person)
+
+  row = all.talks(power)[person]
+  prove row == range_list(0, row.size).map(other => can_talk(all.air.net, power, person, other))
+  row.count(is_contact => is_contact)
+}
+
+fn groups(all: Survey, power: Power) -> List<List<Person>> {
+  claim are_groups_of(all.air.net, power, result)
+
+  size = all.air.net.volunteers.size
+  var found = List<List<Person>>(), is_placed = List.filled(size, false)
+  for first in 0..size {
+    invariant is_placed.size == size
+    invariant every person in 0..first { is_placed[person] }
+    invariant every members in found { members.size > 1 and is_group(all.air.net, power, members) }
+    invariant every person in 0..size {
+      if is_placed[person] {
+        reach_count(all.air.net, power, person) == 0 or any members in found { members.has(person) }
+      }
+    }
+
     if is_placed[first] { continue }
-    members = shortest_chains(talks, first).filter_map(chain => chain.last())
-    for person in members { is_placed[person] = true }
+    members = group_of(all, power, first)
+    spec before = is_placed
+    for at, person in members {
+      invariant every each in 0..size {
+        is_placed[each] == (before[each] or members[..at].has(each))
+      }
+
+      is_placed[person] = true
+    }
+
     if members.size > 1 { found.push(members) }
   }
 
   found.sorted_by(members => -members.size)
+}
+
+fn group_of(all: Survey, power: Power, first: Person) -> List<Person> {
+  claim result.has(first) and is_group(all.air.net, power, result)
+
+  spec net = all.air.net
+  chains = all.chains(power, first)
+  var members = List<Person>()
+  for person, chain in chains {
+    invariant members.size
+      == range_list(0, person).count(other => can_raise(net, power, first, other))
+    invariant every member in members { member < person }
+    invariant every other in 0..person { members.has(other) == can_raise(net, power, first, other) }
+
+    if not chain.is_empty() { members.push(person) }
+  }
+
+  proof reach.raises_self(net, power, first)
+  prove every member in members {
+    members.size == reach_count(net, power, member) + 1 and every other in 0..net.volunteers.size {
+      members.has(other) == can_raise(net, power, member, other)
+    }
+  } by {
+    reach_is_shared(net, power, first, member)
+  }
+
+  members
 }
