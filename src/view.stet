@@ -35,18 +35,18 @@ const contact_columns = [
 pub fn show(edit state: App) {
   ui.row(() => {
     ui.label(" {title(state)}", style: strong, width: :fill)
-    if state.power is :blackout { ui.label(" BLACKOUT: batteries only ", style: alarm) }
+    if state.place.power is :blackout { ui.label(" BLACKOUT: batteries only ", style: alarm) }
   })
 
-  match state.screen {
+  match state.place.screen {
     :roster => roster(edit state)
     :contacts(picked) => contacts(edit state, picked)
     :opened(picked, person) => opened(edit state, picked, person)
   }
 
   // During a search, letters are for typing.
-  if state.query is none {
-    other_power = if state.power is :normal { "blackout" } else { "mains" }
+  if state.place.query is none {
+    other_power = if state.place.power is :normal { "blackout" } else { "mains" }
     if ui.is_pressed(:char('b'), help: other_power) { state.toggle_blackout() }
     if ui.is_pressed(:char('q'), help: "quit") { ui.quit() }
   }
@@ -55,7 +55,7 @@ pub fn show(edit state: App) {
 }
 
 fn title(state: App) -> Text {
-  match state.screen {
+  match state.place.screen {
     :roster => "Who Can Raise Whom"
     :contacts(picked) => "Who can {words.full_name(state.volunteer(picked))} raise?"
     :opened(picked, person) => {
@@ -82,7 +82,7 @@ fn roster_summary(state: App) -> Text {
   alone = state.tallies().count(tally => tally.reached() == 0)
   volunteers = state.tallies().size.with_noun("volunteer", "volunteers")
   summary = "{volunteers}, {groups.with_noun("group", "groups")}"
-  if state.power is :normal { return "{summary}, {alone} with no contacts" }
+  if state.place.power is :normal { return "{summary}, {alone} with no contacts" }
 
   cut_off = List
     .filled_by(state.tallies().size, person => state.is_cut_off(person))
@@ -119,7 +119,7 @@ fn contacts(edit state: App, picked: Person) {
 
   if is_forward_pressed("open") or is_chosen { state.open() }
   list_keys(edit state)
-  if state.query is not none { return }
+  if state.place.query is not none { return }
   if is_back_pressed() { state.go_back() }
   if ui.is_pressed(:char('p'), help: "pick") { state.pick() }
   if ui.is_pressed(:char('o'), help: "out of reach") { state.toggle_out_of_reach() }
@@ -128,7 +128,7 @@ fn contacts(edit state: App, picked: Person) {
 fn contacts_summary(state: App, picked: Person) -> Text {
   tally = state.tallies()[picked]
   others = state.tallies().size - 1 - tally.reached() - state.lost(picked)
-  cut_off = if state.power is :blackout { " {state.lost(picked)} cut off," } else { "" }
+  cut_off = if state.place.power is :blackout { " {state.lost(picked)} cut off," } else { "" }
   "{tally.direct} direct, {tally.relayed} through relays,{cut_off} {others} out of reach"
 }
 
@@ -169,12 +169,13 @@ fn opened(edit state: App, picked: Person, person: Person) {
 fn contents(state: App, picked: Person, person: Person) -> (Text, List<report.Line>) {
   air = state.air()
   if state.standing(person) is :reached([_, _]) {
-    return ("Settings, in MHz", report.direct(air, state.power, picked, person))
+    return ("Settings, in MHz", report.direct(air, state.place.power, picked, person))
   }
 
-  reasons = why.no_direct_contact(air, state.power, picked, person)
+  reasons = why.no_direct_contact(air, state.place.power, picked, person)
   match state.standing(person) {
-    :reached(chain) => ("Relay chain, in MHz", report.relayed(air, state.power, chain) + reasons)
+    :reached(chain) =>
+      ("Relay chain, in MHz", report.relayed(air, state.place.power, chain) + reasons)
     :cut_off(usual) => ("Cut off", report.cut_off(air, usual) + reasons)
     :out_of_reach => ("Out of reach, even through relays", reasons)
   }
@@ -202,7 +203,7 @@ fn people_table(
 ) -> Bool {
   var is_chosen = false
   ui.panel(heading, height: :fill, () => {
-    if state.query is some(query) {
+    if state.place.query is some(query) {
       var typed = copy query
       ui.autofocus("find")
       ui.row(() => {
@@ -219,7 +220,7 @@ fn people_table(
       columns,
       state.listed.size,
       state.cursor,
-      takes_focus: state.query is none,
+      takes_focus: state.place.query is none,
       cell: (at, column) => cell(state, state.listed[at], column),
     )
 
@@ -230,15 +231,15 @@ fn people_table(
 }
 
 fn why_empty(state: App) -> Str {
-  if state.query is not none { return "Nobody here matches." }
-  if state.screen is :roster { return "Nobody. Add a row to radios.csv for each radio." }
-  if state.lists_out_of_reach { return "Nobody else is on the roster." }
+  if state.place.query is not none { return "Nobody here matches." }
+  if state.place.screen is :roster { return "Nobody. Add a row to radios.csv for each radio." }
+  if state.place.lists_out_of_reach { return "Nobody else is on the roster." }
   "Nobody. Press o to list those out of reach, and see why."
 }
 
 // The table itself takes the arrows, Home, End and the page keys.
 fn list_keys(edit state: App) {
-  if state.query is not none {
+  if state.place.query is not none {
     if ui.is_pressed(:escape, help: "stop searching") { state.search(none) }
     return
   }
