@@ -1,17 +1,20 @@
 // Where the user is in the network, and how each action moves them. It knows nothing of the screen.
 import text_search
 import unicode { name_key }
-import ./contact { Link }
+import ./contact { Link, can_talk, has_contact, is_contact }
 import ./coverage { Coverage, Power }
 import ./load { Loaded }
 import ./network { Network, Person, Volunteer }
+import ./reach { can_raise }
 import ./sheet { Problem }
-import ./survey { Standing, Survey }
-import ./tally { Tally, tallies }
+import ./survey { Standing, Survey, is_right }
+import ./tally { Tally, are_tallies_of, tallies }
 import ./words
 
 // What's worked out once, at the start.
 type Facts { survey: Survey, normal: List<Tally>, blackout: List<Tally>, warnings: List<Problem> }
+  claim are_tallies_of(@survey.air.net, :normal, @normal)
+  claim are_tallies_of(@survey.air.net, :blackout, @blackout)
 
 pub type Screen = roster | contacts(picked: Person) | opened(picked: Person, contact: Person)
 
@@ -31,8 +34,36 @@ pub type App {
   pub readonly listed: List<Person>,
   pub readonly cursor: Size,  // a position in `listed`
 }
+  claim are_standings_for(@facts.survey.air.net, @place, @standings.value)
+  claim is_list_for(@facts.survey.air.net, @place, @listed)
+
+// The standings are never left over from another volunteer, or from the other power.
+spec fn are_standings_for(net: Network, place: Place, standings: [Standing]) -> Bool {
+  match place.screen {
+    :roster => true
+    :contacts(picked) | :opened(picked, _) => standings.size == net.volunteers.size
+      and every person, standing in standings {
+        is_right(net, place.power, picked, person, standing)
+      }
+  }
+}
+
+// Only a search hides anyone. In a blackout, those whom a volunteer has lost stay on their list.
+spec fn is_list_for(net: Network, place: Place, listed: [Person]) -> Bool {
+  place.query is not none or every person in 0..net.volunteers.size {
+    match place.screen {
+      :roster => listed.has(person)
+      :contacts(picked) => listed.has(person)
+        == (person != picked
+          and (place.lists_out_of_reach or can_raise(net, :normal, picked, person)))
+      :opened(_, _) => true
+    }
+  }
+}
 
 pub fn App.new(take loaded: Loaded) -> App {
+  claim result.net() == (old loaded).network
+
   all = Survey.new(loaded.network)
   facts = Facts {
     normal: tallies(all, :normal),
@@ -46,6 +77,8 @@ pub fn App.new(take loaded: Loaded) -> App {
 
 // Lists the people for a place, with the cursor on `keep` if they're among them.
 fn App.at(take facts: Frozen<Facts>, take place: Place, keep: Person?) -> App {
+  claim result.place == old place and identical(result.facts, old facts)
+
   var listed = matching_people(facts.survey.air.net, place.query), standings = List<Standing>()
   match place.screen {
     :roster => listed.sort_by(person => {
@@ -53,6 +86,12 @@ fn App.at(take facts: Frozen<Facts>, take place: Place, keep: Person?) -> App {
     })
     :contacts(picked) | :opened(picked, _) => {
       standings = facts.survey.standings(place.power, picked)
+      prove every person, standing in standings {
+        (standing is not :out_of_reach) == can_raise(facts.survey.air.net, :normal, picked, person)
+      } by {
+        survey.listed_if_usually_raised(facts.survey.air.net, place.power, picked, person, standing)
+      }
+
       listed.retain(person => {
         person != picked and (place.lists_out_of_reach or standings[person] is not :out_of_reach)
       })
@@ -67,6 +106,10 @@ fn App.at(take facts: Frozen<Facts>, take place: Place, keep: Person?) -> App {
 
 // Those whose call or name contains `query`, or else everyone, in order of call sign.
 fn matching_people(net: Network, query: Str?) -> List<Person> {
+  claim if query is none {
+    every person in 0..net.volunteers.size { result.has(person) }
+  }
+
   var people: List<Person> = List.filled_by(net.volunteers.size, person => person)
   if query is some(typed) {
     people.retain(person => text_search.contains(words.full_name(net.volunteers[person]), typed))
@@ -108,17 +151,44 @@ pub fn App.volunteer(self, person: Person) -> read Volunteer { @net().volunteers
 
 pub fn App.warnings(self) -> [Problem] { @facts.warnings }
 
-pub fn App.tallies(self) -> [Tally] { @facts.tallies(@place.power) }
+pub fn App.tallies(self) -> [Tally] {
+  claim are_tallies_of(@net(), @place.power, result)
+
+  @facts.tallies(@place.power)
+}
 
 // How many people someone can usually raise, but can't now.
-pub fn App.lost(self, person: Person) -> Int { @facts.lost(@place.power, person) }
+pub fn App.lost(self, person: Person) -> Int {
+  claim result == range_list(0, @net().volunteers.size).count(other => {
+    can_raise(@net(), :normal, person, other) and not can_raise(@net(), @place.power, person, other)
+  })
+
+  proof tally.losses_are_the_difference(@net(), @place.power, person)
+  @facts.lost(@place.power, person)
+}
 
 // Whether the blackout has taken all of someone's contacts.
-pub fn App.is_cut_off(self, person: Person) -> Bool { @facts.is_cut_off(@place.power, person) }
+pub fn App.is_cut_off(self, person: Person) -> Bool {
+  claim result
+    == (has_contact(@net(), :normal, person) and not has_contact(@net(), @place.power, person))
 
-pub fn App.standing(self, person: Person) -> read Standing { @standings.value[person] }
+  proof tally.reach_starts_with_a_contact(@net(), :normal, person)
+  proof tally.reach_starts_with_a_contact(@net(), @place.power, person)
+  @facts.is_cut_off(@place.power, person)
+}
+
+pub fn App.standing(self, person: Person) -> read Standing {
+  claim if @place.screen is :contacts(picked) | :opened(picked, _) {
+    is_right(@net(), @place.power, picked, person, result)
+  }
+
+  @standings.value[person]
+}
 
 pub fn App.links(self, near: Person, far: Person) -> List<Link> {
+  claim every link in result { is_contact(@net(), @place.power, near, far, link) }
+  claim result.is_empty() == not can_talk(@net(), @place.power, near, far)
+
   contact.links(@facts.survey.air, @place.power, near, far)
 }
 

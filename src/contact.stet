@@ -29,6 +29,10 @@ pub spec fn can_talk(net: Network, power: Power, near: Int, far: Int) -> Bool {
   any link: Link { is_contact(net, power, near, far, link) }
 }
 
+pub spec fn has_contact(net: Network, power: Power, person: Int) -> Bool {
+  any other in 0..net.volunteers.size { can_talk(net, power, person, other) }
+}
+
 // Every way for two volunteers to talk directly, the most convenient first.
 pub fn links(air: Coverage, power: Power, near: Person, far: Person) -> List<Link> {
   claim every link in result { is_contact(air.net, power, near, far, link) }

@@ -106,3 +106,23 @@ pub fn Survey.chains(self, power: Power, start: Person) -> List<Chain> {
 
   chains
 }
+
+pub proof fn listed_if_usually_raised(
+  net: Network,
+  power: Power,
+  start: Int,
+  end: Int,
+  standing: Standing,
+) {
+  require is_right(net, power, start, end, standing)
+  claim (standing is not :out_of_reach) == can_raise(net, :normal, start, end)
+
+  match standing {
+    :reached(chain) => {
+      chain_raises(net, power, start, end, chain)
+      if power is :blackout { reach.blackout_adds_nobody(net, start, end) }
+    }
+    :cut_off(usual) => chain_raises(net, :normal, start, end, usual)
+    :out_of_reach => {}
+  }
+}

@@ -1,6 +1,8 @@
 // Why the tallies are right.
 part of tally
 
+import ../relay
+
 // The members are everyone that any one of them can raise.
 spec fn is_group(net: Network, power: Power, members: [Person]) -> Bool {
   every member in members {
@@ -91,5 +93,39 @@ proof fn same_number(
     prove range_list(0, net.volunteers.size)[b] == b
     prove reach_count(net, power, a) > 0
     prove every members in found { members.has(a) == members.has(b) }
+  }
+}
+
+// A blackout adds nobody, so subtracting one count from the other counts those who are lost.
+pub proof fn losses_are_the_difference(net: Network, power: Power, person: Person) {
+  claim reach_count(net, :normal, person) - reach_count(net, power, person)
+    == range_list(0, net.volunteers.size).count(other => {
+      can_raise(net, :normal, person, other) and not can_raise(net, power, person, other)
+    })
+
+  reach.raises_self(net, power, person)
+  prove every other in 0..net.volunteers.size {
+    if can_raise(net, power, person, other) { can_raise(net, :normal, person, other) }
+  } by {
+    if power is :blackout { reach.blackout_adds_nobody(net, person, other) }
+  }
+}
+
+pub proof fn reach_starts_with_a_contact(net: Network, power: Power, person: Person) {
+  claim (reach_count(net, power, person) > 0) == contact.has_contact(net, power, person)
+
+  direct_within_reach(net, power, person)
+  prove every other in 0..net.volunteers.size, route: relay.Route {
+    if other != person and reach.can_relay(net, power, person, other, route.people) {
+      contact.has_contact(net, power, person)
+    }
+  } by {
+    prove can_talk(net, power, person, route.people[1])
+  }
+
+  prove every other in 0..net.volunteers.size {
+    if can_talk(net, power, person, other) { direct_count(net, power, person) > 0 }
+  } by {
+    prove range_list(0, net.volunteers.size)[other] == other
   }
 }
