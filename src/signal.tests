@@ -37,3 +37,16 @@ test "a radio sends only the kinds of tone that it has" {
   fitted = parse_tone_range("100.0") else panic("that's a tone")
   expect fitted.includes(:ctcss(100.0)) and not fitted.includes(:ctcss(88.5))
 }
+
+// The claims about the table of settings take these texts on trust.
+test "every mode and every tone is shown as the one that was read" {
+  expect Mode.all.map(mode => mode.title) == ["FM", "AM", "USB", "LSB"]
+  expect Mode.all.all(mode => parse_mode(mode.title) == mode)
+  for pitch in standard_ctcss { expect parse_tone("{pitch}")?.text() == "{pitch} Hz" }
+  for code in 1..512 {
+    digits = "{code / 64}{code / 8 % 8}{code % 8}"
+    expect parse_tone("D{digits}")?.text() == "DCS {digits}"
+  }
+
+  expect parse_tone("1750")?.text() == "1750 Hz burst"
+}

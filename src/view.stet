@@ -2,6 +2,7 @@
 import extra/term_ui as ui
 import extra/tui { Style }
 import ./app { App }
+import ./contact { is_contact }
 import ./network { Person }
 import ./report
 import ./why
@@ -133,6 +134,10 @@ fn contacts_summary(state: App, picked: Person) -> Text {
 }
 
 fn contact_cell(state: App, picked: Person, person: Person, column: Size) {
+  claim before words.route(_, link) {
+    is_contact(state.net(), state.place.power, picked, person, link)
+  }
+
   match column {
     0 => ui.label(state.volunteer(person).call)
     1 => ui.label(state.volunteer(person).name)
@@ -167,6 +172,16 @@ fn opened(edit state: App, picked: Person, person: Person) {
 }
 
 fn contents(state: App, picked: Person, person: Person) -> (Text, List<report.Line>) {
+  claim before report.direct(_, power, near, far) {
+    power == state.place.power and near == picked and far == person
+  }
+
+  claim before report.relayed(_, power, chain) {
+    power == state.place.power
+      and state.standing(person) is :reached(shortest)
+      and chain == shortest
+  }
+
   air = state.air()
   if state.standing(person) is :reached([_, _]) {
     return ("Settings, in MHz", report.direct(air, state.place.power, picked, person))
