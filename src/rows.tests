@@ -1,0 +1,129 @@
+// Checks on random networks that a row is never skipped or guessed at, however its file is laid
+// out.
+import random
+import ./fixtures { today }
+import ./load { Files }
+import ./world { random_world }
+
+type File = radios | repeaters | tests
+
+// A file's cells, with the headings first.
+type Grid = List<List<Text>>
+
+fn grids_of(seed: u64) -> List<Grid> {
+  files = random_world(seed).files()
+  [files.radios, files.repeaters, files.tests].map(text => {
+    text.lines().map(line => line.split(',').map(cell => Text(cell)))
+  })
+}
+
+// Writes a file as a spreadsheet or a person might, and returns the line that each row starts on.
+fn untidy(edit rng: random.Rng, grid: Grid) -> (Text, List<Int>) {
+  notes_column = grid[0].size
+  var order = List.filled_by(notes_column + 1, column => column)
+  rng.shuffle(edit order)
+
+  line_end = ["\n", "\r\n"][rng.below(2)]
+  var text = Text(["", "\u{feff}"][rng.below(2)]), starts = List<Int>()
+  for at, row in grid {
+    if at > 0 and rng.below(5) == 0 { text += ["", " ", ",,,"][rng.below(3)] + line_end }
+    starts.push(text.count("\n") + 1)
+    note = if at == 0 { "notes" } else { ["", "fine", "\"one, \"\"two\"\"\nthree\""][rng.below(3)] }
+    cells = order.map(column => {
+      if column == notes_column { return Text(note) }
+      cell = row[column]
+      [cell, " {cell} ", "\"{cell}\""][rng.below(3)]
+    })
+
+    text += cells.join(",") + line_end
+  }
+
+  (text, starts)
+}
+
+fn to_files(texts: [Text]) -> Files {
+  Files { radios: texts[0], repeaters: texts[1], tests: texts[2] }
+}
+
+test "every row is loaded, and the layout of the files makes no difference" (seed: u64) {
+  var rng = random.new(seed)
+  world = random_world(seed)
+  loaded = load.read(to_files(grids_of(seed).map(grid => untidy(edit rng, grid).0)), today)
+  net = loaded.network
+  expect net == world.loaded().network
+  expect net.radios.map(radio => radio.has_battery) == world.rigs.map(rig => rig.battery == "yes")
+  expect net.repeaters.map(each => each.name) == world.hills.map(hill => hill.name)
+  expect net.tests.map(each => each.was_heard) == world.trials.map(trial => trial.heard == "yes")
+  expect loaded.warnings.size == world.trials.count(trial => trial.day > "2027-01-10")
+}
+
+// What a careless reader could take for a value, or for a blank. Any name will do for a volunteer.
+fn mistakes_for(heading: Str) -> List<Text> {
+  match heading {
+    "name" => []
+    "call" | "radio" | "repeater" => [""]
+    "transmits" | "receives" => ["2m", "148-144", "144-", "144 - 148", "146 ?", "0", "146.5200001"]
+    "modes" => ["DMR", "FM DMR", "SSB", "FM/AM"]
+    "mode" => ["DMR", "FM AM", "?"]
+    "sends tones" => ["yes", "CTCSS 100.1", "D089", "100.0/D023"]
+    "needs tone" | "sends tone" => ["?", "100.1", "D23", "CTCSS", "100.0 D023", "0"]
+    "battery" | "heard" => ["", "maybe", "yes?", "not", "1"]
+    "input" | "output" => ["", "+0.6MHz", "146-147", "-146"]
+    "frequency" => ["2m", "146-147", "146 147"]
+    "date" => ["1/2/27", "2026-02-30", "2026", "soon"]
+    "from" | "to" => ["", "P", "P01", "Kno"]
+    "from radio" | "to radio" => ["Rig", "Rig2"]
+    else => panic("every column has its mistakes")
+  }
+}
+
+// Returns the file and the line of each mistake that's reported.
+fn reported(texts: [Text]) -> List<(Text, Int)> {
+  _ = load.read(to_files(texts), today) catch e {
+    return e.all.map(problem => (problem.file, problem.line))
+  }
+
+  []
+}
+
+// Puts each mistake into a random row, and expects to hear of that row alone.
+fn check_mistakes(seed: u64, file: File) {
+  var rng = random.new(seed)
+  grids = grids_of(seed)
+  grid = grids[Int(file)]
+  var texts = grids.map(each => untidy(edit rng, each).0)
+  for column, heading in grid[0] {
+    for mistake in mistakes_for(heading) {
+      var damaged = copy grid
+      row = 1 + rng.below(grid.size - 1)
+      damaged[row][column] = mistake
+
+      (text, starts) = untidy(edit rng, damaged)
+      texts[Int(file)] = text
+      expect reported(texts) == [("{file.name}.csv", starts[row])]
+    }
+  }
+}
+
+test "a mistake in any column is reported with its file and line" {
+  for seed in 0..10 {
+    for file in File.all { check_mistakes(u64(seed), file) }
+  }
+}
+
+test "a row that has lost a cell is reported, and so is every other one" (seed: u64) {
+  var rng = random.new(seed)
+  grids = grids_of(seed)
+  file = File.all[rng.below(3)]
+
+  var damaged = copy grids[Int(file)], expected = List<(Text, Int)>()
+  for row in 1..damaged.size {
+    if rng.below(2) == 0 { continue }
+    _ = damaged[row].remove(rng.below(damaged[row].size))
+    expected.push(("{file.name}.csv", row + 1))
+  }
+
+  var texts = grids.map(grid => untidy(edit rng, grid).0)
+  texts[Int(file)] = damaged.map(row => row.join(",")).join("\n")
+  expect reported(texts) == expected
+}
