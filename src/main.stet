@@ -34,11 +34,13 @@ fn run_on_screen(edit app: App) -> ui.Ending {
   ending
 }
 
+fn read_file(folder: Path, name: Str) -> Text { sheet.decode(name, io.read("{folder}/{name}")) }
+
 fn read_folder(folder: Path) -> load.Loaded {
   files = load.Files {
-    radios: io.read_text("{folder}/{load.radios_file}"),
-    repeaters: io.read_text("{folder}/{load.repeaters_file}"),
-    tests: io.read_text("{folder}/{load.tests_file}"),
+    radios: read_file(folder, load.radios_file),
+    repeaters: read_file(folder, load.repeaters_file),
+    tests: read_file(folder, load.tests_file),
   }
 
   load.read(files, time.date(Clock.now()))

@@ -64,3 +64,14 @@ test "every bad row is printed, and nothing is shown from the rest" {
 
     """
 }
+
+test "a row that isn't UTF-8 is reported with its line" {
+  jose = concat(["KX1Z,Jos", [0xe9], ",Base,144-148,,,,,yes\n"])
+  Fs.files["net/radios.csv"].extend(jose + jose)
+  expect main() == 1 and Stdout.out.is_empty()
+  expect Stderr.bytes.utf8() == """
+    raise: radios.csv line 16: it isn't UTF-8 text
+    raise: radios.csv line 17: it isn't UTF-8 text
+
+    """
+}

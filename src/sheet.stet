@@ -63,6 +63,21 @@ fn unexpected(column: Str, found: Str, expected: Str) -> BadRow {
   BadRow { message: "\"{column}\" should be {expected}, not \"{found}\"" }
 }
 
+// Returns a file's text. A spreadsheet may save an accented name in another encoding, which is
+// hard to find without its line.
+pub fn decode(file: Str, bytes: [u8]) -> Text {
+  if bytes.utf8() is some(text) { return text }
+
+  var problems = List<Problem>()
+  for at, line in bytes.split('\n').list() {
+    if line.utf8() is none {
+      problems.push(Problem { file, line: at + 1, message: "it isn't UTF-8 text" })
+    }
+  }
+
+  fail Problems { all: problems }
+}
+
 // Passes each row that isn't blank to `add`, and returns the mistakes. Every one of `columns` has
 // to be there, even if its cells may be blank, so that a misspelled heading can't hide a tone.
 pub fn each_row(file: Str, text: Str, columns: [Str], add: fn(Row) fails BadRow) -> List<Problem> {
