@@ -117,7 +117,29 @@ fn to_row(line: Int, headings: [Text], cells: [Text]) -> Row {
     fail BadRow { message: "expected {headings.size} cells, but found {cells.size}" }
   }
 
+  if swallowed_lines(cells) is some(count) {
+    fail BadRow {
+      message: "a quote here and one on line {line + count} join those lines into one row",
+    }
+  }
+
   var row = Row { line, cells: Map() }
   for at, cell in cells { row.cells[headings[at]] = unicode.trim(cell) }
   row
+}
+
+// Two stray quotes in one column, such as ditto marks, are valid CSV for a cell that holds all the
+// rows between them. Such a cell has just the commas for the rest of one row, and the start of
+// another. Returns how many lines it took.
+fn swallowed_lines(cells: [Text]) -> Int? {
+  for column, cell in cells {
+    if not cell.has('\n') { continue }
+    lines = cell.split('\n').list()
+    if lines[0].count(",") == cells.size - 1 - column
+        and lines[lines.size - 1].count(",") == column {
+      return lines.size - 1
+    }
+  }
+
+  none
 }

@@ -34,3 +34,16 @@ test "a quote that isn't closed is reported" {
 }
 
 test "no text makes the reader panic" (rows: Text) { _ = read("call,battery\n{rows}") }
+
+test "ditto marks can't hide a row inside another's cell" {
+  hidden = "x.csv line 2: a quote here and one on line 3 join those lines into one row"
+  expect read("call,battery,notes\nK1A,yes,\"\nK2B,no,\"\nK3C,no,\n") == ["K3C=false", hidden]
+  expect read("call,notes,battery\r\nK1A,\",yes\r\nK2B,\",no\r\n") == [hidden]
+  expect read("notes,call,battery\n\",K1A,yes\n\",K2B,no\n") == [hidden]
+  expect read("call,battery,notes\nK1A,yes,\"up 20 ft\nK2B,no,\nK3C,no,whip is 19\"\n")
+    == ["x.csv line 2: a quote here and one on line 4 join those lines into one row"]
+}
+
+test "a note may still have several lines, and commas" {
+  expect read("call,battery,notes\nK1A,yes,\"red, old, heavy\nwet, cold, far\"\n") == ["K1A=true"]
+}
