@@ -4,7 +4,7 @@ import unicode { name_key }
 import ./network {
   Network, Path, Person, Radio, RadioId, RangeTest, Repeater, RepeaterId, Station, Volunteer,
 }
-import ./sheet { BadRow, Problem, Problems, Row, each_row }
+import ./sheet { BadRow, Problem, Problems, Row, Sheet, has_rows }
 import ./signal { Mode, parse_band, parse_frequency, parse_mode, parse_tone, parse_tone_range }
 
 pub const radios_file = "radios.csv"
@@ -22,6 +22,12 @@ const repeater_columns: [Str] = [
 const test_columns: [Str] = [
   "date", "from", "from radio", "to", "to radio", "frequency", "mode", "heard",
 ]
+
+table File  | title: Str     | columns: [Str] {
+  radios    | radios_file    | radio_columns
+  repeaters | repeaters_file | repeater_columns
+  tests     | tests_file     | test_columns
+}
 
 const a_frequency = "a frequency in MHz, such as 146.520"
 const a_band = "MHz, such as 144-148 or 146.520"
@@ -44,19 +50,67 @@ type Loader {
 }
 
 pub fn read(files: Files, today: Date) -> Loaded {
-  var loader = Loader {}
-  var problems = each_row(radios_file, files.radios, radio_columns, row => loader.add_radio(row))
-  problems += each_row(repeaters_file, files.repeaters, repeater_columns, row => {
-    loader.add_repeater(row)
-  })
-
-  // Tests name the equipment, so one bad radio would make every test of it look wrong too.
-  if problems.is_empty() {
-    problems = each_row(tests_file, files.tests, test_columns, row => loader.add_test(row, today))
+  // No row is skipped: each becomes a radio, a repeater or a test, or else nothing is loaded.
+  claim if succeeds {
+    has_rows(files.radios, result.network.radios.size)
+      and has_rows(files.repeaters, result.network.repeaters.size)
+      and has_rows(files.tests, result.network.tests.size)
   }
 
+  var loader = Loader {}
+  var problems = loader.add_file(:radios, files.radios, today)
+  problems += loader.add_file(:repeaters, files.repeaters, today)
+
+  // Tests name the equipment, so one bad radio would make every test of it look wrong too.
+  if problems.is_empty() { problems = loader.add_file(:tests, files.tests, today) }
   if not problems.is_empty() { fail Problems { all: problems } }
   Loaded { network: loader.network, warnings: loader.warnings }
+}
+
+spec fn rows_from(net: Network, file: File) -> Int {
+  match file {
+    :radios => net.radios.size
+    :repeaters => net.repeaters.size
+    :tests => net.tests.size
+  }
+}
+
+// Whether `after` has `count` more rows from this file, and no more from the others.
+spec fn has_gained(before: Network, after: Network, file: File, count: Int) -> Bool {
+  every each: File {
+    rows_from(after, each) == rows_from(before, each) + if each == file { count } else { 0 }
+  }
+}
+
+// Returns the file's mistakes.
+fn Loader.add_file(edit self, file: File, text: Str, today: Date) -> List<Problem> {
+  claim if result.is_empty() {
+    count = rows_from(@network, file) - rows_from(old @network, file)
+    has_rows(text, count) and has_gained(old @network, @network, file, count)
+  }
+
+  contents = Sheet(file.title, text, file.columns)
+  var problems = List<Problem>()
+  for at, record in contents.records {
+    invariant if problems.is_empty() { has_gained(old @network, @network, file, at) }
+
+    @add_row(file, contents.row(record), today) catch e {
+      problems.push(Problem { file: file.title, line: record.line, message: e.message })
+    }
+  }
+
+  if contents.mistake is some(mistake) { problems.push(mistake) }
+  problems
+}
+
+fn Loader.add_row(edit self, file: File, row: Row, today: Date) {
+  claim if succeeds { has_gained(old @network, @network, file, 1) }
+
+  match file {
+    :radios => @add_radio(row)
+    :repeaters => @add_repeater(row)
+    :tests => @add_test(row, today)
+  }
 }
 
 fn Loader.add_radio(edit self, row: Row) {
@@ -72,6 +126,11 @@ fn Loader.add_radio(edit self, row: Row) {
 }
 
 fn read_radio(row: Row) -> Radio {
+  claim if succeeds {
+    row.says("battery", result.has_battery)
+      and is_tone_in(row.text("needs tone"), result.needs_tone)
+  }
+
   transmits = row.several("transmits", a_band, parse_band)
   receives = row.several("receives", a_band, parse_band)
   if transmits.is_empty() and receives.is_empty() {
@@ -88,6 +147,11 @@ fn read_radio(row: Row) -> Radio {
     needs_tone: row.optional("needs tone", a_tone, parse_tone),
     has_battery: row.is_yes("battery"),
   }
+}
+
+// Only a blank cell is taken to mean no tone.
+spec fn is_tone_in(cell: Str, tone: signal.Tone?) -> Bool {
+  if tone is none { cell.is_empty() } else { parse_tone(cell) == tone }
 }
 
 fn Loader.find_or_add_volunteer(edit self, call: Str, name: Str) -> Person {
@@ -114,6 +178,15 @@ fn Loader.radio_named(self, owner: Person, name: Str) -> RadioId? {
 }
 
 fn Loader.add_repeater(edit self, row: Row) {
+  claim if succeeds {
+    @network.repeaters.last() is some(added)
+      and row.says("battery", added.has_battery)
+      and parse_frequency(row.text("input")) == added.input
+      and parse_frequency(row.text("output")) == added.output
+      and is_tone_in(row.text("needs tone"), added.needs_tone)
+      and is_tone_in(row.text("sends tone"), added.sends_tone)
+  }
+
   repeater = Repeater {
     name: row.required_text("repeater"),
     input: row.required("input", a_frequency, parse_frequency),
@@ -137,6 +210,10 @@ fn Loader.add_repeater(edit self, row: Row) {
 }
 
 fn Loader.add_test(edit self, row: Row, today: Date) {
+  claim if succeeds {
+    @network.tests.last() is some(added) and row.says("heard", added.was_heard)
+  }
+
   path = @read_path(row)
   was_heard = row.is_yes("heard")
   var date = row.optional("date", "a date, such as 2027-01-31", text => Date.parse(text))

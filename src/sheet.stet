@@ -22,6 +22,9 @@ pub fn Row.text(self, column: Str) -> Str {
 }
 
 pub fn Row.required_text(self, column: Str) -> Str {
+  claim fails == @text(column).is_empty()
+  claim if succeeds { result == @text(column) }
+
   text = @text(column)
   if text.is_empty() { fail BadRow { message: "\"{column}\" is blank" } }
   text
@@ -29,18 +32,28 @@ pub fn Row.required_text(self, column: Str) -> Str {
 
 // Returns none for a blank cell.
 pub fn Row.optional<T: Plain>(self, column: Str, expected: Str, parse: fn(Str) -> T?) -> T? {
+  claim fails == (not @text(column).is_empty() and parse(@text(column)) is none)
+  claim if succeeds {
+    identical(result, if @text(column).is_empty() { none } else { parse(@text(column)) })
+  }
+
   text = @text(column)
   if text.is_empty() { return none }
   some(parse(text) else fail unexpected(column, text, expected))
 }
 
 pub fn Row.required<T: Plain>(self, column: Str, expected: Str, parse: fn(Str) -> T?) -> T {
+  claim fails == (@text(column).is_empty() or parse(@text(column)) is none)
+  claim if succeeds { identical(some(result), parse(@text(column))) }
+
   text = @required_text(column)
   parse(text) else fail unexpected(column, text, expected)
 }
 
 // Reads a cell that has any number of values, with spaces between them.
 pub fn Row.several<T: Plain>(self, column: Str, expected: Str, parse: fn(Str) -> T?) -> List<T> {
+  claim if succeeds { result.size == @text(column).word_list().size }
+
   var values = List<T>()
   for word in @text(column).words() {
     values.push(parse(word.trim_suffix(",")) else fail unexpected(column, word, expected))
@@ -49,7 +62,17 @@ pub fn Row.several<T: Plain>(self, column: Str, expected: Str, parse: fn(Str) ->
   values
 }
 
-pub fn Row.is_yes(self, column: Str) -> Bool { @required(column, "yes or no", parse_yes_or_no) }
+pub fn Row.is_yes(self, column: Str) -> Bool {
+  claim succeeds == (@says(column, true) or @says(column, false))
+  claim if succeeds { @says(column, result) }
+
+  @required(column, "yes or no", parse_yes_or_no)
+}
+
+pub spec fn Row.says(self, column: Str, is_yes: Bool) -> Bool {
+  answer = @text(column).lower_ascii()
+  if is_yes { answer == "yes" or answer == "y" } else { answer == "no" or answer == "n" }
+}
 
 fn parse_yes_or_no(text: Str) -> Bool? {
   match text.lower_ascii() {
@@ -78,27 +101,49 @@ pub fn decode(file: Str, bytes: [u8]) -> Text {
   fail Problems { all: problems }
 }
 
-// Passes each row that isn't blank to `add`, and returns the mistakes. Every one of `columns` has
-// to be there, even if its cells may be blank, so that a misspelled heading can't hide a tone.
-pub fn each_row(file: Str, text: Str, columns: [Str], add: fn(Row) fails BadRow) -> List<Problem> {
-  var problems = List<Problem>(), reader = csv.reader(text, ',')
-  {
-    headings = if reader.next() { reader.row.map(cell => unicode.name_key(cell)) } else { [] }
-    if heading_mistake(headings, columns) is some(message) {
-      return [Problem { file, line: reader.line, message }]
-    }
+// A row as the CSV library reads it.
+pub data Record { line: Int, cells: List<Text> }
 
-    while reader.next() {
-      if reader.row.all(cell => cell.is_blank()) { continue }
-      add(to_row(reader.line, headings, reader.row)) catch e {
-        problems.push(Problem { file, line: reader.line, message: e.message })
-      }
-    }
-  } catch e {
-    problems.push(Problem { file, line: e.line, message: "{e.kind.message()}" })
+// `records` has those below the headings that aren't blank. `mistake` is what stopped the reading.
+pub data Sheet { headings: List<Text> = [], records: List<Record> = [], mistake: Problem? }
+
+// Whether the text is CSV to its end, and has this many rows with something in them.
+pub spec fn has_rows(text: Str, count: Int) -> Bool {
+  (all, error) = parse_csv(text)
+  error is none
+    and not all.is_empty()
+    and count == all[1..].count(record => any cell in record.cells { not cell.is_blank() })
+}
+
+// Every one of `columns` has to be there, even if its cells may be blank, so that a misspelled
+// heading can't hide a tone.
+pub fn Sheet.new(file: Str, text: Str, columns: [Str]) -> Sheet {
+  claim if result.mistake is none { has_rows(text, result.records.size) }
+
+  (all, error) = parse_csv(text)
+  mistake = error.map(e => Problem { file, line: e.line, message: "{e.kind.message()}" })
+  if all.is_empty() and mistake is not none { return Sheet { mistake } }
+
+  first = all.first() else Record { line: 1, cells: [] }
+  headings = first.cells.map(cell => unicode.name_key(cell))
+  if heading_mistake(headings, columns) is some(message) {
+    return Sheet { mistake: Problem { file, line: first.line, message } }
   }
 
-  problems
+  records = all[1..].filter(record => not record.cells.all(cell => cell.is_blank()))
+  Sheet { headings, records, mistake }
+}
+
+// Returns the records up to the first place where the text isn't CSV, and what's wrong there.
+fn parse_csv(text: Str) -> (List<Record>, csv.ParseError?) {
+  var found = List<Record>(), reader = csv.reader(text, ',')
+  {
+    while reader.next() { found.push(Record { line: reader.line, cells: reader.row }) }
+  } catch e {
+    return (found, e)
+  }
+
+  (found, none)
 }
 
 fn heading_mistake(headings: [Text], columns: [Str]) -> Text? {
@@ -112,9 +157,10 @@ fn heading_mistake(headings: [Text], columns: [Str]) -> Text? {
   if missing.is_empty() { none } else { "these headings are missing: {missing.join(", ")}" }
 }
 
-fn to_row(line: Int, headings: [Text], cells: [Text]) -> Row {
-  if cells.size != headings.size {
-    fail BadRow { message: "expected {headings.size} cells, but found {cells.size}" }
+pub fn Sheet.row(self, record: Record) -> Row {
+  Record { line, cells } = record
+  if cells.size != @headings.size {
+    fail BadRow { message: "expected {@headings.size} cells, but found {cells.size}" }
   }
 
   if swallowed_lines(cells) is some(count) {
@@ -124,7 +170,7 @@ fn to_row(line: Int, headings: [Text], cells: [Text]) -> Row {
   }
 
   var row = Row { line, cells: Map() }
-  for at, cell in cells { row.cells[headings[at]] = unicode.trim(cell) }
+  for at, cell in cells { row.cells[@headings[at]] = unicode.trim(cell) }
   row
 }
 

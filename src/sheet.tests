@@ -1,10 +1,17 @@
 // Returns the rows that were read, and then the mistakes.
 fn read(text: Str) -> List<Text> {
-  var lines = List<Text>()
-  problems = each_row("x.csv", text, ["call", "battery"], row => {
-    lines.push("{row.required_text("call")}={row.is_yes("battery")}")
-  })
+  sheet = Sheet("x.csv", text, ["call", "battery"])
+  var lines = List<Text>(), problems = List<Problem>()
+  for record in sheet.records {
+    {
+      row = sheet.row(record)
+      lines.push("{row.required_text("call")}={row.is_yes("battery")}")
+    } catch e {
+      problems.push(Problem { file: "x.csv", line: record.line, message: e.message })
+    }
+  }
 
+  if sheet.mistake is some(mistake) { problems.push(mistake) }
   lines + problems.map(problem => problem.text())
 }
 
@@ -46,4 +53,8 @@ test "ditto marks can't hide a row inside another's cell" {
 
 test "a note may still have several lines, and commas" {
   expect read("call,battery,notes\nK1A,yes,\"red, old, heavy\nwet, cold, far\"\n") == ["K1A=true"]
+}
+
+test "a quote that isn't closed in the headings is reported" {
+  expect read("call,\"battery\nK1A,yes\n") == ["x.csv line 1: a quote isn't closed"]
 }
