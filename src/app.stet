@@ -89,7 +89,9 @@ fn App.at(take facts: Frozen<Facts>, take place: Place, keep: Person?) -> App {
       prove every person, standing in standings {
         (standing is not :out_of_reach) == can_raise(facts.survey.air.net, :normal, picked, person)
       } by {
-        survey.listed_if_usually_raised(facts.survey.air.net, place.power, picked, person, standing)
+        survey.out_of_reach_means_no_chain(
+          facts.survey.air.net, place.power, picked, person, standing,
+        )
       }
 
       listed.retain(person => {
@@ -172,6 +174,7 @@ pub fn App.is_cut_off(self, person: Person) -> Bool {
   claim result
     == (has_contact(@net(), :normal, person) and not has_contact(@net(), @place.power, person))
 
+  // On either power, someone can raise anyone at all only if they have a direct contact.
   proof tally.reach_starts_with_a_contact(@net(), :normal, person)
   proof tally.reach_starts_with_a_contact(@net(), @place.power, person)
   @facts.is_cut_off(@place.power, person)

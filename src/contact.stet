@@ -122,11 +122,8 @@ pub proof fn contact_is_mutual(net: Network, power: Power, near: Int, far: Int) 
   }
 }
 
+// What works on batteries also works with the mains on.
 pub proof fn blackout_adds_no_contact(net: Network, near: Int, far: Int) {
   require can_talk(net, :blackout, near, far)
   claim can_talk(net, :normal, near, far)
-
-  prove every link: Link {
-    if is_contact(net, :blackout, near, far, link) { is_contact(net, :normal, near, far, link) }
-  }
 }

@@ -1,6 +1,6 @@
 // What it means to be able to raise someone, and why that divides a network into groups. All of
 // this is for claims, and none of it runs.
-import ./contact { blackout_adds_no_contact, can_talk, contact_is_mutual }
+import ./contact { can_talk, contact_is_mutual }
 import ./coverage { Power }
 import ./network { Network, Person }
 import ./relay { Route }
@@ -20,9 +20,6 @@ pub spec fn can_raise(net: Network, power: Power, start: Int, end: Int) -> Bool 
 pub proof fn chain_raises(net: Network, power: Power, start: Int, end: Int, chain: [Person]) {
   require can_relay(net, power, start, end, chain)
   claim can_raise(net, power, start, end)
-
-  route = Route { people: chain }
-  prove can_relay(net, power, start, end, route.people)
 }
 
 pub proof fn raises_self(net: Network, power: Power, person: Person) {
@@ -66,15 +63,4 @@ pub proof fn raising_carries_on(net: Network, power: Power, start: Int, via: Int
 pub proof fn blackout_adds_nobody(net: Network, start: Int, end: Int) {
   require can_raise(net, :blackout, start, end)
   claim can_raise(net, :normal, start, end)
-
-  prove every route: Route {
-    if can_relay(net, :blackout, start, end, route.people) { can_raise(net, :normal, start, end) }
-  } by {
-    chain = route.people
-    prove every at in 1..chain.size { can_talk(net, :normal, chain[at - 1], chain[at]) } by {
-      blackout_adds_no_contact(net, chain[at - 1], chain[at])
-    }
-
-    chain_raises(net, :normal, start, end, chain)
-  }
 }

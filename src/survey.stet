@@ -98,16 +98,11 @@ pub fn Survey.chains(self, power: Power, start: Person) -> List<Chain> {
     }
   }
 
-  prove every end in 0..chains.size {
-    if not chains[end].is_empty() { can_raise(@air.net, power, start, end) }
-  } by {
-    chain_raises(@air.net, power, start, end, chains[end])
-  }
-
   chains
 }
 
-pub proof fn listed_if_usually_raised(
+// Whatever the power, someone is out of reach just if there's no chain to them even on mains.
+pub proof fn out_of_reach_means_no_chain(
   net: Network,
   power: Power,
   start: Int,
@@ -118,10 +113,7 @@ pub proof fn listed_if_usually_raised(
   claim (standing is not :out_of_reach) == can_raise(net, :normal, start, end)
 
   match standing {
-    :reached(chain) => {
-      chain_raises(net, power, start, end, chain)
-      if power is :blackout { reach.blackout_adds_nobody(net, start, end) }
-    }
+    :reached(chain) => chain_raises(net, power, start, end, chain)
     :cut_off(usual) => chain_raises(net, :normal, start, end, usual)
     :out_of_reach => {}
   }

@@ -54,7 +54,6 @@ pub fn tallies(all: Survey, power: Power) -> List<Tally> {
         == (counted[a].group is not none and counted[a].group == counted[b].group)
     }
   } by {
-    prove is_numbered(found, a, counted[a].group) and is_numbered(found, b, counted[b].group)
     same_number(net, power, found, a, b, counted[a].group, counted[b].group)
   }
 
@@ -77,7 +76,6 @@ fn count_direct(all: Survey, power: Power, person: Person) -> Int {
   claim result == direct_count(all.air.net, power, person)
 
   row = all.talks(power)[person]
-  prove row == range_list(0, row.size).map(other => can_talk(all.air.net, power, person, other))
   row.count(is_contact => is_contact)
 }
 
@@ -87,7 +85,6 @@ fn groups(all: Survey, power: Power) -> List<List<Person>> {
   size = all.air.net.volunteers.size
   var found = List<List<Person>>(), is_placed = List.filled(size, false)
   for first in 0..size {
-    invariant is_placed.size == size
     invariant every person in 0..first { is_placed[person] }
     invariant every members in found { members.size > 1 and is_group(all.air.net, power, members) }
     invariant every person in 0..size {

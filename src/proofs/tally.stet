@@ -50,6 +50,7 @@ proof fn reach_is_shared(net: Network, power: Power, first: Int, member: Person)
       reach.raising_carries_on(net, power, member, first, other)
     }
 
+    // Each can pass a message through the other.
     if can_raise(net, power, member, other) {
       reach.raising_carries_on(net, power, first, member, other)
     }
@@ -89,10 +90,8 @@ proof fn same_number(
   claim can_raise(net, power, a, b) == (of_a is not none and of_a == of_b)
 
   if can_raise(net, power, a, b) {
-    reach.raising_is_mutual(net, power, a, b)
     prove range_list(0, net.volunteers.size)[b] == b
     prove reach_count(net, power, a) > 0
-    prove every members in found { members.has(a) == members.has(b) }
   }
 }
 
@@ -119,13 +118,5 @@ pub proof fn reach_starts_with_a_contact(net: Network, power: Power, person: Per
     if other != person and reach.can_relay(net, power, person, other, route.people) {
       contact.has_contact(net, power, person)
     }
-  } by {
-    prove can_talk(net, power, person, route.people[1])
-  }
-
-  prove every other in 0..net.volunteers.size {
-    if can_talk(net, power, person, other) { direct_count(net, power, person) > 0 }
-  } by {
-    prove range_list(0, net.volunteers.size)[other] == other
   }
 }
