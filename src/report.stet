@@ -132,7 +132,7 @@ spec fn shows_leg(net: Network, leg: Leg, sender: [Text], receiver: [Text]) -> B
     and sent_mode == leg.mode.title
     and heard_mode == leg.mode.title
     and net.radios.get(Int(leg.sender)) is some(used)
-    and radio.starts_with(used.name)
+    and radio == (if used.has_battery { "{used.name} (battery)" } else { "{used.name} (mains)" })
 }
 
 // Each end transmits as the leg that it sends says, and listens where the other leg arrives.
