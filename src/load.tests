@@ -142,3 +142,21 @@ test "a range test that's unclear is refused" {
     `tests.csv line 12: "date" should be a date, such as 2027-01-31, not "1/2/27"`,
   ]
 }
+
+test "a file that stops being CSV partway is refused, with the mistakes before that" {
+  tests = """
+    ,K2B,,Knob,,,,yes
+    ,K2B,,Knob,,,,maybe
+    ,K2B,,"Knob,,,,no
+    """
+  expect mistakes(files(two_volunteers, two_repeaters, tests)) == [
+    `tests.csv line 3: "heard" should be yes or no, not "maybe"`,
+    "tests.csv line 4: a quote isn't closed",
+  ]
+}
+
+test "a misspelled heading is refused, and isn't taken for a column of blanks" {
+  repeaters = "repeater,input,output,need tone,sends tone,battery\nKnob,146.34,146.94,100.0,,no"
+  expect mistakes(Files { ..files(), repeaters })
+    == ["repeaters.csv line 1: these headings are missing: needs tone"]
+}
