@@ -60,20 +60,20 @@ For any network that has been loaded:
 - **Contacts.** A contact's settings work both ways. Each radio covers its frequencies and mode, every tone that a repeater or a receiver needs is sent, and each path has a passed test in its own direction that's later than any failure. If any settings would work both ways, in one mode and with one radio at each end, the two people are found to be in contact.
 - **Chains.** Every step of a relay chain is a contact, and no chain has fewer people. Someone is out of reach only if there's no chain at all. If you can raise me, I can raise you.
 - **Blackouts.** Those settings use only radios and repeaters that have batteries, and a blackout adds no contact. The people that a picked volunteer loses are exactly those with a chain on mains power and none on batteries.
-- **The roster.** The Direct, Relayed and *loses* counts are exact. Two people share a group just if they can raise each other. Someone is CUT OFF just if they have a contact on mains power and none on batteries.
+- **The roster.** The Direct, Relayed and *loses* counts are exact. Two people share a group just if they can raise each other. In a blackout, someone is CUT OFF just if they have a contact on mains power and none on batteries.
 - **Lists.** After any actions, the roster has everyone, and a volunteer's list has everyone that they can raise on mains power, unless a search narrows it. What the list holds about each of them is for that volunteer, and for the power that's chosen.
 - **Settings.** Each table of settings, and each channel in the Through column, comes from a contact between those two people on the power that's chosen. A chain has a table for each step, in order. A table's cells hold each direction's frequencies, tone and mode, and its radio.
 
 These proofs stop at the numbers, lists and cells. Spelling out a frequency, a tone, a mode or a channel, and drawing it all on the screen, is only tested.
 
 For the files, from the rows that the CSV library finds:
-- If the program starts, there's one radio, repeater or range test for each row that isn't blank.
+- If the files load, there's one radio, repeater or range test for each row that isn't blank.
 - A row is accepted only if its `battery` or `heard` says yes or no, and it's stored as it says. A `needs tone` or a `sends tone` counts as no tone only if it's blank.
 
 These don't say that a good file is accepted, or where a mistake is reported. No proof says that the program can't panic.
 
 ## What's only tested
-- The rest of reading the files: what the other cells mean, which stations a test names, dates in the future, stray quotes, and the file and line of each mistake. Random networks are written in untidy layouts, and with mistakes in each column that can have one.
+- The rest of reading the files: finding each cell by its heading, what the other cells mean, which stations a test names, dates in the future, stray quotes, and the file and line of each mistake. Random networks are written in untidy layouts, and with mistakes in each column that can have one.
 - Which way to talk comes first, that every way is shown, which of two equal chains is used, the order of lists, the groups' numbers and the totals above each list.
 - The explanations, including the page of someone who's cut off.
 - The keys, the search and the terminal.

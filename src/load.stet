@@ -114,6 +114,12 @@ fn Loader.add_row(edit self, file: File, row: Row, today: Date) {
 }
 
 fn Loader.add_radio(edit self, row: Row) {
+  claim if succeeds {
+    @network.radios.last() is some(added)
+      and row.says("battery", added.has_battery)
+      and is_tone_in(row.text("needs tone"), added.needs_tone)
+  }
+
   radio = read_radio(row)
   owner = @find_or_add_volunteer(row.required_text("call"), row.text("name"))
   if @radio_named(owner, radio.name) is not none {
@@ -126,11 +132,6 @@ fn Loader.add_radio(edit self, row: Row) {
 }
 
 fn read_radio(row: Row) -> Radio {
-  claim if succeeds {
-    row.says("battery", result.has_battery)
-      and is_tone_in(row.text("needs tone"), result.needs_tone)
-  }
-
   transmits = row.several("transmits", a_band, parse_band)
   receives = row.several("receives", a_band, parse_band)
   if transmits.is_empty() and receives.is_empty() {
