@@ -160,3 +160,17 @@ test "a misspelled heading is refused, and isn't taken for a column of blanks" {
   expect mistakes(Files { ..files(), repeaters })
     == ["repeaters.csv line 1: these headings are missing: needs tone"]
 }
+
+test "two stray quotes can't hide a failed test, beside a comma or from the headings" {
+  headings = test_columns.join(",")
+  failure = `2026-06-01,K2B,,Knob,,,,no,whip is 19"`
+  given = files(two_volunteers, two_repeaters)
+
+  comma = "{headings},notes\n2026-01-01,K2B,,Knob,,,,yes,\"weak, but there\n{failure}"
+  expect mistakes(Files { ..given, tests: comma })
+    == ["tests.csv line 2: a quote here and one on line 3 join those lines into one row"]
+
+  heading = "{headings},\"notes\n{failure}\n2026-01-01,K2B,,Knob,,,,yes,"
+  expect mistakes(Files { ..given, tests: heading })
+    == ["tests.csv line 1: a quote here and one on line 2 join those lines into one row"]
+}
