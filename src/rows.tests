@@ -127,3 +127,44 @@ test "a row that has lost a cell is reported, and so is every other one" (seed: 
   texts[Int(file)] = damaged.map(row => row.join(",")).join("\n")
   expect reported(texts) == expected
 }
+
+// What people type in a note, if it isn't quoted as CSV would have it.
+const loose_notes: [Str] = ["", "fine", "weak, but there", "red, old, heavy,"]
+
+// Adds a column of notes, in which one row opens a quote and a later one closes it. If the notes
+// come last, rows without one may stop short.
+fn with_stray_quotes(edit rng: random.Rng, grid: Grid, opening: Int, closing: Int) -> Text {
+  width = grid[0].size
+  column = [0, rng.below(width), width][rng.below(3)]
+  var lines = List<Text>()
+  for at, row in grid {
+    note = if at == opening {
+      "\"{loose_notes[rng.below(loose_notes.size)]}"
+    } else if at == closing {
+      "{loose_notes[rng.below(loose_notes.size)]}\""
+    } else {
+      ""
+    }
+
+    var cells = copy row
+    is_short = opening < at < closing and column == width and rng.below(2) == 0
+    if not is_short { cells.insert(column, note) }
+    lines.push(cells.join(","))
+  }
+
+  lines.join(["\n", "\r\n"][rng.below(2)])
+}
+
+test "a quote that's closed in a later row is reported on the line that opens it" (seed: u64) {
+  var rng = random.new(seed)
+  grids = grids_of(seed)
+  for file in File.all {
+    grid = grids[Int(file)]
+    opening = rng.below(grid.size - 1)
+    closing = opening + 1 + rng.below(min(3, grid.size - 1 - opening))
+
+    var texts = grids.map(each => untidy(edit rng, each).0)
+    texts[Int(file)] = with_stray_quotes(edit rng, grid, opening, closing)
+    expect reported(texts) == [("{file.name}.csv", opening + 1)]
+  }
+}
