@@ -22,7 +22,7 @@
 - Of equally short chains, the one whose last relay is earliest in radios.csv is shown.
 - A test that's dated after tomorrow counts as undated, and the roster warns of it.
 - Call signs and the names of radios and repeaters match in any case. A repeater can't share its name with a call sign, and a call sign can't have two names.
-- A cell may have several lines. But if its commas show that two stray quotes, such as ditto marks, have joined whole rows into it, it's a mistake.
+- A cell or a heading may have several lines. But if its first line has enough commas to end a row, and a later one enough to start another, it's a mistake, since two stray quotes such as ditto marks may have joined rows into it.
 - If a file isn't UTF-8, its bad lines are reported before any other mistake. Reading a file stops where it isn't CSV, as at a quote that isn't closed.
 - Mistakes in tests.csv are reported once the other two files have none.
 - Groups are numbered from the largest. Of two that are as large, the first has the member who's earliest in radios.csv.

@@ -17,6 +17,13 @@ fn grids_of(seed: u64) -> List<Grid> {
   })
 }
 
+const notes: [Str] = [
+  "",
+  "fine",
+  "\"one, \"\"two\"\"\nthree\"",
+  "\"red, old, heavy\nwet, cold, far\"",
+]
+
 // Writes a file as a spreadsheet or a person might, and returns the line that each row starts on.
 fn untidy(edit rng: random.Rng, grid: Grid) -> (Text, List<Int>) {
   notes_column = grid[0].size
@@ -28,7 +35,7 @@ fn untidy(edit rng: random.Rng, grid: Grid) -> (Text, List<Int>) {
   for at, row in grid {
     if at > 0 and rng.below(5) == 0 { text += ["", " ", ",,,"][rng.below(3)] + line_end }
     starts.push(text.count("\n") + 1)
-    note = if at == 0 { "notes" } else { ["", "fine", "\"one, \"\"two\"\"\nthree\""][rng.below(3)] }
+    note = if at == 0 { "notes" } else { notes[rng.below(notes.size)] }
     cells = order.map(column => {
       if column == notes_column { return Text(note) }
       cell = row[column]

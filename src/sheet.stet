@@ -104,8 +104,12 @@ pub fn decode(file: Str, bytes: [u8]) -> Text {
 // A row as the CSV library reads it.
 pub data Record { line: Int, cells: List<Text> }
 
-// `records` has those below the headings that aren't blank. `mistake` is what stopped the reading.
-pub data Sheet { headings: List<Text> = [], records: List<Record> = [], mistake: Problem? }
+pub data Sheet {
+  headings: List<Text> = [],
+  is_needed: List<Bool> = [],  // for each heading, whether it's one of the file's own columns
+  records: List<Record> = [],  // those below the headings that aren't blank
+  mistake: Problem?,           // what stopped the reading
+}
 
 // Whether the text is CSV to its end, and has this many rows with something in them.
 pub spec fn has_rows(text: Str, count: Int) -> Bool {
@@ -126,12 +130,13 @@ pub fn Sheet.new(file: Str, text: Str, columns: [Str]) -> Sheet {
 
   first = all.first() else Record { line: 1, cells: [] }
   headings = first.cells.map(cell => unicode.name_key(cell))
-  if heading_mistake(headings, columns) is some(message) {
+  is_needed = headings.map(heading => columns.any(column => column == heading))
+  if (heading_mistake(headings, columns) else joined_rows(first, is_needed)) is some(message) {
     return Sheet { mistake: Problem { file, line: first.line, message } }
   }
 
   records = all[1..].filter(record => not record.cells.all(cell => cell.is_blank()))
-  Sheet { headings, records, mistake }
+  Sheet { headings, is_needed, records, mistake }
 }
 
 // Returns the records up to the first place where the text isn't CSV, and what's wrong there.
@@ -163,11 +168,7 @@ pub fn Sheet.row(self, record: Record) -> Row {
     fail BadRow { message: "expected {@headings.size} cells, but found {cells.size}" }
   }
 
-  if swallowed_lines(cells) is some(count) {
-    fail BadRow {
-      message: "a quote here and one on line {line + count} join those lines into one row",
-    }
-  }
+  if joined_rows(record, @is_needed) is some(message) { fail BadRow { message } }
 
   var row = Row { line, cells: Map() }
   for at, cell in cells { row.cells[@headings[at]] = unicode.trim(cell) }
@@ -175,15 +176,17 @@ pub fn Sheet.row(self, record: Record) -> Row {
 }
 
 // Two stray quotes in one column, such as ditto marks, are valid CSV for a cell that holds all the
-// rows between them. Such a cell has just the commas for the rest of one row, and the start of
-// another. Returns how many lines it took.
-fn swallowed_lines(cells: [Text]) -> Int? {
-  for column, cell in cells {
+// rows between them. Such a cell has enough commas for the rest of one row, and then for the start
+// of another. Only the needed columns count, since a row that's typed by hand may leave out others.
+fn joined_rows(record: Record, is_needed: [Bool]) -> Text? {
+  for column, cell in record.cells {
     if not cell.has('\n') { continue }
-    lines = cell.split('\n').list()
-    if lines[0].count(",") == cells.size - 1 - column
-        and lines[lines.size - 1].count(",") == column {
-      return lines.size - 1
+    commas = cell.split('\n').map(line => line.count(","))
+    to_left = is_needed[..column].count(needed => needed)
+    to_right = is_needed[column + 1..].count(needed => needed)
+    if commas[0] >= to_right and commas[1..].any(count => count >= to_left) {
+      last_line = record.line + commas.size - 1
+      return "a quote here and one on line {last_line} join those lines into one row"
     }
   }
 

@@ -51,8 +51,8 @@ test "ditto marks can't hide a row inside another's cell" {
     == ["x.csv line 2: a quote here and one on line 4 join those lines into one row"]
 }
 
-test "a note may still have several lines, and commas" {
-  expect read("call,battery,notes\nK1A,yes,\"red, old, heavy\nwet, cold, far\"\n") == ["K1A=true"]
+test "a note may have several lines, and too few commas for a row" {
+  expect read("call,battery,notes\nK1A,yes,\"red, old, heavy\nwet, cold\"\n") == ["K1A=true"]
 }
 
 test "a quote that isn't closed in the headings is reported" {
