@@ -174,3 +174,8 @@ test "two stray quotes can't hide a failed test, beside a comma or from the head
   expect mistakes(Files { ..given, tests: heading })
     == ["tests.csv line 1: a quote here and one on line 2 join those lines into one row"]
 }
+
+test "a repeater's offset isn't taken for its input" {
+  expect mistakes(files(repeaters: "Knob,+0.6,147.06,,,no"))
+    == ["repeaters.csv line 2: \"input\" should be {a_frequency}, not \"+0.6\""]
+}
