@@ -15,6 +15,25 @@ test "a frequency that's shown reads back the same" (frequency: Mhz) {
   }
 }
 
+// The digits of a number, without the zeros or the point that may pad it.
+fn unpadded(number: Str) -> Text {
+  (whole, fraction) = number.cut('.')
+  "0{whole}.{fraction else ""}0".trim_chars("0")
+}
+
+test "a frequency is read only if it's written as it will be shown, apart from padding" {
+  for number in ["146.52", "0.6", "5", "0446.006250"] {
+    for at in 0..=number.size {
+      for code in 0..128 {
+        written = "{number[..at]}{Char(u8(code))}{number[at..]}"
+        if parse_frequency(written) is some(frequency) {
+          expect unpadded(frequency_text(frequency)) == unpadded(written)
+        }
+      }
+    }
+  }
+}
+
 test "a band includes both of its ends" {
   band = parse_band("144-148") else panic("that's a band")
   expect band.covers(144) and band.covers(148) and band.text() == "144-148"
