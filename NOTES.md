@@ -22,6 +22,7 @@
 - Of equally short chains, the one whose last relay is earliest in radios.csv is shown.
 - A test that's dated after tomorrow counts as undated, and the roster warns of it.
 - Call signs and the names of radios and repeaters match in any case. A repeater can't share its name with a call sign, and a call sign can't have two names.
+- A frequency or a CTCSS tone has just digits and a point. A sign or an exponent is a mistake, so a repeater's input can't be given as `+0.6`.
 - A cell or a heading may have several lines. But if its first line has enough commas to end a row, and a later one enough to start another, it's a mistake, since two stray quotes such as ditto marks may have joined rows into it.
 - If a file isn't UTF-8, its bad lines are reported before any other mistake. Reading a file stops where it isn't CSV, as at a quote that isn't closed.
 - Mistakes in tests.csv are reported once the other two files have none.

@@ -41,7 +41,12 @@ pub fn ToneRange.includes(self, tone: Tone) -> Bool {
   }
 }
 
+// Decimal's `read` also takes a sign or an exponent. But "+0.6" is a repeater's offset, and "146e5"
+// is a slip of the finger.
+fn is_plain_number(text: Str) -> Bool { text.bytes.all(byte => byte is '0'..='9' | '.') }
+
 pub fn parse_frequency(text: Str) -> Mhz? {
+  if not is_plain_number(text) { return none }
   frequency = try Mhz.read(text)
   if frequency > 0 { frequency } else { none }
 }
@@ -65,6 +70,7 @@ pub fn parse_tone(text: Str) -> Tone? {
     return :dcs(try DcsCode.of(try digits.parse_digits(8)))
   }
 
+  if not is_plain_number(text) { return none }
   pitch = try Hz.read(text)
   if standard_ctcss.has(pitch) { :ctcss(pitch) } else { none }
 }

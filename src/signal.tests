@@ -45,7 +45,8 @@ test "a band includes both of its ends" {
 test "tones are read as repeater directories write them" {
   expect parse_tone("100") == :ctcss(100.0) and parse_tone("1750") == :burst
   expect parse_tone("d023")?.text() == "DCS 023" and parse_tone("88.5")?.text() == "88.5 Hz"
-  expect parse_tone(each("", "100.1", "88.54", "D23", "D089", "D000", "ctcss")) is none
+  expect parse_tone(each("", "100.1", "88.54", "D23", "D089", "D000", "ctcss", "+100", "1e2"))
+    is none
 }
 
 test "a radio sends only the kinds of tone that it has" {
