@@ -31,6 +31,14 @@ test "q quits, and the terminal is put back" {
   expect Stdout.out.contains("KX1ADA")
 }
 
+test "Esc and a key that follows it at once are two keys" {
+  run_as_written()
+  Stdin.after(1s, "\r")
+  Stdin.after(2s, "\x1bq")
+  Stdin.after(3s, "\x03")
+  expect main() == 0
+}
+
 test "Ctrl-C isn't a success" {
   run_as_written()
   Stdin.after(1s, "\x03")
