@@ -2,6 +2,7 @@
 import sockets { FakeSignals }
 import system { FakeDisk, FakeEnv, FakeLog, FakeStdin, FakeStdout }
 import unix { FakeStderr, FakeTerminal }
+import extra/tui
 import ./fixtures
 
 fn example_disk() -> FakeDisk {
@@ -37,6 +38,27 @@ test "Esc and a key that follows it at once are two keys" {
   Stdin.after(2s, "\x1bq")
   Stdin.after(3s, "\x03")
   expect main() == 0
+}
+
+// Types the keys with `gap` between them, and returns the screen as it was before Ctrl-C.
+fn screen_after(keys: [Str], gap: Duration) -> Text {
+  start = Stdout.out.size
+  for at, key in keys { Stdin.after(1s + gap * at, key) }
+  Stdin.after(1h, "\x03")
+  expect main() == 130
+
+  (drawn, some(_)) = Stdout.out[start..].cut_bytes("\x1b[?1049l") else panic("it left the screen")
+  var screen = tui.Pane.new(80, 24, 0)
+  _ = screen.push(drawn)
+  screen.frame(0).text()
+}
+
+test "any two keys do the same however quickly they're typed" {
+  run_as_written()
+  all: [Str] = ["\r", "\x1b", "\x1b[B", "\x1b[D", "j", "k", "b", "o", "p", "/"]
+  keys = ["\r", all[each(0..all.size)], all[each(0..all.size)]]
+  slowly = screen_after(keys, 1s)
+  expect slowly.contains("╭") and screen_after(keys, 1ms) == slowly
 }
 
 test "Ctrl-C isn't a success" {
