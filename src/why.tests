@@ -34,6 +34,16 @@ test "a path that failed is told apart from one that wasn't tested" {
     == "A's Base to B's Mobile failed a test on 2026-05-01"
 }
 
+test "someone who has only heard a repeater is told which test is missing" {
+  expect explain(",Knob,,A,,,,yes\n,B,,Knob,,,,yes\n,Knob,,B,,,,yes") == [
+    "A → B",
+    "✗ Base to Mobile, Knob repeater",
+    "A's Base to Knob hasn't been tested",
+    "B → A",
+    "✓ Mobile to Base, Knob repeater",
+  ]
+}
+
 test "two directions that work but don't pair up are explained" {
   radio = "144-148,,fm usb,,,yes"
   expect explain(",A,,B,,146.52,fm,yes\n,B,,A,,144.2,usb,yes", radio, radio).last()
