@@ -2,7 +2,7 @@
 // networks. The model works on the cells as they're written, and calls none of the program.
 import ./app { App }
 import ./coverage { Power }
-import ./world { Hill, Rig, World, frequencies, modes, people, random_world }
+import ./world { Hill, Rig, Trial, World, frequencies, modes, people, random_world }
 
 pub const far = 99
 
@@ -37,14 +37,17 @@ fn known_day(day: Str) -> Text {
   if day > "2027-01-10" { "" } else { day }
 }
 
-fn passed(world: World, from: Str, to: Str, frequency: Str, mode: Str) -> Bool {
-  trials = world.trials.filter(trial => {
+fn trials_of(world: World, from: Str, to: Str, frequency: Str, mode: Str) -> List<Trial> {
+  world.trials.filter(trial => {
     trial.from == from
       and trial.to == to
       and trial.frequency == frequency
       and or_else(trial.mode, "FM") == mode
   })
+}
 
+fn passed(world: World, from: Str, to: Str, frequency: Str, mode: Str) -> Bool {
+  trials = trials_of(world, from, to, frequency, mode)
   trials.any(
     pass => pass.heard == "yes" and trials.all(other => {
       other.heard == "yes" or "" < known_day(other.day) < known_day(pass.day)
@@ -65,8 +68,8 @@ fn works(world: World, power: Power, hop: Hop) -> Bool {
     and passed(world, hill.cells(), b.cells(), hill.output, "FM")
 }
 
-// Tries every channel that there is, from each of one person's radios to each of another's.
-pub fn hops(world: World, power: Power, sender: Int, receiver: Int) -> List<Hop> {
+// Every channel that there is, from each of one person's radios to each of another's.
+pub fn every_hop(world: World, sender: Int, receiver: Int) -> List<Hop> {
   var all = List<Hop>()
   for from in world.rigs.filter(rig => rig.owner == sender) {
     for to in world.rigs.filter(rig => rig.owner == receiver and rig.owner != sender) {
@@ -92,7 +95,85 @@ pub fn hops(world: World, power: Power, sender: Int, receiver: Int) -> List<Hop>
     }
   }
 
-  all.filter(hop => works(world, power, hop))
+  all
+}
+
+pub fn hops(world: World, power: Power, sender: Int, receiver: Int) -> List<Hop> {
+  every_hop(world, sender, receiver).filter(hop => works(world, power, hop))
+}
+
+// Whether the hop has a test of its own, or else both radios have one with its repeater.
+pub fn is_tried(world: World, hop: Hop) -> Bool {
+  hill = hop.hill
+    else return not trials_of(world, hop.from.cells(), hop.to.cells(), hop.transmit, hop.mode)
+      .is_empty()
+
+  [hop.from.cells(), hop.to.cells()].all(rig => world.trials.any(trial => {
+    (trial.from == rig and trial.to == hill.cells())
+      or (trial.from == hill.cells() and trial.to == rig)
+  }))
+}
+
+pub table tone_text(cell: Str) -> Str {
+  ""      => "none"
+  "100.0" => "100.0 Hz"
+  "88.5"  => "88.5 Hz"
+  "D023"  => "DCS 023"
+  "D754"  => "DCS 754"
+  else    => "1750 Hz burst"
+}
+
+// Everything that can truly be blamed for a hop that doesn't work, in the screen's words.
+pub fn faults(world: World, power: Power, hop: Hop) -> List<Text> {
+  (a, b) = (hop.from, hop.to)
+  var found = List<Text>()
+  for rig in [a, b] {
+    if power is :blackout and rig.battery == "no" { found.push("{rig.title()} has no battery") }
+    if not or_else(rig.modes, "FM").contains(hop.mode) {
+      found.push("{rig.title()} has no {hop.mode}")
+    }
+  }
+
+  if not is_within(hop.transmit, a.sends) {
+    found.push("{a.title()} can't transmit on {hop.transmit}")
+  }
+
+  if not is_within(hop.receive, or_else(b.hears, b.sends)) {
+    found.push("{b.title()} can't receive {hop.receive}")
+  }
+
+  if not can_send(a, hop.tone()) {
+    found.push("{a.title()} can't send the tone, {tone_text(hop.tone())}")
+  }
+
+  hill = hop.hill
+    else return found + range_faults(world, a.cells(), b.cells(), hop.transmit, hop.mode)
+      .map(fault => "{a.title()} to {b.title()} {fault}")
+
+  if power is :blackout and hill.battery == "no" { found.push("{hill.name} has no battery") }
+  if b.needs != "" and b.needs != hill.sends {
+    found.push("{b.title()} needs {tone_text(b.needs)}, which the repeater doesn't send")
+  }
+
+  up = range_faults(world, a.cells(), hill.cells(), hill.input, "FM")
+  down = range_faults(world, hill.cells(), b.cells(), hill.output, "FM")
+  found
+    + up.map(fault => "{a.title()} to {hill.name} {fault}")
+    + down.map(fault => "{hill.name} to {b.title()} {fault}")
+}
+
+fn range_faults(world: World, from: Str, to: Str, frequency: Str, mode: Str) -> List<Text> {
+  if passed(world, from, to, frequency, mode) { return [] }
+  trials = trials_of(world, from, to, frequency, mode)
+  if trials.is_empty() { return ["hasn't been tested"] }
+  days = trials.filter(trial => trial.heard == "no").map(trial => known_day(trial.day)).sorted()
+  [
+    if days[0].is_empty() {
+      "failed an undated test"
+    } else {
+      "failed a test on {days[days.size - 1]}"
+    },
+  ]
 }
 
 pub fn ways(world: World, power: Power, a: Int, b: Int) -> List<Way> {

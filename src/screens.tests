@@ -2,7 +2,7 @@
 import extra/term_ui as ui
 import ./app { App }
 import ./coverage { Power }
-import ./model { Hop, Way, far, fewest_steps, hops, ways }
+import ./model { Hop, Way, every_hop, far, faults, fewest_steps, hops, is_tried, tone_text, ways }
 import ./view
 import ./world { World, people, random_world }
 
@@ -69,7 +69,7 @@ fn route(way: Way) -> Text {
 fn on_mains(way: Way) -> List<Text> {
   var names = List<Text>()
   for hop in [way.out, way.back] {
-    if hop.from.battery == "no" { names.push("{hop.from.call}'s {hop.from.name}") }
+    if hop.from.battery == "no" { names.push(hop.from.title()) }
     if hop.hill is some(hill) and hill.battery == "no" { _ = names.push_unique(hill.name) }
   }
 
@@ -84,15 +84,6 @@ fn inconvenience(way: Way) -> Int {
 
 fn most_convenient(all: [Way]) -> List<Way> {
   all.filter(way => all.all(other => inconvenience(way) <= inconvenience(other)))
-}
-
-table tone_text(cell: Str) -> Str {
-  ""      => "none"
-  "100.0" => "100.0 Hz"
-  "88.5"  => "88.5 Hz"
-  "D023"  => "DCS 023"
-  "D754"  => "DCS 754"
-  else    => "1750 Hz burst"
 }
 
 fn settings_row(sent: Hop, heard: Hop) -> Text {
@@ -161,15 +152,35 @@ fn Expected.check_cut_off(self, a: Int, b: Int, page: [Text]) {
   expect page.size == at
 }
 
-// Each direction has a tick for just the channels that work.
+// Has a tick for each channel that works, and a cross and a true reason for each other one that's
+// been tried.
+fn Expected.check_direction(self, from: Int, to: Int, lines: [Text]) {
+  working = hops(@world, @power, from, to)
+  failing =
+    every_hop(@world, from, to).filter(hop => is_tried(@world, hop) and not working.has(hop))
+  if working.is_empty() and failing.is_empty() {
+    expect lines == ["✗ no range test, direct or through a shared repeater"]
+    return
+  }
+
+  expect lines.size == working.size + 2 * failing.size
+  for hop in working { expect lines.has("✓ {attempt(hop)}") }
+  for hop in failing {
+    expect lines.find("✗ {attempt(hop)}") is some(at)
+      and faults(@world, @power, hop).has(lines[at + 1])
+  }
+}
+
+fn attempt(hop: Hop) -> Text { "{hop.from.name} to {hop.to.name}, {channel(hop)}" }
+
 fn Expected.check_reasons(self, a: Int, b: Int, lines: [Text]) {
   expect lines[0] == @calls([a, b])
   turn = lines.find(@calls([b, a])) else panic("both directions are explained")
-  for (from, to, section) in [(a, b, lines[..turn]), (b, a, lines[turn..])] {
-    working = hops(@world, @power, from, to)
-      .map(hop => "✓ {hop.from.name} to {hop.to.name}, {channel(hop)}")
-    expect section.filter(line => line.starts_with("✓")).sorted() == working.sorted()
-  }
+  is_unpaired = lines[lines.size - 1].starts_with("Both directions")
+  expect is_unpaired
+    == [(a, b), (b, a)].all(((from, to)) => not hops(@world, @power, from, to).is_empty())
+  @check_direction(a, b, lines[1..turn])
+  @check_direction(b, a, lines[turn + 1..lines.size - Int(is_unpaired)])
 }
 
 fn Expected.check_page(self, a: Int, b: Int, screen: [Text]) {

@@ -51,6 +51,8 @@ pub data World {
 
 pub fn Rig.cells(self) -> Text { "{@call},{@name}" }
 
+pub fn Rig.title(self) -> Text { "{@call}'s {@name}" }
+
 pub fn Hill.cells(self) -> Text { "{@name}," }
 
 fn one_of(edit rng: random.Rng, choices: [Str]) -> Text { choices[rng.below(choices.size)] }
