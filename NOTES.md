@@ -20,6 +20,7 @@
 - A repeater isn't a person, so a contact through one is direct.
 - Of several ways to talk, the first is on one channel for both directions, then survives a blackout, then needs no repeater. Ways that use two channels are shown only if there's no other.
 - Of equally short chains, the one whose last relay is earliest in radios.csv is shown.
+- The reasons for no direct contact cover each channel that was tested between the two radios, and each repeater that both were tested with, in either direction.
 - A test that's dated after tomorrow counts as undated, and the roster warns of it.
 - Call signs and the names of radios and repeaters match in any case. A repeater can't share its name with a call sign, and a call sign can't have two names.
 - A frequency or a CTCSS tone has just digits and a point. A sign or an exponent is a mistake, so a repeater's input can't be given as `+0.6`.

@@ -78,6 +78,6 @@ These don't say that a good file is accepted, or where a mistake is reported. No
 - The explanations, including the page of someone who's cut off.
 - The keys, the search and the terminal.
 
-The roster, every list and every page are read off the screen on 200 random networks, on mains power and in a blackout, and compared with a plain model that starts from the files' cells. The reasons that a channel doesn't work are checked by examples alone. Indexes are checked as the program runs.
+The roster, every list and every page are read off the screen on 200 random networks, on mains power and in a blackout, and compared with a plain model that starts from the files' cells. That includes the reason that each channel doesn't work. Indexes are checked as the program runs.
 
 A thousand volunteers load in a second or two. That time grows with the square of their number.

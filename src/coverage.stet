@@ -150,12 +150,13 @@ proof fn is_attempted(coverage: Coverage, power: Power, leg: Leg, attempts: [Leg
 }
 
 // The settings for each channel that the sender has been tested on, whether or not they work.
-pub fn Coverage.attempts(self, sender: RadioId, receiver: RadioId) -> List<Leg> {
+fn Coverage.attempts(self, sender: RadioId, receiver: RadioId) -> List<Leg> {
   channels = @channels.get(sender) else return []
   channels.map(channel => tune(@net, sender, receiver, channel))
 }
 
-fn tune(net: Network, sender: RadioId, receiver: RadioId, channel: Channel) -> Leg {
+// The settings that two radios would need on a channel.
+pub fn tune(net: Network, sender: RadioId, receiver: RadioId, channel: Channel) -> Leg {
   match channel {
     :simplex(frequency, mode) => {
       tone = net.radios[receiver].needs_tone
@@ -176,7 +177,7 @@ fn tune(net: Network, sender: RadioId, receiver: RadioId, channel: Channel) -> L
   }
 }
 
-// What stops one of the `attempts`, or none if it works. Power comes last, so that a blackout is
+// What stops a leg that `tune` made, or none if it works. Power comes last, so that a blackout is
 // blamed only for what would otherwise work.
 pub fn Coverage.obstacle(self, power: Power, leg: Leg) -> Obstacle? {
   equipment_obstacle(@net, leg) else @range_obstacle(leg) else power_obstacle(@net, power, leg)
@@ -207,7 +208,7 @@ fn Coverage.range_obstacle(self, leg: Leg) -> Obstacle? {
 }
 
 // The path from the sender, and then the one from the repeater if there is one.
-pub fn Leg.paths(self) -> (Path, Path?) {
+fn Leg.paths(self) -> (Path, Path?) {
   direct = Path { from: :radio(@sender), to: :radio(@receiver), frequency: @transmit, mode: @mode }
   id = @repeater else return (direct, none)
   (

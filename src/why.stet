@@ -1,7 +1,7 @@
 // Explains why two volunteers can't talk directly, so that the coordinator knows what to test or
 // mend.
-import ./coverage { Coverage, Leg, Obstacle, Power }
-import ./network { Network, Path, Person }
+import ./coverage { Channel, Coverage, Leg, Obstacle, Power, tune }
+import ./network { Network, Path, Person, RadioId, RepeaterId }
 import ./report { Line }
 import ./signal { frequency_text }
 import ./words { station }
@@ -24,7 +24,8 @@ fn direction(air: Coverage, power: Power, from: Person, to: Person) -> (List<Lin
   var tried = List<Leg>()
   for sender in net.volunteers[from].radios {
     for receiver in net.volunteers[to].radios {
-      tried += air.attempts(sender, receiver).filter(leg => involves_receiver(net, leg))
+      tried += tried_channels(net, sender, receiver)
+        .map(channel => tune(net, sender, receiver, channel))
     }
   }
 
@@ -50,13 +51,35 @@ fn direction(air: Coverage, power: Power, from: Person, to: Person) -> (List<Lin
   (lines, tried.any(leg => air.obstacle(power, leg) is none))
 }
 
-// The sender has been tested on this channel, but perhaps only with other people.
-fn involves_receiver(net: Network, leg: Leg) -> Bool {
-  (first, second) = leg.paths()
-  downlink = second else return net.tests.any(tried => tried.path == first)
-  net.tests.any(tried => {
-    tried.path == downlink or (tried.path.from == downlink.to and tried.path.to == downlink.from)
-  })
+// The channels of the tests from one radio to the other, and then the repeaters that they share.
+fn tried_channels(net: Network, sender: RadioId, receiver: RadioId) -> List<Channel> {
+  var channels = List<Channel>()
+  for tried in net.tests {
+    Path { from, to, frequency, mode } = tried.path
+    if from == :radio(sender) and to == :radio(receiver) {
+      _ = channels.push_unique(:simplex(frequency, mode))
+    }
+  }
+
+  theirs = tried_repeaters(net, receiver)
+  for id in tried_repeaters(net, sender) {
+    if theirs.has(id) { channels.push(:repeater(id)) }
+  }
+
+  channels
+}
+
+// The repeaters that a radio has been tested with, in either direction and whatever the result.
+fn tried_repeaters(net: Network, radio: RadioId) -> List<RepeaterId> {
+  var found = List<RepeaterId>()
+  for tried in net.tests {
+    ends = (tried.path.from, tried.path.to)
+    if ends is (:radio(each), :repeater(id)) | (:repeater(id), :radio(each)) and each == radio {
+      _ = found.push_unique(id)
+    }
+  }
+
+  found
 }
 
 fn reason(net: Network, leg: Leg, obstacle: Obstacle) -> Text {
