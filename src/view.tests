@@ -51,6 +51,11 @@ test "the selected volunteer's radios are shown" {
   expect lines_after("jjjj").has("Truck: battery, 144-148 MHz FM, sends CTCSS, needs 123.0 Hz")
 }
 
+test "on a short terminal, the radios leave room for the roster" {
+  var state = example_app(), session = ui.Session.new((80, 10))
+  expect ui.highlighted_text(render(edit session, edit state)).contains("KX1ADA")
+}
+
 test "a warning from loading is shown" {
   warning = sheet.Problem { file: "tests.csv", line: 2, message: "odd" }
   start = App.new(Loaded { network: fixtures.example(), warnings: [warning, warning] })
