@@ -29,4 +29,5 @@
 - Mistakes in tests.csv are reported once the other two files have none.
 - Groups are numbered from the largest. Of two that are as large, the first has the member who's earliest in radios.csv.
 - Lists are in order of call sign, but those who are cut off come first. After them the roster goes by how many people each loses, and a volunteer's list by the fewest relays.
+- The lists need a terminal of 60 by 9. The radios below the roster get up to eight lines, and give way to it on a short terminal.
 - It exits with 0 after `q`, 130 after Ctrl-C, 1 for a bad file or no terminal, and 2 for a bad command line.

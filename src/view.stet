@@ -25,6 +25,9 @@ const roster_columns = [
   ui.TableColumn { title: "", width: :fixed(12) },
 ]
 
+// What the roster keeps for its border, its headings and five people, before radios are shown.
+const min_roster_rows = 8
+
 const contact_columns = [
   ui.TableColumn { title: "Call", width: :at_most(16) },
   ui.TableColumn { title: "Name", width: :at_most(20) },
@@ -72,8 +75,12 @@ fn roster(edit state: App) {
     ui.text(if others == 0 { " {first}" } else { " {first} (and {others} more)" }, style: caution)
   }
 
-  is_chosen = people_table(edit state, "Roster", roster_columns, roster_cell)
-  if state.current() is some(person) { equipment(state, person) }
+  var is_chosen = false
+  ui.with_size((_, rows) => {
+    is_chosen = people_table(edit state, "Roster", roster_columns, roster_cell)
+    if state.current() is some(person) { equipment(state, person, rows - min_roster_rows) }
+  })
+
   if is_forward_pressed("pick") or is_chosen { state.pick() }
   list_keys(edit state)
 }
@@ -105,9 +112,10 @@ fn roster_cell(state: App, person: Person, column: Size) {
   }
 }
 
-fn equipment(state: App, person: Person) {
+fn equipment(state: App, person: Person, spare_rows: Int) {
+  if spare_rows < 3 { return }  // Its border takes two.
   volunteer = state.volunteer(person)
-  ui.panel(words.full_name(volunteer), height: :at_most(10), () => {
+  ui.panel(words.full_name(volunteer), height: :at_most(min(spare_rows, 10)), () => {
     for id in volunteer.radios { ui.text(words.radio_summary(state.net().radios[id])) }
   })
 }
