@@ -61,6 +61,17 @@ test "any two keys do the same however quickly they're typed" {
   expect slowly.contains("╭") and screen_after(keys, 1ms) == slowly
 }
 
+test "the clock decides which tests are in the future" {
+  run_as_written()
+  (tomorrow, day_after) = (time.date(Clock.now() + 24h), time.date(Clock.now() + 48h))
+  Fs.files["net/tests.csv"] = concat([
+    "date,from,from radio,to,to radio,frequency,mode,heard\n",
+    "{tomorrow},KX1JO,,Bald Knob,,,,yes\n",
+    "{day_after},KX1JO,,Bald Knob,,,,yes\n",
+  ])
+  expect screen_after([], 1s).contains("tests.csv line 3: {day_after} is in the future")
+}
+
 test "Ctrl-C isn't a success" {
   run_as_written()
   Stdin.after(1s, "\x03")

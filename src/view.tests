@@ -49,6 +49,11 @@ test "the arrows, j and k move through the roster, and stop at its ends" {
 
 test "the selected volunteer's radios are shown" {
   expect lines_after("jjjj").has("Truck: battery, 144-148 MHz FM, sends CTCSS, needs 123.0 Hz")
+  expect lines_after("").has("Base: mains, 3.5-4 144-148 430-450 MHz FM/LSB, sends CTCSS/DCS")
+
+  net = fixtures.network_from("KX1A,,Scanner,,118-174,am fm,,,no", "", "")
+  expect lines_after("", App.new(Loaded { network: net, warnings: [] }))
+    .has("Scanner: mains, only receives 118-174 MHz AM/FM")
 }
 
 test "on a short terminal, the radios leave room for the roster" {
