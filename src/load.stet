@@ -106,6 +106,11 @@ fn Loader.add_file(edit self, file: File, text: Str, today: Date) -> List<Proble
 fn Loader.add_row(edit self, file: File, row: Row, today: Date) {
   claim if succeeds { has_gained(old @network, @network, file, 1) }
 
+  // No row rewrites an earlier one, so a later pass can't erase a failure.
+  claim every at, each in old @network.radios { @network.radios.get(at) == each }
+  claim every at, each in old @network.repeaters { @network.repeaters.get(at) == each }
+  claim every at, each in old @network.tests { @network.tests.get(at) == each }
+
   match file {
     :radios => @add_radio(row)
     :repeaters => @add_repeater(row)
@@ -212,7 +217,10 @@ fn Loader.add_repeater(edit self, row: Row) {
 
 fn Loader.add_test(edit self, row: Row, today: Date) {
   claim if succeeds {
-    @network.tests.last() is some(added) and row.says("heard", added.was_heard)
+    @network.tests.last() is some(added)
+      and row.says("heard", added.was_heard)
+      and @is_station_of(row.text("from"), added.path.from)
+      and @is_station_of(row.text("to"), added.path.to)
   }
 
   path = @read_path(row)
@@ -228,6 +236,16 @@ fn Loader.add_test(edit self, row: Row, today: Date) {
   }
 
   @network.tests.push(RangeTest { path, was_heard, date })
+}
+
+// Whether a station is the repeater with this name, or a radio of the volunteer with this call.
+spec fn Loader.is_station_of(self, name: Str, station: Station) -> Bool {
+  match (@names.get(name_key(name)), station) {
+    (some(:volunteer(person)), :radio(id)) =>
+      @network.volunteers.get(person) is some(owner) and owner.radios.has(id)
+    (some(:repeater(named)), :repeater(id)) => named == id
+    else => false
+  }
 }
 
 fn Loader.read_path(self, row: Row) -> Path {
