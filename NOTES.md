@@ -1,6 +1,10 @@
 # Notes
 
 ## Open questions about the spec
+- **Should a test that the radios couldn't have made be reported?** Here it loads in silence. So if a failure between two LSB-only radios has its mode left blank, it's filed under FM, and their earlier LSB pass still lists the contact. A frequency in kHz, or an offset of `0.6` as a repeater's input, is as silent. The alternative is to warn of such a row, or refuse it.
+- **Can a pass from the future count?** Here one that's dated tomorrow, by UTC, outranks today's failure, and a later one proves a path that has never failed, with a warning. The alternative is to ignore both, which loses every dated pass if the clock is behind.
+- **Can someone send on one radio and listen on another?** Here they can't, so a scanner never makes a contact, and nor does a ring of one-way paths. The alternative is a contact with two radios at one end.
+- **Does a radio's `needs tone` apply outside FM?** Here it applies in every mode, so an FM/LSB radio that needs a tone can't hear an LSB radio that sends none. On most radios it's for FM alone. For now, give such a radio two rows.
 - **Does a range test prove a whole band?** Here it proves only the frequency and mode that it was made on, between the two radios that made it. A test from a base station says nothing about the same person's handheld.
 - **What if tests disagree?** Here a pass counts only if it's dated later than every failure of the same path. On the same day, or with a date missing, the failure wins. A pass never expires.
 - **Are repeaters linked to each other, or digital?** Here they aren't. Each is one FM input and one FM output, and only people relay between them.
