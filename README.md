@@ -23,6 +23,7 @@ Press Enter on Ada, then `b`, and open Fay. Without the Bald Knob repeater, Ada 
 | `o` | Also list those who are out of reach. Each opens into the test or equipment that's missing |
 | `p` | Pick the contact under the cursor, to see their own contacts |
 | `/` | Find a call sign or a name |
+| `w` | On the roster, read all the warnings, if there are any |
 | `q` | Quit |
 
 On the roster, a *group* is everyone who can pass a message to each other. In a blackout, *CUT OFF* there means that someone loses all their contacts, and *loses 4* that they can raise four fewer people. In a picked volunteer's list, *CUT OFF* marks each person that they lose.

@@ -16,7 +16,11 @@ type Facts { survey: Survey, normal: List<Tally>, blackout: List<Tally>, warning
   claim are_tallies_of(@survey.air.net, :normal, @normal)
   claim are_tallies_of(@survey.air.net, :blackout, @blackout)
 
-pub type Screen = roster | contacts(picked: Person) | opened(picked: Person, contact: Person)
+pub type Screen =
+  | roster
+  | warnings
+  | contacts(picked: Person)
+  | opened(picked: Person, contact: Person)
 
 // What the user has chosen to see.
 pub data Place {
@@ -40,7 +44,7 @@ pub type App {
 // The standings are never left over from another volunteer, or from the other power.
 spec fn are_standings_for(net: Network, place: Place, standings: [Standing]) -> Bool {
   match place.screen {
-    :roster => true
+    :roster | :warnings => true
     :contacts(picked) | :opened(picked, _) => standings.size == net.volunteers.size
       and every person, standing in standings {
         is_right(net, place.power, picked, person, standing)
@@ -52,7 +56,7 @@ spec fn are_standings_for(net: Network, place: Place, standings: [Standing]) -> 
 spec fn is_list_for(net: Network, place: Place, listed: [Person]) -> Bool {
   place.query is not none or every person in 0..net.volunteers.size {
     match place.screen {
-      :roster => listed.has(person)
+      :roster | :warnings => listed.has(person)
       :contacts(picked) => listed.has(person)
         == (person != picked
           and (place.lists_out_of_reach or can_raise(net, :normal, picked, person)))
@@ -81,7 +85,7 @@ fn App.at(take facts: Frozen<Facts>, take place: Place, keep: Person?) -> App {
 
   var listed = matching_people(facts.survey.air.net, place.query), standings = List<Standing>()
   match place.screen {
-    :roster => listed.sort_by(person => {
+    :roster | :warnings => listed.sort_by(person => {
       (not facts.is_cut_off(place.power, person), -facts.lost(place.power, person))
     })
     :contacts(picked) | :opened(picked, _) => {
@@ -215,9 +219,14 @@ pub fn App.open(edit self) {
   }
 }
 
+pub fn App.open_warnings(edit self) {
+  if @place.screen is :roster { @place.screen = :warnings }
+}
+
 pub fn App.go_back(edit self) {
   match @place.screen {
     :roster => {}
+    :warnings => @place.screen = :roster
     :contacts(picked) => @go_to(Place { ..@place, screen: :roster }, picked)
     :opened(picked, person) => @go_to(Place { ..@place, screen: :contacts(picked) }, person)
   }

@@ -72,6 +72,15 @@ test "the clock decides which tests are in the future" {
   expect screen_after([], 1s).contains("tests.csv line 3: {day_after} is in the future")
 }
 
+test "q quits from the page of warnings" {
+  run_as_written()
+  Fs.files["net/tests.csv"].extend("2999-01-01,KX1JO,,Bald Knob,,,,yes,\n")
+  Stdin.after(1s, "w")
+  Stdin.after(2s, "q")
+  Stdin.after(3s, "\x03")
+  expect main() == 0 and Stdout.out.contains("Warnings")
+}
+
 test "Ctrl-C isn't a success" {
   run_as_written()
   Stdin.after(1s, "\x03")

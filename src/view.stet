@@ -43,7 +43,7 @@ pub fn show(edit state: App) {
   })
 
   match state.place.screen {
-    :roster => roster(edit state)
+    :roster | :warnings => roster(edit state)
     :contacts(picked) => contacts(edit state, picked)
     :opened(picked, person) => opened(edit state, picked, person)
   }
@@ -56,11 +56,12 @@ pub fn show(edit state: App) {
   }
 
   ui.key_help()
+  if state.place.screen is :warnings { warnings(edit state) }
 }
 
 fn title(state: App) -> Text {
   match state.place.screen {
-    :roster => "Who Can Raise Whom"
+    :roster | :warnings => "Who Can Raise Whom"
     :contacts(picked) => "Who can {words.full_name(state.volunteer(picked))} raise?"
     :opened(picked, person) => {
       "{words.full_name(state.volunteer(picked))} to {words.full_name(state.volunteer(person))}"
@@ -83,6 +84,19 @@ fn roster(edit state: App) {
 
   if is_forward_pressed("pick") or is_chosen { state.pick() }
   list_keys(edit state)
+  if state.place.query is not none or state.warnings().is_empty() { return }
+  if ui.is_pressed(:char('w'), help: "warnings") { state.open_warnings() }
+}
+
+// This covers the roster and doesn't replace it, since a table that isn't drawn forgets how far it
+// was scrolled. Only its own keys work while it's open.
+fn warnings(edit state: App) {
+  ui.dialog("warnings", "Warnings", width: :fill, height: :fill, () => {
+    ui.scroll_list("page", state.warnings().size, at => ui.text("{state.warnings()[at]}"))
+    page_keys(edit state)
+    if ui.is_pressed(:char('q'), help: "quit") { ui.quit() }
+    ui.key_help()
+  })
 }
 
 fn roster_summary(state: App) -> Text {
@@ -168,14 +182,19 @@ fn opened(edit state: App, picked: Person, person: Person) {
   (heading, lines) = contents(state, picked, person)
   ui.panel(heading, height: :fill, padding: (1, 0), () => {
     ui.scroll_list(
-      "report",
+      "page",
       lines.size,
       at => ui.text(lines[at].text, style: style_of(lines[at].emphasis)),
     )
   })
 
-  if ui.is_pressed(:char('j')) { ui.scroll_by("report", 1) }
-  if ui.is_pressed(:char('k')) { ui.scroll_by("report", -1) }
+  page_keys(edit state)
+}
+
+// The list named "page" itself takes the arrows, Home, End and the page keys.
+fn page_keys(edit state: App) {
+  if ui.is_pressed(:char('j')) { ui.scroll_by("page", 1) }
+  if ui.is_pressed(:char('k')) { ui.scroll_by("page", -1) }
   if is_back_pressed() { state.go_back() }
 }
 

@@ -1,0 +1,83 @@
+// Reads the warnings off the roster and off their own page, as the coordinator would.
+import extra/term_ui as ui
+import extra/tui
+import ./app { App }
+import ./fixtures { example_files, files_from }
+import ./load { Files }
+import ./view
+
+const end = "\x1b[F"
+const escape = "\x1b"
+
+data Screen { text: Text, selected: Text }
+
+// Draws a frame after each group of keys, as a terminal would, and returns the last.
+fn screen_after(files: Files, keys: [Str], size: (Size, Size) = (80, 24)) -> Screen {
+  var state = App.new(load.read(files, fixtures.today)), session = ui.Session.new(size)
+  var frame = render(edit session, edit state)
+  for group in keys {
+    session.send_keys(group, uses_alt: false)
+    frame = render(edit session, edit state)
+  }
+
+  Screen { text: frame.text(), selected: ui.highlighted_text(frame) }
+}
+
+fn render(edit session: ui.Session, edit state: App) -> tui.Frame {
+  session.render((edit provider) => with ui.View = edit provider { view.show(edit state) })
+}
+
+// Returns the screen's words, without borders or scrollbars, and with one space between them.
+fn text_after(files: Files, keys: Str, size: (Size, Size) = (80, 24)) -> Text {
+  lines = screen_after(files, [keys], size).text.lines().filter(line => not line.contains("─"))
+  lines.join(" ").replace("│", " ").replace("┃", " ").words().list().join(" ")
+}
+
+// Returns each warning that's on the page after `w` and then `keys`, from its line's number on.
+fn page(files: Files, keys: Str = "", size: (Size, Size) = (80, 24)) -> List<Text> {
+  text = text_after(files, "w{keys}", size)
+  body = text.strip_suffix("escape back q quit") else panic("the page isn't open: {text}")
+  body.split_text("tests.csv line ").list()[1..].map(warning => Text(warning.trim()))
+}
+
+// Sixty volunteers, and this many tests that are dated in the future.
+fn misdated(count: Int) -> Files {
+  radios = List.filled_by(60, at => "K{at.zero_pad(2)},,HT,144-148,,,,,yes")
+  files_from(radios.join("\n"), "", "2099-01-01,K00,,K01,,146.52,,yes\n".repeat(count))
+}
+
+const in_future = "2099-01-01 is in the future, so the test counts as undated"
+
+test "w lists every warning, whole however narrow the terminal is" {
+  expect text_after(misdated(3), "").contains("w warnings")
+  expect page(misdated(3), size: (each(30, 60, 120), 24))
+    == ["2: {in_future}", "3: {in_future}", "4: {in_future}"]
+}
+
+test "the page of warnings scrolls" {
+  files = misdated(40)
+  expect page(files, each("j", "\x1b[B"), (120, 9)).first() == "3: {in_future}"
+  expect page(files, each("jk", "{end}\x1b[H"), (120, 9)).first() == "2: {in_future}"
+  expect page(files, each(end, "\x1b[6~".repeat(40)), (60, 9)).last() == "41: {in_future}"
+}
+
+test "Esc returns to the roster as it was left, whatever was pressed on the page" {
+  before = each("", "b{"j".repeat(30)}", "{end}kkkkk")
+  on_page = each("", "jj{end}", "b/op\rw\t\x1b[C")
+  keys: List<Str> = [before, "w", on_page, each(escape, "\x1b[D")]
+  expect screen_after(misdated(40), keys) == screen_after(misdated(40), [before])
+  expect screen_after(misdated(40), keys + ["\x1b[A"])
+    == screen_after(misdated(40), [before, "\x1b[A"])
+}
+
+test "w is only a key of the roster, and is a letter in a search" {
+  expect text_after(misdated(1), "/w").contains("Find: w")
+  expect screen_after(misdated(1), ["\r", "w"]) == screen_after(misdated(1), ["\r"])
+  expect not text_after(misdated(1), each("/", "\r")).contains("w warnings")
+}
+
+test "the example has no warnings, so w does nothing there" {
+  expect load.read(example_files(), fixtures.today).warnings.is_empty()
+  expect screen_after(example_files(), ["j", "w"]) == screen_after(example_files(), ["j"])
+  expect not text_after(example_files(), "").contains("warnings")
+}
