@@ -81,3 +81,51 @@ test "the example has no warnings, so w does nothing there" {
   expect screen_after(example_files(), ["j", "w"]) == screen_after(example_files(), ["j"])
   expect not text_after(example_files(), "").contains("warnings")
 }
+
+// Two sideband radios that passed both ways in October, and then these rows from line 4 on.
+fn sideband(rows: Str) -> Files {
+  passes = "2026-10-01,KA,,KB,,3.985,LSB,yes\n2026-10-01,KB,,KA,,3.985,LSB,yes"
+  files_from("KA,,HF,3.5-4,,LSB,,,yes\nKB,,HF,3.5-4,,LSB,,,yes", "", "{passes}\n{rows}")
+}
+
+const in_khz = "2026-12-01,KB,,KA,,3985,LSB,no\n"
+
+test "a failure whose mode was left blank is warned of, and isn't guessed at" {
+  blank = sideband("2026-12-01,KB,,KA,,3.985,,no")
+  expect text_after(blank, "").contains("tests.csv line 4: KB's HF has no FM Call")
+  expect page(blank) == ["4: KB's HF has no FM"]
+  expect text_after(blank, "\r").contains("KB direct 3.985 LSB simplex")
+
+  mended = text_after(sideband("2026-12-01,KB,,KA,,3.985,LSB,no"), "")
+  expect mended.contains("2 with no contacts") and not mended.contains("tests.csv")
+}
+
+test "a frequency in kHz is warned of" {
+  expect page(sideband(in_khz)) == ["4: KB's HF can't transmit on 3985.000"]
+}
+
+test "an offset in place of a repeater's input is warned of at each test into it" {
+  files = files_from(
+    "KA,,HT,144-148,,FM,,,yes\nKB,,HT,144-148,,FM,,,yes",
+    "Hill,0.6,146.940,,,yes",
+    ",KA,,Hill,,,,yes\n,Hill,,KA,,,,yes\n,KB,,Hill,,,,yes\n,Hill,,KB,,,,yes",
+  )
+  expect page(files) == ["2: KA's HT can't transmit on 0.600", "4: KB's HT can't transmit on 0.600"]
+  expect text_after(files, "").contains("2 with no contacts")
+}
+
+test "a date in the future keeps its own warning, which comes first" {
+  files = files_from(
+    "KA,,HT,144-148 430-450,,,,,yes\nKB,,HT,144-148,,,,,yes",
+    "",
+    "2099-01-01,KA,,KB,,446.000,FM,yes",
+  )
+  expect page(files) == ["2: {in_future}", "2: KB's HT can't receive 446.000"]
+}
+
+test "each copy of an impossible row is warned of" {
+  files = sideband(in_khz.repeat(40))
+  expect page(files).first() == "4: KB's HF can't transmit on 3985.000"
+  expect page(files, end).last() == "43: KB's HF can't transmit on 3985.000"
+  expect screen_after(files, ["j", "w", end, escape]).selected.starts_with("KB")
+}
