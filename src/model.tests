@@ -176,6 +176,41 @@ fn range_faults(world: World, from: Str, to: Str, frequency: Str, mode: Str) -> 
   ]
 }
 
+// What the radio at the sending end lacks for a test, and then the one at the listening end.
+pub fn lacks(world: World, trial: Trial) -> List<Text> {
+  mode = or_else(trial.mode, "FM")
+  var found = List<Text>()
+  for rig in world.rigs.filter(rig => rig.cells() == trial.from) {
+    if not or_else(rig.modes, "FM").contains(mode) { found.push("{rig.title()} has no {mode}") }
+    if not is_within(trial.frequency, rig.sends) {
+      found.push("{rig.title()} can't transmit on {trial.frequency}")
+    }
+  }
+
+  for rig in world.rigs.filter(rig => rig.cells() == trial.to) {
+    if not or_else(rig.modes, "FM").contains(mode) { found.push("{rig.title()} has no {mode}") }
+    if not is_within(trial.frequency, or_else(rig.hears, rig.sends)) {
+      found.push("{rig.title()} can't receive {trial.frequency}")
+    }
+  }
+
+  found
+}
+
+// Each warning about tests.csv, from its line's number on.
+pub fn warnings(world: World) -> List<Text> {
+  var found = List<Text>()
+  for at, trial in world.trials {
+    if known_day(trial.day) != trial.day {
+      found.push("{at + 2}: {trial.day} is in the future, so the test counts as undated")
+    }
+
+    if lacks(world, trial).first() is some(lack) { found.push("{at + 2}: {lack}") }
+  }
+
+  found
+}
+
 pub fn ways(world: World, power: Power, a: Int, b: Int) -> List<Way> {
   backs = hops(world, power, b, a)
   hops(world, power, a, b).flat_map(out => {
@@ -261,4 +296,29 @@ test "their contacts use every mode, every kind of tone, repeaters and split cha
   for tone in ["100.0", "D023", "1750"] { expect all.count(way => way.out.tone() == tone) >= 10 }
   expect all.count(way => way.out.hill is not none and way.out.hill == way.back.hill) >= 10
   expect all.count(way => way.out.transmit != way.back.transmit) >= 10
+}
+
+test "their tests are impossible in every way, passed and failed, with repeaters and without" {
+  var found = List<(Trial, List<Text>)>()
+  for seed in 0..200 {
+    world = random_world(u64(seed))
+    found += world.trials.map(trial => (trial, lacks(world, trial)))
+  }
+
+  kinds: [Str] = ["has no", "can't transmit", "can't receive"]
+  for kind in kinds {
+    blamed = found.filter(((_, all)) => all is [first, ..] and first.contains(kind))
+    expect blamed.count(((trial, _)) => trial.heard == "yes") >= 10
+    expect blamed.count(((trial, _)) => trial.heard == "no") >= 10
+
+    // A repeater's radio is blank.
+    with_repeater =
+      blamed.count(((trial, _)) => trial.from.ends_with(",") or trial.to.ends_with(","))
+    expect 10 <= with_repeater <= blamed.size - 10
+  }
+
+  // A listener's mode is wrong as well as a sender's frequency, so the order of blame matters.
+  expect found.count(((_, all)) => {
+    all is [first, second, ..] and first.contains("can't transmit") and second.contains("has no")
+  }) >= 10
 }

@@ -4,7 +4,9 @@ import extra/tui
 import ./app { App }
 import ./fixtures { example_files, files_from }
 import ./load { Files }
+import ./model
 import ./view
+import ./world { random_world }
 
 const end = "\x1b[F"
 const escape = "\x1b"
@@ -128,4 +130,12 @@ test "each copy of an impossible row is warned of" {
   expect page(files).first() == "4: KB's HF can't transmit on 3985.000"
   expect page(files, end).last() == "43: KB's HF can't transmit on 3985.000"
   expect screen_after(files, ["j", "w", end, escape]).selected.starts_with("KB")
+}
+
+test "the page has just the warnings that the model finds, in order" {
+  for seed in 0..200 {
+    world = random_world(u64(seed))
+    expected = model.warnings(world)
+    expect page(world.files(), size: (100, expected.size + 10)) == expected
+  }
 }
