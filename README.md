@@ -56,6 +56,8 @@ Give it a folder of three CSV files in UTF-8, like those in example/. Every colu
 | frequency, mode | What was used. A blank mode means FM, and a repeater's frequency may be blank |
 | heard | `yes` or `no` |
 
+The roster warns of a test, passed or failed, that its radios couldn't have made: one of them lacks its mode, the sender can't transmit its frequency, or the listener can't receive it. With a repeater, that's FM and the repeater's input or output. Tones and batteries play no part. The row still counts as it's written, so a mistyped failure doesn't cancel the pass that you meant it to until you mend it. A date after tomorrow gets a warning too.
+
 ## What's proved
 For any network that has been loaded:
 - **Contacts.** A contact's settings work both ways. Each radio covers its frequencies and mode, every tone that a repeater or a receiver needs is sent, and each path has a passed test in its own direction that's later than any failure. If any settings would work both ways, in one mode and with one radio at each end, the two people are found to be in contact.

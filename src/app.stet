@@ -3,16 +3,16 @@ import text_search
 import unicode { name_key }
 import ./contact { Link, can_talk, has_contact, is_contact }
 import ./coverage { Coverage, Power }
+import ./doubt { Warning }
 import ./load { Loaded }
 import ./network { Network, Person, Volunteer }
 import ./reach { can_raise }
-import ./sheet { Problem }
 import ./survey { Standing, Survey, is_right }
 import ./tally { Tally, are_tallies_of, tallies }
 import ./words
 
 // What's worked out once, at the start.
-type Facts { survey: Survey, normal: List<Tally>, blackout: List<Tally>, warnings: List<Problem> }
+type Facts { survey: Survey, normal: List<Tally>, blackout: List<Tally>, warnings: List<Warning> }
   claim are_tallies_of(@survey.air.net, :normal, @normal)
   claim are_tallies_of(@survey.air.net, :blackout, @blackout)
 
@@ -155,7 +155,7 @@ pub fn App.net(self) -> read Network { @facts.survey.air.net }
 
 pub fn App.volunteer(self, person: Person) -> read Volunteer { @net().volunteers[person] }
 
-pub fn App.warnings(self) -> [Problem] { @facts.warnings }
+pub fn App.warnings(self) -> [Warning] { @facts.warnings }
 
 pub fn App.tallies(self) -> [Tally] {
   claim are_tallies_of(@net(), @place.power, result)

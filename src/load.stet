@@ -1,6 +1,7 @@
 // Turns the coordinator's files into a Network.
 import time { Date }
 import unicode { name_key }
+import ./doubt { Warning, first_lack }
 import ./network {
   Network, Path, Person, Radio, RadioId, RangeTest, Repeater, RepeaterId, Station, Volunteer,
 }
@@ -38,7 +39,7 @@ const a_tone_range = "CTCSS, DCS or a standard tone, such as 100.0, D023 or 1750
 // The text of each file.
 pub data Files { radios: Text, repeaters: Text, tests: Text }
 
-pub data Loaded { network: Network, warnings: List<Problem> }
+pub data Loaded { network: Network, warnings: List<Warning> }
 
 // Volunteers and repeaters share one set of names, because a range test can name either.
 type Named = volunteer(Person) | repeater(RepeaterId)
@@ -46,7 +47,7 @@ type Named = volunteer(Person) | repeater(RepeaterId)
 type Loader {
   network: Network = Network {},
   names: Map<Text, Named> = Map(),
-  warnings: List<Problem> = [],
+  warnings: List<Warning> = [],
 }
 
 pub fn read(files: Files, today: Date) -> Loaded {
@@ -230,9 +231,13 @@ fn Loader.add_test(edit self, row: Row, today: Date) {
   // A mistyped year would outrank every real failure. It isn't refused, since a laptop's clock may
   // be wrong after a power cut. The day's grace is for time zones.
   if date is some(day) and time.days_between(today, day) > 1 {
-    message = "{day} is in the future, so the test counts as undated"
-    @warnings.push(Problem { file: tests_file, line: row.line, message })
+    @warnings.push(Warning { line: row.line, doubt: :in_future(day) })
     date = none
+  }
+
+  // This is probably a typo, but there's no telling what was meant, so the row counts as written.
+  if first_lack(@network, path) is some(lack) {
+    @warnings.push(Warning { line: row.line, doubt: :impossible(lack) })
   }
 
   @network.tests.push(RangeTest { path, was_heard, date })

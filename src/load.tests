@@ -1,3 +1,5 @@
+import ./words
+
 const today = Date { year: 2027, month: 1, day: 9 }
 
 fn files(radios: Str = "", repeaters: Str = "", tests: Str = "") -> Files {
@@ -110,7 +112,7 @@ test "a test that's dated after tomorrow counts as undated, with a warning" {
   tests = "2027-01-10,K2B,,Knob,,,,yes\n2027-01-11,K2B,,Knob,,,,yes"
   loaded = read(files(two_volunteers, two_repeaters, tests), today)
   expect loaded.network.tests.map(each => each.date) == [Date.of(2027, 1, 10), none]
-  expect loaded.warnings.map(warning => warning.text())
+  expect loaded.warnings.map(warning => words.warning(loaded.network, warning))
     == ["tests.csv line 3: 2027-01-11 is in the future, so the test counts as undated"]
 }
 

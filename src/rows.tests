@@ -1,6 +1,7 @@
 // Checks on random networks that a row is never skipped or guessed at, however its file is laid
 // out.
 import random
+import ./doubt { Warning }
 import ./fixtures { today }
 import ./load { Files }
 import ./world { random_world }
@@ -55,13 +56,19 @@ fn to_files(texts: [Text]) -> Files {
 test "every row is loaded, and the layout of the files makes no difference" (seed: u64) {
   var rng = random.new(seed)
   world = random_world(seed)
-  loaded = load.read(to_files(grids_of(seed).map(grid => untidy(edit rng, grid).0)), today)
+  written = grids_of(seed).map(grid => untidy(edit rng, grid))
+  loaded = load.read(to_files(written.map(file => file.0)), today)
   net = loaded.network
   expect net == world.loaded().network
   expect net.radios.map(radio => radio.has_battery) == world.rigs.map(rig => rig.battery == "yes")
   expect net.repeaters.map(each => each.name) == world.hills.map(hill => hill.name)
   expect net.tests.map(each => each.was_heard) == world.trials.map(trial => trial.heard == "yes")
-  expect loaded.warnings.size == world.trials.count(trial => trial.day > "2027-01-10")
+  expect loaded.warnings.count(warning => warning.doubt is :in_future(_))
+    == world.trials.count(trial => trial.day > "2027-01-10")
+
+  starts = written[Int(File.tests)].1
+  expect loaded.warnings
+    == world.loaded().warnings.map(tidy => Warning { ..tidy, line: starts[tidy.line - 1] })
 }
 
 // What a careless reader could take for a value, or for a blank. Any name will do for a volunteer.

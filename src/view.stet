@@ -71,7 +71,8 @@ fn title(state: App) -> Text {
 
 fn roster(edit state: App) {
   ui.label(" {roster_summary(state)}")
-  if state.warnings() is [first, ..] {
+  if state.warnings() is [earliest, ..] {
+    first = words.warning(state.net(), earliest)
     others = state.warnings().size - 1
     ui.text(if others == 0 { " {first}" } else { " {first} (and {others} more)" }, style: caution)
   }
@@ -92,7 +93,10 @@ fn roster(edit state: App) {
 // was scrolled. Only its own keys work while it's open.
 fn warnings(edit state: App) {
   ui.dialog("warnings", "Warnings", width: :fill, height: :fill, () => {
-    ui.scroll_list("page", state.warnings().size, at => ui.text("{state.warnings()[at]}"))
+    ui.scroll_list("page", state.warnings().size, at => {
+      ui.text(words.warning(state.net(), state.warnings()[at]))
+    })
+
     page_keys(edit state)
     if ui.is_pressed(:char('q'), help: "quit") { ui.quit() }
     ui.key_help()

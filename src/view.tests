@@ -1,7 +1,7 @@
 // A Session runs the view with no terminal.
+import ./doubt { Warning }
 import ./fixtures
 import ./load { Loaded }
-import ./sheet
 
 const down = "\x1b[B"
 
@@ -62,9 +62,9 @@ test "on a short terminal, the radios leave room for the roster" {
 }
 
 test "a warning from loading is shown" {
-  warning = sheet.Problem { file: "tests.csv", line: 2, message: "odd" }
+  warning = Warning { line: 2, doubt: :impossible(:mode(network.RadioId(0), :am)) }
   start = App.new(Loaded { network: fixtures.example(), warnings: [warning, warning] })
-  expect lines_after("", start).has("tests.csv line 2: odd (and 1 more)")
+  expect lines_after("", start).has("tests.csv line 2: KX1ADA's Base has no AM (and 1 more)")
 }
 
 // Returns the rows of the table on the screen, below its headings.
@@ -243,7 +243,7 @@ fn crowded_app(radios: Int) -> App {
     "",
     ",KX1A,Radio 0,KX1B,,146.52,,yes\n,KX1B,,KX1A,Radio 0,146.52,,yes",
   )
-  warning = sheet.Problem { file: "tests.csv", line: 2, message: "odd" }
+  warning = Warning { line: 2, doubt: :impossible(:mode(network.RadioId(0), :am)) }
   App.new(Loaded { network: net, warnings: [warning] })
 }
 

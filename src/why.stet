@@ -3,7 +3,6 @@
 import ./coverage { Channel, Coverage, Leg, Obstacle, Power, tune }
 import ./network { Network, Path, Person, RadioId, RepeaterId }
 import ./report { Line }
-import ./signal { frequency_text }
 import ./words { station }
 
 pub fn no_direct_contact(air: Coverage, power: Power, near: Person, far: Person) -> List<Line> {
@@ -87,9 +86,9 @@ fn reason(net: Network, leg: Leg, obstacle: Obstacle) -> Text {
   receiver = station(net, :radio(leg.receiver))
   match obstacle {
     :no_battery(which) => "{station(net, which)} has no battery"
-    :lacks_mode(radio) => "{station(net, :radio(radio))} has no {leg.mode.title}"
-    :cant_transmit => "{sender} can't transmit on {frequency_text(leg.transmit)}"
-    :cant_receive => "{receiver} can't receive {frequency_text(leg.receive)}"
+    :lacks_mode(radio) => words.lack(net, :mode(radio, leg.mode))
+    :cant_transmit => words.lack(net, :transmit(leg.sender, leg.transmit))
+    :cant_receive => words.lack(net, :receive(leg.receiver, leg.receive))
     :cant_send_tone(tone) => "{sender} can't send the tone, {tone}"
     :repeater_lacks_tone(tone) => "{receiver} needs {tone}, which the repeater doesn't send"
     :unproven(path) => "{station(net, path.from)} to {station(net, path.to)} {verdict(net, path)}"

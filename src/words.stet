@@ -1,7 +1,10 @@
 // Short descriptions that several screens share.
 import ./contact { Link }
 import ./coverage { Leg }
+import ./doubt { Lack, Warning }
+import ./load { tests_file }
 import ./network { Network, Person, Radio, Station, Volunteer }
+import ./sheet { Problem }
 import ./signal { frequency_text }
 
 pub fn full_name(volunteer: Volunteer) -> Text {
@@ -56,6 +59,23 @@ pub fn station(net: Network, which: Station) -> Text {
       "{owner.call}'s {net.radios[id].name}"
     }
   }
+}
+
+pub fn lack(net: Network, missing: Lack) -> Text {
+  match missing {
+    :mode(id, mode) => "{station(net, :radio(id))} has no {mode.title}"
+    :transmit(id, mhz) => "{station(net, :radio(id))} can't transmit on {frequency_text(mhz)}"
+    :receive(id, mhz) => "{station(net, :radio(id))} can't receive {frequency_text(mhz)}"
+  }
+}
+
+pub fn warning(net: Network, which: Warning) -> Text {
+  message = match which.doubt {
+    :in_future(day) => "{day} is in the future, so the test counts as undated"
+    :impossible(missing) => lack(net, missing)
+  }
+
+  Problem { file: tests_file, line: which.line, message }.text()
 }
 
 // Says what a blackout switches off in a link.

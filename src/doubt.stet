@@ -1,0 +1,31 @@
+// Range tests that are loaded, but that the coordinator should look at again.
+import time { Date }
+import ./network { Network, Path, RadioId }
+import ./signal { Mhz, Mode }
+
+// `line` is in tests.csv.
+pub data Warning { line: Int, doubt: Doubt }
+
+pub type Doubt = in_future(Date) | impossible(Lack)
+
+// Something that a radio can't do.
+pub type Lack = mode(RadioId, Mode) | transmit(RadioId, Mhz) | receive(RadioId, Mhz)
+
+// Why the radios couldn't have tested a path, or none if they could. A repeater's end needs no
+// check, since a test takes its frequency and mode from the repeater.
+pub fn first_lack(net: Network, path: Path) -> Lack? {
+  Path { from, to, frequency, mode } = path
+  if from is :radio(id) {
+    sender = net.radios[id]
+    if not sender.modes.has(mode) { return :mode(id, mode) }
+    if not sender.transmits.any(band => band.covers(frequency)) { return :transmit(id, frequency) }
+  }
+
+  if to is :radio(id) {
+    listener = net.radios[id]
+    if not listener.modes.has(mode) { return :mode(id, mode) }
+    if not listener.receives.any(band => band.covers(frequency)) { return :receive(id, frequency) }
+  }
+
+  none
+}
