@@ -139,3 +139,7 @@ test "the page has just the warnings that the model finds, in order" {
     expect page(world.files(), size: (100, expected.size + 10)) == expected
   }
 }
+
+test "on a small terminal, a warning that wraps leaves room for the roster" {
+  expect screen_after(sideband(in_khz.repeat(40)), ["/"], (60, 9)).selected.contains("KA")
+}
