@@ -232,14 +232,14 @@ test "no keys on any size of screen lose the cursor" (choices: List<u8>, columns
   }
 }
 
-// An owner of many radios, and a contact of theirs, with a warning from loading.
-fn crowded_app(radios: Int) -> App {
+// An owner of many radios, and a contact of theirs, with a warning that names the contact's radio.
+fn crowded_app(radios: Int, name: Str) -> App {
   rows = List.filled_by(
     radios,
     at => "KX1A,,Radio {at},3.5-4 7-7.3 14-14.35 144-148 430-450,,,ctcss,,yes",
   )
   net = fixtures.network_from(
-    "KX1B,,Mobile,144-148,,,,,yes\n{rows.join("\n")}",
+    "KX1B,,{name},144-148,,,,,yes\n{rows.join("\n")}",
     "",
     ",KX1A,Radio 0,KX1B,,146.52,,yes\n,KX1B,,KX1A,Radio 0,146.52,,yes",
   )
@@ -249,10 +249,11 @@ fn crowded_app(radios: Int) -> App {
 
 test "from 60 by 9 up, the person under the cursor is on the screen" {
   radios = each(1, 3, 12)
+  name = "Mobile ".repeat(each(1, 6, 60))
   keys = each("", "b", "/", "\r", "\r/")
   for columns in [60, 80, 200] {
     for rows in 9..30 {
-      var state = crowded_app(radios), session = ui.Session.new((columns, rows))
+      var state = crowded_app(radios, name), session = ui.Session.new((columns, rows))
       session.send_keys(keys)
       shown = ui.highlighted_text(render(edit session, edit state))
       expect state.current() is some(person) and shown.contains(state.volunteer(person).call)
