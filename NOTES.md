@@ -33,5 +33,5 @@ None.
 - Mistakes in tests.csv are reported once the other two files have none.
 - Groups are numbered from the largest. Of two that are as large, the first has the member who's earliest in radios.csv.
 - Lists are in order of call sign, but those who are cut off come first. After them the roster goes by how many people each loses, and a volunteer's list by the fewest relays.
-- The lists need a terminal of 60 by 9. The radios below the roster get up to eight lines, and give way to it on a short terminal.
+- The lists need a terminal of 60 by 9. The radios below the roster get up to eight lines, and give way to it on a short terminal. So does a long warning above it, which is whole on the page of warnings.
 - It exits with 0 after `q`, 130 after Ctrl-C, 1 for a bad file or no terminal, and 2 for a bad command line.

@@ -71,22 +71,30 @@ fn title(state: App) -> Text {
 
 fn roster(edit state: App) {
   ui.label(" {roster_summary(state)}")
-  if state.warnings() is [earliest, ..] {
-    first = words.warning(state.net(), earliest)
-    others = state.warnings().size - 1
-    ui.text(if others == 0 { " {first}" } else { " {first} (and {others} more)" }, style: caution)
-  }
-
   var is_chosen = false
-  ui.with_size((_, rows) => {
-    is_chosen = people_table(edit state, "Roster", roster_columns, roster_cell)
-    if state.current() is some(person) { equipment(state, person, rows - min_roster_rows) }
+  ui.with_size((_, all_rows) => {
+    first_warning(state, all_rows)
+    ui.with_size((_, rows) => {
+      is_chosen = people_table(edit state, "Roster", roster_columns, roster_cell)
+      if state.current() is some(person) { equipment(state, person, rows - min_roster_rows) }
+    })
   })
 
   if is_forward_pressed("pick") or is_chosen { state.pick() }
   list_keys(edit state)
   if state.place.query is not none or state.warnings().is_empty() { return }
   if ui.is_pressed(:char('w'), help: "warnings") { state.open_warnings() }
+}
+
+// A long one is cut short to leave the roster its border, its headings, any search and one person.
+fn first_warning(state: App, rows: Size) {
+  [earliest, ..] = state.warnings() else return
+  first = words.warning(state.net(), earliest)
+  others = state.warnings().size - 1
+  kept = if state.place.query is none { 4 } else { 5 }
+  ui.column(height: :at_most(max(rows - kept, 1)), () => {
+    ui.text(if others == 0 { " {first}" } else { " {first} (and {others} more)" }, style: caution)
+  })
 }
 
 // This covers the roster and doesn't replace it, since a table that isn't drawn forgets how far it
