@@ -71,17 +71,20 @@ These proofs stop at the numbers, lists and cells. Spelling out a frequency, a t
 
 For the files, from the rows that the CSV library finds:
 - If the files load, there's one radio, repeater or range test for each row that isn't blank.
+- There are as many warnings of an impossible test as there are tests that their radios couldn't have made, and the screens are handed every warning.
+- A range test gets one such warning, with its row's line, if its radios couldn't have made it, and otherwise none. It removes no earlier warning.
 - A row is added only if its `battery` or `heard` says yes or no, and it's added as it says. A `needs tone` or a `sends tone` counts as no tone only if it's blank.
 - A range test is added in the direction of its `from` and `to`, going by the loader's list of names. Adding a row changes no earlier radio, repeater or test.
 
-The last two are about the step that adds one row. That each row is given to that step, and that nothing else changes the result, is only tested. None of these says that a good file is accepted, or where a mistake is reported. No proof says that the program can't panic.
+The last three are about the step that adds one row. That each row is given to that step, and that nothing else changes the result, is only tested. None of these says that a good file is accepted, or where a mistake is reported. No proof says that the program can't panic.
 
 ## What's only tested
 - The rest of reading the files: finding each cell by its heading, what the other cells mean, the list of names, who owns each radio, which of someone's radios a test names, dates in the future, stray quotes, and the file and line of each mistake. Random networks are written in untidy layouts, and with mistakes in each column that can have one.
 - Which way to talk comes first, that every way is shown, which of two equal chains is used, the order of lists, the groups' numbers and the totals above each list.
+- Which radio, mode or frequency a warning blames, its words, and the page of warnings.
 - The explanations, including the page of someone who's cut off.
 - The keys, the search and the terminal.
 
-The roster, every list and every page are read off the screen on 200 random networks, on mains power and in a blackout, and compared with a plain model that starts from the files' cells. That includes the reason that each channel doesn't work. Indexes are checked as the program runs.
+The roster, every list and every page are read off the screen on 200 random networks, on mains power and in a blackout, and compared with a plain model that starts from the files' cells. That includes the reason that each channel doesn't work, and every warning. Indexes are checked as the program runs.
 
 A thousand volunteers load in under a second if they have one radio each and share one repeater, and in about four if they have two radios and share three. That time grows with the square of the number of radios, and with the channels that they share.

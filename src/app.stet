@@ -66,7 +66,7 @@ spec fn is_list_for(net: Network, place: Place, listed: [Person]) -> Bool {
 }
 
 pub fn App.new(take loaded: Loaded) -> App {
-  claim result.net() == (old loaded).network
+  claim result.net() == (old loaded).network and result.warnings() == (old loaded).warnings
 
   all = Survey.new(loaded.network)
   facts = Facts {

@@ -1,6 +1,6 @@
 // Range tests that are loaded, but that the coordinator should look at again.
 import time { Date }
-import ./network { Network, Path, RadioId }
+import ./network { Network, Path, Radio, RadioId }
 import ./signal { Mhz, Mode }
 
 // `line` is in tests.csv.
@@ -11,9 +11,25 @@ pub type Doubt = in_future(Date) | impossible(Lack)
 // Something that a radio can't do.
 pub type Lack = mode(RadioId, Mode) | transmit(RadioId, Mhz) | receive(RadioId, Mhz)
 
-// Why the radios couldn't have tested a path, or none if they could. A repeater's end needs no
-// check, since a test takes its frequency and mode from the repeater.
+// Tones and batteries play no part. A repeater's end needs no check, since a test takes its
+// frequency and mode from the repeater.
+pub spec fn could_be_tested(radios: [Radio], path: Path) -> Bool {
+  (if path.from is :radio(id) {
+    radios.get(Int(id)) is some(sender)
+      and sender.modes.has(path.mode)
+      and any band in sender.transmits { band.low <= path.frequency <= band.high }
+  })
+    and (if path.to is :radio(id) {
+      radios.get(Int(id)) is some(listener)
+        and listener.modes.has(path.mode)
+        and any band in listener.receives { band.low <= path.frequency <= band.high }
+    })
+}
+
+// Why the radios couldn't have tested a path, or none if they could.
 pub fn first_lack(net: Network, path: Path) -> Lack? {
+  claim (result is none) == could_be_tested(net.radios, path)
+
   Path { from, to, frequency, mode } = path
   if from is :radio(id) {
     sender = net.radios[id]

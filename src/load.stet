@@ -1,7 +1,7 @@
 // Turns the coordinator's files into a Network.
 import time { Date }
 import unicode { name_key }
-import ./doubt { Warning, first_lack }
+import ./doubt { Warning, could_be_tested, first_lack }
 import ./network {
   Network, Path, Person, Radio, RadioId, RangeTest, Repeater, RepeaterId, Station, Volunteer,
 }
@@ -58,6 +58,8 @@ pub fn read(files: Files, today: Date) -> Loaded {
       and has_rows(files.tests, result.network.tests.size)
   }
 
+  claim if succeeds { warns_of_the_impossible(result.network, result.warnings) }
+
   var loader = Loader {}
   var problems = loader.add_file(:radios, files.radios, today)
   problems += loader.add_file(:repeaters, files.repeaters, today)
@@ -66,6 +68,12 @@ pub fn read(files: Files, today: Date) -> Loaded {
   if problems.is_empty() { problems = loader.add_file(:tests, files.tests, today) }
   if not problems.is_empty() { fail Problems { all: problems } }
   Loaded { network: loader.network, warnings: loader.warnings }
+}
+
+// There's one such warning for each test that couldn't have been made, and none for any other.
+spec fn warns_of_the_impossible(net: Network, warnings: [Warning]) -> Bool {
+  warnings.count(warning => warning.doubt is :impossible(_))
+    == net.tests.count(tried => not could_be_tested(net.radios, tried.path))
 }
 
 spec fn rows_from(net: Network, file: File) -> Int {
@@ -90,10 +98,21 @@ fn Loader.add_file(edit self, file: File, text: Str, today: Date) -> List<Proble
     has_rows(text, count) and has_gained(old @network, @network, file, count)
   }
 
+  claim if file is :tests and warns_of_the_impossible(old @network, old @warnings) {
+    warns_of_the_impossible(@network, @warnings)
+  }
+
+  claim if file is not :tests { @warnings == old @warnings }
+
   contents = Sheet(file.title, text, file.columns)
   var problems = List<Problem>()
   for at, record in contents.records {
     invariant if problems.is_empty() { has_gained(old @network, @network, file, at) }
+    invariant if file is :tests and warns_of_the_impossible(old @network, old @warnings) {
+      warns_of_the_impossible(@network, @warnings)
+    }
+
+    invariant if file is not :tests { @warnings == old @warnings }
 
     @add_row(file, contents.row(record), today) catch e {
       problems.push(Problem { file: file.title, line: record.line, message: e.message })
@@ -222,6 +241,15 @@ fn Loader.add_test(edit self, row: Row, today: Date) {
       and row.says("heard", added.was_heard)
       and @is_station_of(row.text("from"), added.path.from)
       and @is_station_of(row.text("to"), added.path.to)
+  }
+
+  // The row gets one warning that it's impossible if it is, and otherwise none.
+  claim if succeeds {
+    @network.tests.last() is some(added)
+      and @warnings.starts_with(old @warnings)
+      and (every warning in @warnings[(old @warnings).size..] { warning.line == row.line })
+      and @warnings[(old @warnings).size..].count(warning => warning.doubt is :impossible(_))
+        == Int(not could_be_tested(@network.radios, added.path))
   }
 
   path = @read_path(row)
