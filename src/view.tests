@@ -260,3 +260,39 @@ test "from 60 by 9 up, the person under the cursor is on the screen" {
     }
   }
 }
+
+// KA's radio has FM and LSB, and needs a tone. They've passed both ways on each channel.
+fn tone_app(other_radio: Str, channels: [Str]) -> App {
+  radios = "KA,,HF,3.5-4 144-148,,FM LSB,CTCSS,100.0,yes\nKB,,HF,{other_radio},,yes"
+  tests = channels.map(channel => ",KA,,KB,,{channel},yes\n,KB,,KA,,{channel},yes\n").join("")
+  App.new(Loaded { network: fixtures.network_from(radios, "", tests), warnings: [] })
+}
+
+const sideband_settings: List<Text> = [
+  "Direct: 3.985 LSB simplex",
+  "Who Transmit Send tone Receive Mode Radio",
+  "KA 3.985 none 3.985 LSB HF (battery)",
+  "KB 3.985 none 3.985 LSB HF (battery)",
+]
+
+// Returns what's on the page of KA's first contact, inside its border.
+fn first_page(take start: App) -> List<Text> {
+  lines = lines_after("\r\r", start)
+  lines[2..lines.size - 2].filter(line => not line.is_empty())
+}
+
+test "a radio that needs a tone hears sideband from one that sends none" {
+  expect first_page(tone_app("3.5-4,,LSB,", ["3.985,LSB"])) == sideband_settings
+}
+
+test "between the same two radios, a tone is sent in FM and not in sideband" {
+  channels: [Str] = ["3.985,LSB", "146.520,FM"]
+  expect first_page(tone_app("3.5-4 144-148,,FM LSB,CTCSS", channels))
+    == sideband_settings + [
+      "Or: 146.520 FM simplex",
+      "Who Transmit Send tone Receive Mode Radio",
+      "KA 146.520 none 146.520 FM HF (battery)",
+      "KB 146.520 100.0 Hz 146.520 FM HF (battery)",
+    ]
+  expect first_page(tone_app("3.5-4 144-148,,FM LSB,", channels)) == sideband_settings
+}
