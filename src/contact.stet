@@ -1,6 +1,8 @@
 // Decides whether two volunteers can talk, which takes a working leg in each direction.
 import ./coverage { Coverage, Leg, Power, gets_through }
-import ./network { Network, Person, RadioId, Station }
+import ./doubt { could_be_tested }
+import ./evidence { is_proven }
+import ./network { Network, Path, Person, RadioId, Station }
 
 // One radio at each end, each set to one channel. The two directions may be on different
 // frequencies, or go through different repeaters.
@@ -108,6 +110,38 @@ pub proof fn each_end_has_been_heard(air: Coverage, power: Power, near: Person, 
         and (any pass in air.net.tests { pass.was_heard and pass.path.to == :radio(radio) })
     }
   }
+}
+
+// The harm to rule out with tones is losing a contact to one that plays no part. Nothing that's
+// required here depends on what either radio needs or sends.
+pub proof fn tones_cost_no_contact_outside_fm(
+  air: Coverage,
+  power: Power,
+  near: Person,
+  far: Person,
+  out: Path,
+  back: Path,
+) {
+  require out.mode is not :fm, back.mode == out.mode, back.from == out.to, back.to == out.from
+  require near != far
+  require out.from is :radio(mine) and is_ready(air.net, power, near, mine)
+  require out.to is :radio(theirs) and is_ready(air.net, power, far, theirs)
+  require could_be_tested(air.net.radios, out), is_proven(air.net.tests, out)
+  require could_be_tested(air.net.radios, back), is_proven(air.net.tests, back)
+  claim not links(air, power, near, far).is_empty()
+
+  if out.from is :radio(mine) and out.to is :radio(theirs) {
+    prove is_contact(air.net, power, near, far, Link {
+      out: coverage.tune(air.net, mine, theirs, :simplex(out.frequency, out.mode)),
+      back: coverage.tune(air.net, theirs, mine, :simplex(back.frequency, back.mode)),
+    })
+  }
+}
+
+spec fn is_ready(net: Network, power: Power, person: Int, id: RadioId) -> Bool {
+  owns(net, person, id)
+    and net.radios.get(Int(id)) is some(radio)
+    and (power is :normal or radio.has_battery)
 }
 
 // If I can talk to you, you can talk to me, on the same settings.

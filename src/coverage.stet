@@ -36,7 +36,7 @@ pub spec fn gets_through(net: Network, power: Power, leg: Leg) -> Bool {
     and (power is :normal or (sender.has_battery and receiver.has_battery))
     and match leg.repeater {
       none => leg.transmit == leg.receive
-        and opens(receiver.needs_tone, leg.tone)
+        and (if leg.mode is :fm { opens(receiver.needs_tone, leg.tone) } else { leg.tone is none })
         and is_proven(net.tests, Path {
           from: :radio(leg.sender),
           to: :radio(leg.receiver),

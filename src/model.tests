@@ -11,7 +11,9 @@ pub data Hop { from: Rig, to: Rig, hill: Hill?, transmit: Text, receive: Text, m
 
 pub data Way { out: Hop, back: Hop }
 
-pub fn Hop.tone(self) -> Text { @hill?.needs else @to.needs }
+pub fn Hop.tone(self) -> Text {
+  if @mode == "FM" { @hill?.needs else @to.needs } else { "" }
+}
 
 fn or_else(cell: Str, meaning_of_blank: Str) -> Text {
   if cell.is_empty() { meaning_of_blank } else { cell }
@@ -296,6 +298,19 @@ test "their contacts use every mode, every kind of tone, repeaters and split cha
   for tone in ["100.0", "D023", "1750"] { expect all.count(way => way.out.tone() == tone) >= 10 }
   expect all.count(way => way.out.hill is not none and way.out.hill == way.back.hill) >= 10
   expect all.count(way => way.out.transmit != way.back.transmit) >= 10
+}
+
+test "outside FM, their contacts include radios that can't send the other's tone" {
+  var all = List<Way>()
+  for seed in 0..200 {
+    world = random_world(u64(seed))
+    for a in 0..people {
+      for b in 0..people { all += ways(world, :normal, a, b) }
+    }
+  }
+
+  outside_fm = all.map(way => way.out).filter(hop => hop.mode != "FM")
+  expect outside_fm.count(hop => not can_send(hop.from, hop.to.needs)) >= 10
 }
 
 test "their tests are impossible in every way, passed and failed, with repeaters and without" {
