@@ -41,7 +41,7 @@ Give it a folder of three CSV files in UTF-8, like those in example/. Every colu
 | receives | The same. Blank means what it transmits |
 | modes | Any of `FM AM USB LSB`. Blank means FM |
 | sends tones | `CTCSS` or `DCS` for all of that kind, or single tones. Blank for none |
-| needs tone | The tone that its squelch waits for, if any |
+| needs tone | The tone that its squelch waits for in FM, if any. In AM, USB and LSB no tone is needed or sent |
 | battery | `yes` if it works in a blackout, or `no` |
 
 **repeaters.csv** has `repeater` (its name), `input`, `output`, `needs tone` (to open it, if any), `sends tone` (on its output, if any) and `battery`.
@@ -60,7 +60,7 @@ The roster warns of a test, passed or failed, that its radios couldn't have made
 
 ## What's proved
 For any network that has been loaded:
-- **Contacts.** A contact's settings work both ways. Each radio covers its frequencies and mode, every tone that a repeater or a receiver needs is sent, and each path has a passed test in its own direction that's later than any failure. If any settings would work both ways, in one mode and with one radio at each end, the two people are found to be in contact.
+- **Contacts.** A contact's settings work both ways. Each radio covers its frequencies and mode, every tone that a repeater or a receiver needs in FM is sent, and each path has a passed test in its own direction that's later than any failure. If any settings would work both ways, in one mode and with one radio at each end, the two people are found to be in contact. In AM, USB and LSB the settings have no tone, and no tone that a radio needs or can't send costs it a contact.
 - **Chains.** Every step of a relay chain is a contact, and no chain has fewer people. Someone is out of reach only if there's no chain at all. If you can raise me, I can raise you.
 - **Blackouts.** Those settings use only radios and repeaters that have batteries, and a blackout adds no contact. The people that a picked volunteer loses are exactly those with a chain on mains power and none on batteries.
 - **The roster.** The Direct, Relayed and *loses* counts are exact. Two people share a group just if they can raise each other. In a blackout, someone is CUT OFF just if they have a contact on mains power and none on batteries.

@@ -115,7 +115,7 @@ pub proof fn each_end_has_been_heard(air: Coverage, power: Power, near: Person, 
 // The harm to rule out with tones is losing a contact to one that plays no part. Nothing that's
 // required here depends on what either radio needs or sends.
 pub proof fn tones_cost_no_contact_outside_fm(
-  air: Coverage,
+  net: Network,
   power: Power,
   near: Person,
   far: Person,
@@ -124,16 +124,16 @@ pub proof fn tones_cost_no_contact_outside_fm(
 ) {
   require out.mode is not :fm, back.mode == out.mode, back.from == out.to, back.to == out.from
   require near != far
-  require out.from is :radio(mine) and is_ready(air.net, power, near, mine)
-  require out.to is :radio(theirs) and is_ready(air.net, power, far, theirs)
-  require could_be_tested(air.net.radios, out), is_proven(air.net.tests, out)
-  require could_be_tested(air.net.radios, back), is_proven(air.net.tests, back)
-  claim not links(air, power, near, far).is_empty()
+  require out.from is :radio(mine) and is_ready(net, power, near, mine)
+  require out.to is :radio(theirs) and is_ready(net, power, far, theirs)
+  require could_be_tested(net.radios, out), is_proven(net.tests, out)
+  require could_be_tested(net.radios, back), is_proven(net.tests, back)
+  claim can_talk(net, power, near, far)
 
   if out.from is :radio(mine) and out.to is :radio(theirs) {
-    prove is_contact(air.net, power, near, far, Link {
-      out: coverage.tune(air.net, mine, theirs, :simplex(out.frequency, out.mode)),
-      back: coverage.tune(air.net, theirs, mine, :simplex(back.frequency, back.mode)),
+    prove is_contact(net, power, near, far, Link {
+      out: coverage.tune(net, mine, theirs, :simplex(out.frequency, out.mode)),
+      back: coverage.tune(net, theirs, mine, :simplex(back.frequency, back.mode)),
     })
   }
 }

@@ -159,7 +159,7 @@ fn Coverage.attempts(self, sender: RadioId, receiver: RadioId) -> List<Leg> {
 pub fn tune(net: Network, sender: RadioId, receiver: RadioId, channel: Channel) -> Leg {
   match channel {
     :simplex(frequency, mode) => {
-      tone = net.radios[receiver].needs_tone
+      tone = if mode is :fm { net.radios[receiver].needs_tone } else { none }
       Leg { sender, receiver, repeater: none, mode, transmit: frequency, tone, receive: frequency }
     }
     :repeater(id) => {

@@ -22,7 +22,7 @@ pub data Radio {
   receives: List<Band>,
   modes: List<Mode>,
   sends_tones: List<ToneRange>,
-  needs_tone: Tone?,  // Its speaker stays silent without this.
+  needs_tone: Tone?,  // In FM, its speaker stays silent without this.
   has_battery: Bool,
 }
 
