@@ -1,5 +1,6 @@
 // Browses a network that's both as dense and as long as it can be. A thousand volunteers share one
-// repeater, and when that loses power they're left in a single line.
+// repeater, and when that loses power they're left in a single line. Each also has a test that's
+// mistyped.
 import io
 import ./driver
 
@@ -20,6 +21,10 @@ fn main() {
     if number > 1 { tests += both_ways(call(number - 1), call(number), "146.52") }
   }
 
+  for number in 1..=volunteers {
+    tests += ",{call(number)},,{call(number % volunteers + 1)},,146520,,no\n"
+  }
+
   io.make_folders("net")
   io.save("net/radios.csv", radios)
   io.save("net/tests.csv", tests)
@@ -31,6 +36,9 @@ fn main() {
   end = "\x1b[F"
   driver.play([
     ("", "volunteers, 1 group"),
+    ("w", "line 4001: K0002's Mobile can't transmit on 146520.000"),
+    (end, "line 4999: K1000's Mobile"),
+    ("\x1b", "Roster"),
     ("\r", "999 direct, 0 through relays"),
     ("b", "1 direct, 998 through relays"),
     (end, "998 relays"),
