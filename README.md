@@ -23,7 +23,7 @@ Press Enter on Ada, then `b`, and open Fay. Without the Bald Knob repeater, Ada 
 | `o` | Also list those who are out of reach. Each opens into the test or equipment that's missing |
 | `p` | Pick the contact under the cursor, to see their own contacts |
 | `/` | Find a call sign or a name |
-| `w` | On the roster, read all the warnings, if there are any |
+| `w` | On the roster, read all the warnings, if there are any. Their page only scrolls, goes back or quits |
 | `q` | Quit |
 
 On the roster, a *group* is everyone who can pass a message to each other. In a blackout, *CUT OFF* there means that someone loses all their contacts, and *loses 4* that they can raise four fewer people. In a picked volunteer's list, *CUT OFF* marks each person that they lose.
@@ -56,7 +56,7 @@ Give it a folder of three CSV files in UTF-8, like those in example/. Every colu
 | frequency, mode | What was used. A blank mode means FM, and a repeater's frequency may be blank |
 | heard | `yes` or `no` |
 
-The roster warns of a test, passed or failed, that its radios couldn't have made: one of them lacks its mode, the sender can't transmit its frequency, or the listener can't receive it. With a repeater, that's FM and the repeater's input or output. Tones and batteries play no part. The row still counts as it's written, so a mistyped failure doesn't cancel the pass that you meant it to until you mend it. A date after tomorrow gets a warning too.
+The roster warns of a test, passed or failed, that its radios couldn't have made: one of them lacks its mode, the sender can't transmit its frequency, or the listener can't receive it. With a repeater, that's FM and the repeater's input or output. Tones and batteries play no part. The row still counts as it's written, so until you mend a mistyped failure, its contact may stay listed. A date after tomorrow gets a warning too.
 
 ## What's proved
 For any network that has been loaded:
@@ -79,7 +79,7 @@ For the files, from the rows that the CSV library finds:
 The last three are about the step that adds one row. That each row is given to that step, and that nothing else changes the result, is only tested. None of these says that a good file is accepted, or where a mistake is reported. No proof says that the program can't panic.
 
 ## What's only tested
-- The rest of reading the files: finding each cell by its heading, what the other cells mean, the list of names, who owns each radio, which of someone's radios a test names, dates in the future, stray quotes, and the file and line of each mistake. Random networks are written in untidy layouts, and with mistakes in each column that can have one.
+- The rest of reading the files: finding each cell by its heading, what the other cells mean, the list of names, who owns each radio, which of someone's radios a test names, that a test with a repeater gets its frequency and FM, dates in the future, stray quotes, and the file and line of each mistake. Random networks are written in untidy layouts, and with mistakes in each column that can have one.
 - Which way to talk comes first, that every way is shown, which of two equal chains is used, the order of lists, the groups' numbers and the totals above each list.
 - Which radio, mode or frequency a warning blames, its words, and the page of warnings.
 - The explanations, including the page of someone who's cut off.
