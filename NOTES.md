@@ -8,9 +8,11 @@ None.
 2. A range test in one direction never counts for the other.
 3. Nobody that I could raise, directly or through others, is left off my list.
 4. Every step of a relay chain is a contact, and no chain could use fewer people.
-5. In a blackout, nothing that I'm shown depends on a radio or a repeater without a battery, and everyone I'd lose is shown as cut off.
+5. In a blackout, nothing that I'm shown depends on a radio or a repeater without a battery, and everyone I'd lose is shown as cut off, or as off the air if they are.
 6. A row that can't be understood is reported with its file and line, and is never skipped or guessed at.
 7. Every range test that its radios couldn't have made is among the warnings that I can read, and no other is warned of as impossible.
+8. Nothing that I'm shown as working depends on anything that's off the air, and nobody that I could still raise is shown as lost.
+9. A row's stranded people are exactly those who are stranded when I take it off.
 
 ## Other rules that a user would notice
 - A contact uses one radio at each end, and one mode, so a scanner never makes one. Its two directions may be on different frequencies or repeaters. Someone who relays may use a different radio for each step.
@@ -32,6 +34,15 @@ None.
 - If a file isn't UTF-8, its bad lines are reported before any other mistake. Reading a file stops where it isn't CSV, as at a quote that isn't closed.
 - Mistakes in tests.csv are reported once the other two files have none.
 - Groups are numbered from the largest. Of two that are as large, the first has the member who's earliest in radios.csv.
-- Lists are in order of call sign, but those who are cut off come first. After them the roster goes by how many people each loses, and a volunteer's list by the fewest relays.
+- Lists are in order of call sign, but those who are cut off come first, and those who are off the air last. Apart from those who are off, the roster then goes by how many people each loses, and a volunteer's list by the fewest relays.
+- Losses are measured against the usual network: mains power, with everything on the air. The totals have *cut off* in a blackout or while anything is off, and *off the air* if they count anyone.
+- A volunteer is off the air just when all their radios are. Having no battery in a blackout isn't being off the air.
+- Someone who's off the air counts in nobody's *loses*, nor as cut off, out of reach or having no contacts. If they're usually out of my reach, they're in my total of those off the air, but are only listed after `o`.
+- If a radio or a repeater is off the air and has no battery, the reason given is that it's off the air. Either is blamed only for a channel that would otherwise work. On mains power, nothing blames a blackout.
+- A row of the page of stations strands, in each group as it is now, everyone outside the largest group that would remain of it, or all of them if none would. Of two as large, the one with the member who's earliest in radios.csv remains. Nobody who'd be off the air is stranded.
+- Those rows go by most stranded and then by name, in any case, with those that are off last. They move only when the page opens or the power changes.
+- A search of that page matches a row's own name or its volunteer's, and not those that it strands. Only Enter switches a row, and → doesn't. Leaving the page finds the roster's cursor on the same person.
+- What's off the air lasts until I quit, and changes no file and no warning.
+- With 200 volunteers, who have two radios each and share three repeaters, each key answers within a second.
 - The lists need a terminal of 60 by 9. The radios below the roster get up to eight lines, and give way to it on a short terminal. So does a long warning above it, which is whole on the page of warnings.
 - It exits with 0 after `q`, 130 after Ctrl-C, 1 for a bad file or no terminal, and 2 for a bad command line.
