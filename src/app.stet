@@ -11,10 +11,14 @@ import ./survey { Standing, Survey, is_right }
 import ./tally { Tally, are_tallies_of, tallies }
 import ./words
 
+// A survey, and what it adds up to.
+type Outlook { survey: Survey, tallies: List<Tally> }
+  claim are_tallies_of(@survey.air.net, @survey.power, @tallies)
+
 // What's worked out once, at the start.
-type Facts { survey: Survey, normal: List<Tally>, blackout: List<Tally>, warnings: List<Warning> }
-  claim are_tallies_of(@survey.air.net, :normal, @normal)
-  claim are_tallies_of(@survey.air.net, :blackout, @blackout)
+type Facts { normal: Frozen<Outlook>, blackout: Frozen<Outlook>, warnings: List<Warning> }
+  claim @normal.survey.power is :normal and @blackout.survey.power is :blackout
+  claim @blackout.survey.air.net == @normal.survey.air.net
 
 pub type Screen =
   | roster
@@ -25,7 +29,6 @@ pub type Screen =
 // What the user has chosen to see.
 pub data Place {
   screen: Screen = :roster,
-  power: Power = :normal,
   lists_out_of_reach: Bool = false,
   query: Text? = none,  // what's been typed, during a search
 }
@@ -33,22 +36,22 @@ pub data Place {
 // The App is copied for each key, so whatever is large is Frozen.
 pub type App {
   facts: Frozen<Facts>,
+  now: Frozen<Outlook>,  // on the power that's chosen
   pub readonly place: Place,
   standings: Frozen<List<Standing>>,  // with the picked volunteer
   pub readonly listed: List<Person>,
   pub readonly cursor: Size,  // a position in `listed`
 }
-  claim are_standings_for(@facts.survey.air.net, @place, @standings.value)
-  claim is_list_for(@facts.survey.air.net, @place, @listed)
+  claim @now.survey.air.net == @facts.normal.survey.air.net
+  claim are_standings_for(@now.survey.air.net, @now.survey.power, @place, @standings.value)
+  claim is_list_for(@now.survey.air.net, @place, @listed)
 
 // The standings are never left over from another volunteer, or from the other power.
-spec fn are_standings_for(net: Network, place: Place, standings: [Standing]) -> Bool {
+spec fn are_standings_for(net: Network, power: Power, place: Place, standings: [Standing]) -> Bool {
   match place.screen {
     :roster | :warnings => true
     :contacts(picked) | :opened(picked, _) => standings.size == net.volunteers.size
-      and every person, standing in standings {
-        is_right(net, place.power, picked, person, standing)
-      }
+      and every person, standing in standings { is_right(net, power, picked, person, standing) }
   }
 }
 
@@ -68,33 +71,42 @@ spec fn is_list_for(net: Network, place: Place, listed: [Person]) -> Bool {
 pub fn App.new(take loaded: Loaded) -> App {
   claim result.net() == (old loaded).network and result.warnings() == (old loaded).warnings
 
-  all = Survey.new(loaded.network)
-  facts = Facts {
-    normal: tallies(all, :normal),
-    blackout: tallies(all, :blackout),
-    survey: all,
-    warnings: loaded.warnings,
-  }
+  air = Frozen.of(Coverage.new(loaded.network))
+  normal = outlook_of(Survey.new(air, :normal))
+  blackout = outlook_of(Survey.new(air, :blackout))
+  App.at(Frozen.of(Facts { normal, blackout, warnings: loaded.warnings }), normal, Place {}, none)
+}
 
-  App.at(Frozen.of(facts), Place {}, none)
+fn outlook_of(take all: Survey) -> Frozen<Outlook> {
+  claim identical(result.survey, old all)
+
+  Frozen.of(Outlook { tallies: tallies(all), survey: all })
 }
 
 // Lists the people for a place, with the cursor on `keep` if they're among them.
-fn App.at(take facts: Frozen<Facts>, take place: Place, keep: Person?) -> App {
-  claim result.place == old place and identical(result.facts, old facts)
+fn App.at(
+  take facts: Frozen<Facts>,
+  take now: Frozen<Outlook>,
+  take place: Place,
+  keep: Person?,
+) -> App {
+  proved require now.survey.air.net == facts.normal.survey.air.net
 
-  var listed = matching_people(facts.survey.air.net, place.query), standings = List<Standing>()
+  claim result.place == old place
+  claim identical(result.facts, old facts) and identical(result.now, old now)
+
+  var listed = matching_people(now.survey.air.net, place.query), standings = List<Standing>()
   match place.screen {
     :roster | :warnings => listed.sort_by(person => {
-      (not facts.is_cut_off(place.power, person), -facts.lost(place.power, person))
+      (not facts.is_cut_off(now.value, person), -facts.lost(now.value, person))
     })
     :contacts(picked) | :opened(picked, _) => {
-      standings = facts.survey.standings(place.power, picked)
+      standings = now.survey.standings(facts.normal.survey, picked)
       prove every person, standing in standings {
-        (standing is not :out_of_reach) == can_raise(facts.survey.air.net, :normal, picked, person)
+        (standing is not :out_of_reach) == can_raise(now.survey.air.net, :normal, picked, person)
       } by {
         survey.out_of_reach_means_no_chain(
-          facts.survey.air.net, place.power, picked, person, standing,
+          now.survey.air.net, now.survey.power, picked, person, standing,
         )
       }
 
@@ -107,7 +119,7 @@ fn App.at(take facts: Frozen<Facts>, take place: Place, keep: Person?) -> App {
   }
 
   cursor = listed.find_where(person => person == keep) else 0
-  App { facts, place, standings: Frozen.of(standings), listed, cursor }
+  App { facts, now, place, standings: Frozen.of(standings), listed, cursor }
 }
 
 // Those whose call or name contains `query`, or else everyone, in order of call sign.
@@ -134,69 +146,71 @@ fn rank(standing: Standing) -> Int {
   }
 }
 
-fn Facts.tallies(self, power: Power) -> [Tally] {
+fn Facts.outlook(self, power: Power) -> Frozen<Outlook> {
   match power {
     :normal => @normal
     :blackout => @blackout
   }
 }
 
-fn Facts.lost(self, power: Power, person: Person) -> Int {
-  @normal[person].reached() - @tallies(power)[person].reached()
+fn Facts.lost(self, now: Outlook, person: Person) -> Int {
+  @normal.tallies[person].reached() - now.tallies[person].reached()
 }
 
-fn Facts.is_cut_off(self, power: Power, person: Person) -> Bool {
-  @lost(power, person) > 0 and @tallies(power)[person].reached() == 0
+fn Facts.is_cut_off(self, now: Outlook, person: Person) -> Bool {
+  @lost(now, person) > 0 and now.tallies[person].reached() == 0
 }
 
-pub fn App.air(self) -> read Coverage { @facts.survey.air }
+pub fn App.air(self) -> read Coverage { @now.survey.air.value }
 
-pub fn App.net(self) -> read Network { @facts.survey.air.net }
+pub fn App.net(self) -> read Network { @now.survey.air.net }
+
+pub fn App.power(self) -> Power { @now.survey.power }
 
 pub fn App.volunteer(self, person: Person) -> read Volunteer { @net().volunteers[person] }
 
 pub fn App.warnings(self) -> [Warning] { @facts.warnings }
 
 pub fn App.tallies(self) -> [Tally] {
-  claim are_tallies_of(@net(), @place.power, result)
+  claim are_tallies_of(@net(), @power(), result)
 
-  @facts.tallies(@place.power)
+  @now.tallies
 }
 
 // How many people someone can usually raise, but can't now.
 pub fn App.lost(self, person: Person) -> Int {
   claim result == range_list(0, @net().volunteers.size).count(other => {
-    can_raise(@net(), :normal, person, other) and not can_raise(@net(), @place.power, person, other)
+    can_raise(@net(), :normal, person, other) and not can_raise(@net(), @power(), person, other)
   })
 
-  proof tally.losses_are_the_difference(@net(), @place.power, person)
-  @facts.lost(@place.power, person)
+  proof tally.losses_are_the_difference(@net(), @power(), person)
+  @facts.lost(@now.value, person)
 }
 
 // Whether the blackout has taken all of someone's contacts.
 pub fn App.is_cut_off(self, person: Person) -> Bool {
   claim result
-    == (has_contact(@net(), :normal, person) and not has_contact(@net(), @place.power, person))
+    == (has_contact(@net(), :normal, person) and not has_contact(@net(), @power(), person))
 
   // On either power, someone can raise anyone at all only if they have a direct contact.
   proof tally.reach_starts_with_a_contact(@net(), :normal, person)
-  proof tally.reach_starts_with_a_contact(@net(), @place.power, person)
-  @facts.is_cut_off(@place.power, person)
+  proof tally.reach_starts_with_a_contact(@net(), @power(), person)
+  @facts.is_cut_off(@now.value, person)
 }
 
 pub fn App.standing(self, person: Person) -> read Standing {
   claim if @place.screen is :contacts(picked) | :opened(picked, _) {
-    is_right(@net(), @place.power, picked, person, result)
+    is_right(@net(), @power(), picked, person, result)
   }
 
   @standings.value[person]
 }
 
 pub fn App.links(self, near: Person, far: Person) -> List<Link> {
-  claim every link in result { is_contact(@net(), @place.power, near, far, link) }
-  claim result.is_empty() == not can_talk(@net(), @place.power, near, far)
+  claim every link in result { is_contact(@net(), @power(), near, far, link) }
+  claim result.is_empty() == not can_talk(@net(), @power(), near, far)
 
-  contact.links(@facts.survey.air, @place.power, near, far)
+  contact.links(@air(), @power(), near, far)
 }
 
 // The person under the cursor, unless the list is empty.
@@ -233,8 +247,8 @@ pub fn App.go_back(edit self) {
 }
 
 pub fn App.toggle_blackout(edit self) {
-  power: Power = if @place.power is :normal { :blackout } else { :normal }
-  @go_to(Place { ..@place, power }, @current())
+  power: Power = if @power() is :normal { :blackout } else { :normal }
+  self = App.at(@facts, @facts.outlook(power), @place, @current())
 }
 
 pub fn App.toggle_out_of_reach(edit self) {
@@ -244,4 +258,6 @@ pub fn App.toggle_out_of_reach(edit self) {
 // Narrows the list to the calls and names that contain `query`. None ends the search.
 pub fn App.search(edit self, take query: Text?) { @go_to(Place { ..@place, query }, @current()) }
 
-fn App.go_to(edit self, take place: Place, keep: Person?) { self = App.at(@facts, place, keep) }
+fn App.go_to(edit self, take place: Place, keep: Person?) {
+  self = App.at(@facts, @now, place, keep)
+}

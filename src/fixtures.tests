@@ -1,7 +1,9 @@
 // Networks for tests, written as the rows of their files.
 import time { Date }
+import ./coverage { Coverage, Power }
 import ./load
 import ./network { Network }
+import ./survey { Survey }
 
 pub const today = Date { year: 2027, month: 1, day: 9 }
 
@@ -29,4 +31,8 @@ pub fn example_files() -> load.Files {
 pub fn example() -> Network {
   loaded = load.read(example_files(), today) catch e { panic("{e.all}") }
   loaded.network
+}
+
+pub fn survey_of(net: Network, power: Power) -> Survey {
+  Survey.new(Frozen.of(Coverage.new(net)), power)
 }

@@ -1,12 +1,16 @@
-// Who can raise whom across the whole network, with and without mains power.
+// Who can raise whom across the whole network, on one kind of power.
 import ./contact { can_talk }
 import ./coverage { Coverage, Power }
 import ./network { Network, Person }
 import ./reach { can_raise, can_relay, chain_raises }
 import ./relay { Chain, Route, is_chain, shortest_chains }
 
-pub type Survey { pub readonly air: Coverage, normal: List<List<Bool>>, blackout: List<List<Bool>> }
-  claim is_table_of(@air.net, :normal, @normal) and is_table_of(@air.net, :blackout, @blackout)
+pub type Survey {
+  pub readonly air: Frozen<Coverage>,  // Every survey of a network shares this.
+  pub readonly power: Power,
+  pub readonly talks: List<List<Bool>>,
+}
+  claim is_table_of(@air.net, @power, @talks)
 
 // How one volunteer can be raised by another.
 pub type Standing =
@@ -36,11 +40,10 @@ pub spec fn is_right(net: Network, power: Power, start: Int, end: Int, standing:
   }
 }
 
-pub fn Survey.new(take net: Network) -> Survey {
-  claim result.air.net == old net
+pub fn Survey.new(air: Frozen<Coverage>, power: Power) -> Survey {
+  claim result.air.net == air.net and result.power == power
 
-  air = Coverage.new(net)
-  Survey { normal: talk_table(air, :normal), blackout: talk_table(air, :blackout), air }
+  Survey { air, power, talks: talk_table(air.value, power) }
 }
 
 fn talk_table(air: Coverage, power: Power) -> List<List<Bool>> {
@@ -53,20 +56,15 @@ fn talk_table(air: Coverage, power: Power) -> List<List<Bool>> {
   )
 }
 
-pub fn Survey.talks(self, power: Power) -> [List<Bool>] {
-  match power {
-    :normal => @normal
-    :blackout => @blackout
-  }
-}
-
 // Returns everyone's standing with `start`, by their place in the roster.
-pub fn Survey.standings(self, power: Power, start: Person) -> List<Standing> {
-  claim result.size == @air.net.volunteers.size
-  claim every end in 0..result.size { is_right(@air.net, power, start, end, result[end]) }
+pub fn Survey.standings(self, baseline: Survey, start: Person) -> List<Standing> {
+  proved require baseline.air.net == @air.net and baseline.power is :normal
 
-  chains = @chains(power, start)
-  usual = @chains(:normal, start)
+  claim result.size == @air.net.volunteers.size
+  claim every end in 0..result.size { is_right(@air.net, @power, start, end, result[end]) }
+
+  chains = @chains(start)
+  usual = baseline.chains(start)
   List.filled_by(chains.size, end => {
     if not chains[end].is_empty() { return :reached(chains[end]) }
     if usual[end].is_empty() { :out_of_reach } else { :cut_off(usual[end]) }
@@ -74,27 +72,26 @@ pub fn Survey.standings(self, power: Power, start: Person) -> List<Standing> {
 }
 
 // Returns a shortest chain from `start` to each person, which is empty if there's none.
-pub fn Survey.chains(self, power: Power, start: Person) -> List<Chain> {
+pub fn Survey.chains(self, start: Person) -> List<Chain> {
   claim result.size == @air.net.volunteers.size
   claim every end in 0..result.size {
-    result[end].is_empty() == not can_raise(@air.net, power, start, end)
+    result[end].is_empty() == not can_raise(@air.net, @power, start, end)
   }
 
   claim every end in 0..result.size {
-    result[end].is_empty() or can_relay(@air.net, power, start, end, result[end])
+    result[end].is_empty() or can_relay(@air.net, @power, start, end, result[end])
   }
 
   claim every end in 0..result.size, other: Route {
-    if can_relay(@air.net, power, start, end, other.people) {
+    if can_relay(@air.net, @power, start, end, other.people) {
       0 < result[end].size <= other.people.size
     }
   }
 
-  talks = @talks(power)
-  chains = shortest_chains(talks, start)
+  chains = shortest_chains(@talks, start)
   prove every end in 0..chains.size, other: Route {
-    if can_relay(@air.net, power, start, end, other.people) {
-      is_chain(talks, start, end, other.people)
+    if can_relay(@air.net, @power, start, end, other.people) {
+      is_chain(@talks, start, end, other.people)
     }
   }
 

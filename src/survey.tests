@@ -1,10 +1,10 @@
-import ./fixtures
+import ./fixtures { example, survey_of }
 
 // Describes everyone's standing with Ada, by their first names.
 fn from_ada(power: Power) -> List<Text> {
-  survey = Survey.new(fixtures.example())
+  survey = survey_of(example(), power)
   names = survey.air.net.volunteers.map(volunteer => Text(volunteer.name.cut(' ').0))
-  standings = survey.standings(power, 0)
+  standings = survey.standings(survey_of(example(), :normal), 0)
   List.filled_by(names.size, person => match standings[person] {
     :reached(chain) => chain.map(each => names[each]).join(" ")
     :cut_off(_) => "{names[person]} is cut off"

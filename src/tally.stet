@@ -41,13 +41,13 @@ pub spec fn reach_count(net: Network, power: Power, person: Int) -> Int {
 }
 
 // Returns each volunteer's tally, by their place in the roster.
-pub fn tallies(all: Survey, power: Power) -> List<Tally> {
-  claim are_tallies_of(all.air.net, power, result)
+pub fn tallies(all: Survey) -> List<Tally> {
+  claim are_tallies_of(all.air.net, all.power, result)
 
   spec net = all.air.net
-  found = groups(all, power)
-  counted =
-    List.filled_by(all.air.net.volunteers.size, person => tally_of(all, power, found, person))
+  spec power = all.power
+  found = groups(all)
+  counted = List.filled_by(all.air.net.volunteers.size, person => tally_of(all, found, person))
   prove every a in 0..counted.size, b in 0..counted.size {
     if a != b {
       can_raise(net, power, a, b)
@@ -60,41 +60,45 @@ pub fn tallies(all: Survey, power: Power) -> List<Tally> {
   counted
 }
 
-fn tally_of(all: Survey, power: Power, found: [List<Person>], person: Person) -> Tally {
-  proved require are_groups_of(all.air.net, power, found), person < all.air.net.volunteers.size
+fn tally_of(all: Survey, found: [List<Person>], person: Person) -> Tally {
+  proved require are_groups_of(all.air.net, all.power, found), person < all.air.net.volunteers.size
 
-  claim is_tally_of(all.air.net, power, person, result)
+  claim is_tally_of(all.air.net, all.power, person, result)
   claim is_numbered(found, person, result.group)
 
-  proof direct_within_reach(all.air.net, power, person)
+  proof direct_within_reach(all.air.net, all.power, person)
   at = found.find_where(members => members.has(person)) else return Tally {}
-  direct = count_direct(all, power, person)
+  direct = count_direct(all, person)
   Tally { direct, relayed: found[at].size - 1 - direct, group: at + 1 }
 }
 
-fn count_direct(all: Survey, power: Power, person: Person) -> Int {
-  claim result == direct_count(all.air.net, power, person)
+fn count_direct(all: Survey, person: Person) -> Int {
+  claim result == direct_count(all.air.net, all.power, person)
 
-  row = all.talks(power)[person]
+  row = all.talks[person]
   row.count(is_contact => is_contact)
 }
 
-fn groups(all: Survey, power: Power) -> List<List<Person>> {
-  claim are_groups_of(all.air.net, power, result)
+fn groups(all: Survey) -> List<List<Person>> {
+  claim are_groups_of(all.air.net, all.power, result)
 
   size = all.air.net.volunteers.size
   var found = List<List<Person>>(), is_placed = List.filled(size, false)
   for first in 0..size {
     invariant every person in 0..first { is_placed[person] }
-    invariant every members in found { members.size > 1 and is_group(all.air.net, power, members) }
+    invariant every members in found {
+      members.size > 1 and is_group(all.air.net, all.power, members)
+    }
+
     invariant every person in 0..size {
       if is_placed[person] {
-        reach_count(all.air.net, power, person) == 0 or any members in found { members.has(person) }
+        reach_count(all.air.net, all.power, person) == 0
+          or any members in found { members.has(person) }
       }
     }
 
     if is_placed[first] { continue }
-    members = group_of(all, power, first)
+    members = group_of(all, first)
     spec before = is_placed
     for at, person in members {
       invariant every each in 0..size {
@@ -110,11 +114,12 @@ fn groups(all: Survey, power: Power) -> List<List<Person>> {
   found.sorted_by(members => -members.size)
 }
 
-fn group_of(all: Survey, power: Power, first: Person) -> List<Person> {
-  claim result.has(first) and is_group(all.air.net, power, result)
+fn group_of(all: Survey, first: Person) -> List<Person> {
+  claim result.has(first) and is_group(all.air.net, all.power, result)
 
   spec net = all.air.net
-  chains = all.chains(power, first)
+  spec power = all.power
+  chains = all.chains(first)
   var members = List<Person>()
   for person, chain in chains {
     invariant members.size

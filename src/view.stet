@@ -39,7 +39,7 @@ const contact_columns = [
 pub fn show(edit state: App) {
   ui.row(() => {
     ui.label(" {title(state)}", style: strong, width: :fill)
-    if state.place.power is :blackout { ui.label(" BLACKOUT: batteries only ", style: alarm) }
+    if state.power() is :blackout { ui.label(" BLACKOUT: batteries only ", style: alarm) }
   })
 
   match state.place.screen {
@@ -50,7 +50,7 @@ pub fn show(edit state: App) {
 
   // During a search, letters are for typing.
   if state.place.query is none {
-    other_power = if state.place.power is :normal { "blackout" } else { "mains" }
+    other_power = if state.power() is :normal { "blackout" } else { "mains" }
     if ui.is_pressed(:char('b'), help: other_power) { state.toggle_blackout() }
     if ui.is_pressed(:char('q'), help: "quit") { ui.quit() }
   }
@@ -116,7 +116,7 @@ fn roster_summary(state: App) -> Text {
   alone = state.tallies().count(tally => tally.reached() == 0)
   volunteers = state.tallies().size.with_noun("volunteer", "volunteers")
   summary = "{volunteers}, {groups.with_noun("group", "groups")}"
-  if state.place.power is :normal { return "{summary}, {alone} with no contacts" }
+  if state.power() is :normal { return "{summary}, {alone} with no contacts" }
 
   cut_off = List
     .filled_by(state.tallies().size, person => state.is_cut_off(person))
@@ -163,14 +163,12 @@ fn contacts(edit state: App, picked: Person) {
 fn contacts_summary(state: App, picked: Person) -> Text {
   tally = state.tallies()[picked]
   others = state.tallies().size - 1 - tally.reached() - state.lost(picked)
-  cut_off = if state.place.power is :blackout { " {state.lost(picked)} cut off," } else { "" }
+  cut_off = if state.power() is :blackout { " {state.lost(picked)} cut off," } else { "" }
   "{tally.direct} direct, {tally.relayed} through relays,{cut_off} {others} out of reach"
 }
 
 fn contact_cell(state: App, picked: Person, person: Person, column: Size) {
-  claim before words.route(_, link) {
-    is_contact(state.net(), state.place.power, picked, person, link)
-  }
+  claim before words.route(_, link) { is_contact(state.net(), state.power(), picked, person, link) }
 
   match column {
     0 => ui.label(state.volunteer(person).call)
@@ -212,24 +210,21 @@ fn page_keys(edit state: App) {
 
 fn contents(state: App, picked: Person, person: Person) -> (Text, List<report.Line>) {
   claim before report.direct(_, power, near, far) {
-    power == state.place.power and near == picked and far == person
+    power == state.power() and near == picked and far == person
   }
 
   claim before report.relayed(_, power, chain) {
-    power == state.place.power
-      and state.standing(person) is :reached(shortest)
-      and chain == shortest
+    power == state.power() and state.standing(person) is :reached(shortest) and chain == shortest
   }
 
   air = state.air()
   if state.standing(person) is :reached([_, _]) {
-    return ("Settings, in MHz", report.direct(air, state.place.power, picked, person))
+    return ("Settings, in MHz", report.direct(air, state.power(), picked, person))
   }
 
-  reasons = why.no_direct_contact(air, state.place.power, picked, person)
+  reasons = why.no_direct_contact(air, state.power(), picked, person)
   match state.standing(person) {
-    :reached(chain) =>
-      ("Relay chain, in MHz", report.relayed(air, state.place.power, chain) + reasons)
+    :reached(chain) => ("Relay chain, in MHz", report.relayed(air, state.power(), chain) + reasons)
     :cut_off(usual) => ("Cut off", report.cut_off(air, usual) + reasons)
     :out_of_reach => ("Out of reach, even through relays", reasons)
   }
