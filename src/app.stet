@@ -2,7 +2,7 @@
 import text_search
 import unicode { name_key }
 import ./contact { Link, can_talk, has_contact, is_contact }
-import ./coverage { Coverage, Power }
+import ./coverage { Coverage, Conditions, Power, as_usual }
 import ./doubt { Warning }
 import ./load { Loaded }
 import ./network { Network, Person, Volunteer }
@@ -13,11 +13,12 @@ import ./words
 
 // A survey, and what it adds up to.
 type Outlook { survey: Survey, tallies: List<Tally> }
-  claim are_tallies_of(@survey.air.net, @survey.power, @tallies)
+  claim are_tallies_of(@survey.air.net, @survey.conditions, @tallies)
 
 // What's worked out once, at the start.
 type Facts { normal: Frozen<Outlook>, blackout: Frozen<Outlook>, warnings: List<Warning> }
-  claim @normal.survey.power is :normal and @blackout.survey.power is :blackout
+  claim identical(@normal.survey.conditions, as_usual)
+  claim @blackout.survey.conditions == Conditions { power: :blackout }
   claim @blackout.survey.air.net == @normal.survey.air.net
 
 pub type Screen =
@@ -36,22 +37,29 @@ pub data Place {
 // The App is copied for each key, so whatever is large is Frozen.
 pub type App {
   facts: Frozen<Facts>,
-  now: Frozen<Outlook>,  // on the power that's chosen
+  now: Frozen<Outlook>,  // in the conditions that are chosen
   pub readonly place: Place,
   standings: Frozen<List<Standing>>,  // with the picked volunteer
   pub readonly listed: List<Person>,
   pub readonly cursor: Size,  // a position in `listed`
 }
   claim @now.survey.air.net == @facts.normal.survey.air.net
-  claim are_standings_for(@now.survey.air.net, @now.survey.power, @place, @standings.value)
+  claim are_standings_for(@now.survey.air.net, @now.survey.conditions, @place, @standings.value)
   claim is_list_for(@now.survey.air.net, @place, @listed)
 
-// The standings are never left over from another volunteer, or from the other power.
-spec fn are_standings_for(net: Network, power: Power, place: Place, standings: [Standing]) -> Bool {
+// The standings are never left over from another volunteer, or from other conditions.
+spec fn are_standings_for(
+  net: Network,
+  conditions: Conditions,
+  place: Place,
+  standings: [Standing],
+) -> Bool {
   match place.screen {
     :roster | :warnings => true
     :contacts(picked) | :opened(picked, _) => standings.size == net.volunteers.size
-      and every person, standing in standings { is_right(net, power, picked, person, standing) }
+      and every person, standing in standings {
+        is_right(net, conditions, picked, person, standing)
+      }
   }
 }
 
@@ -62,7 +70,7 @@ spec fn is_list_for(net: Network, place: Place, listed: [Person]) -> Bool {
       :roster | :warnings => listed.has(person)
       :contacts(picked) => listed.has(person)
         == (person != picked
-          and (place.lists_out_of_reach or can_raise(net, :normal, picked, person)))
+          and (place.lists_out_of_reach or can_raise(net, as_usual, picked, person)))
       :opened(_, _) => true
     }
   }
@@ -72,8 +80,8 @@ pub fn App.new(take loaded: Loaded) -> App {
   claim result.net() == (old loaded).network and result.warnings() == (old loaded).warnings
 
   air = Frozen.of(Coverage.new(loaded.network))
-  normal = outlook_of(Survey.new(air, :normal))
-  blackout = outlook_of(Survey.new(air, :blackout))
+  normal = outlook_of(Survey.new(air, as_usual))
+  blackout = outlook_of(Survey.new(air, Conditions { power: :blackout }))
   App.at(Frozen.of(Facts { normal, blackout, warnings: loaded.warnings }), normal, Place {}, none)
 }
 
@@ -103,10 +111,10 @@ fn App.at(
     :contacts(picked) | :opened(picked, _) => {
       standings = now.survey.standings(facts.normal.survey, picked)
       prove every person, standing in standings {
-        (standing is not :out_of_reach) == can_raise(now.survey.air.net, :normal, picked, person)
+        (standing is not :out_of_reach) == can_raise(now.survey.air.net, as_usual, picked, person)
       } by {
         survey.out_of_reach_means_no_chain(
-          now.survey.air.net, now.survey.power, picked, person, standing,
+          now.survey.air.net, now.survey.conditions, picked, person, standing,
         )
       }
 
@@ -165,14 +173,14 @@ pub fn App.air(self) -> read Coverage { @now.survey.air.value }
 
 pub fn App.net(self) -> read Network { @now.survey.air.net }
 
-pub fn App.power(self) -> Power { @now.survey.power }
+pub fn App.conditions(self) -> read Conditions { @now.survey.conditions }
 
 pub fn App.volunteer(self, person: Person) -> read Volunteer { @net().volunteers[person] }
 
 pub fn App.warnings(self) -> [Warning] { @facts.warnings }
 
 pub fn App.tallies(self) -> [Tally] {
-  claim are_tallies_of(@net(), @power(), result)
+  claim are_tallies_of(@net(), @conditions(), result)
 
   @now.tallies
 }
@@ -180,37 +188,38 @@ pub fn App.tallies(self) -> [Tally] {
 // How many people someone can usually raise, but can't now.
 pub fn App.lost(self, person: Person) -> Int {
   claim result == range_list(0, @net().volunteers.size).count(other => {
-    can_raise(@net(), :normal, person, other) and not can_raise(@net(), @power(), person, other)
+    can_raise(@net(), as_usual, person, other)
+      and not can_raise(@net(), @conditions(), person, other)
   })
 
-  proof tally.losses_are_the_difference(@net(), @power(), person)
+  proof tally.losses_are_the_difference(@net(), @conditions(), person)
   @facts.lost(@now.value, person)
 }
 
 // Whether the blackout has taken all of someone's contacts.
 pub fn App.is_cut_off(self, person: Person) -> Bool {
   claim result
-    == (has_contact(@net(), :normal, person) and not has_contact(@net(), @power(), person))
+    == (has_contact(@net(), as_usual, person) and not has_contact(@net(), @conditions(), person))
 
   // On either power, someone can raise anyone at all only if they have a direct contact.
-  proof tally.reach_starts_with_a_contact(@net(), :normal, person)
-  proof tally.reach_starts_with_a_contact(@net(), @power(), person)
+  proof tally.reach_starts_with_a_contact(@net(), as_usual, person)
+  proof tally.reach_starts_with_a_contact(@net(), @conditions(), person)
   @facts.is_cut_off(@now.value, person)
 }
 
 pub fn App.standing(self, person: Person) -> read Standing {
   claim if @place.screen is :contacts(picked) | :opened(picked, _) {
-    is_right(@net(), @power(), picked, person, result)
+    is_right(@net(), @conditions(), picked, person, result)
   }
 
   @standings.value[person]
 }
 
 pub fn App.links(self, near: Person, far: Person) -> List<Link> {
-  claim every link in result { is_contact(@net(), @power(), near, far, link) }
-  claim result.is_empty() == not can_talk(@net(), @power(), near, far)
+  claim every link in result { is_contact(@net(), @conditions(), near, far, link) }
+  claim result.is_empty() == not can_talk(@net(), @conditions(), near, far)
 
-  contact.links(@air(), @power(), near, far)
+  contact.links(@air(), @conditions(), near, far)
 }
 
 // The person under the cursor, unless the list is empty.
@@ -247,7 +256,7 @@ pub fn App.go_back(edit self) {
 }
 
 pub fn App.toggle_blackout(edit self) {
-  power: Power = if @power() is :normal { :blackout } else { :normal }
+  power: Power = if @conditions().power is :normal { :blackout } else { :normal }
   self = App.at(@facts, @facts.outlook(power), @place, @current())
 }
 

@@ -1,5 +1,5 @@
 // Decides whether two volunteers can talk, which takes a working leg in each direction.
-import ./coverage { Coverage, Leg, Power, gets_through }
+import ./coverage { Coverage, Leg, Conditions, gets_through, is_no_better }
 import ./doubt { could_be_tested }
 import ./evidence { is_proven }
 import ./network { Network, Path, Person, RadioId, Station }
@@ -8,66 +8,79 @@ import ./network { Network, Path, Person, RadioId, Station }
 // frequencies, or go through different repeaters.
 pub data Link { out: Leg, back: Leg }
 
-pub spec fn is_contact(net: Network, power: Power, near: Int, far: Int, link: Link) -> Bool {
+pub spec fn is_contact(
+  net: Network,
+  conditions: Conditions,
+  near: Int,
+  far: Int,
+  link: Link,
+) -> Bool {
   near != far
     and owns(net, near, link.out.sender)
     and owns(net, far, link.out.receiver)
-    and is_two_way(net, power, link)
+    and is_two_way(net, conditions, link)
 }
 
 spec fn owns(net: Network, person: Int, radio: RadioId) -> Bool {
   net.volunteers.get(person) is some(volunteer) and volunteer.radios.has(radio)
 }
 
-spec fn is_two_way(net: Network, power: Power, link: Link) -> Bool {
+spec fn is_two_way(net: Network, conditions: Conditions, link: Link) -> Bool {
   link.back.sender == link.out.receiver
     and link.back.receiver == link.out.sender
     and link.back.mode == link.out.mode
-    and gets_through(net, power, link.out)
-    and gets_through(net, power, link.back)
+    and gets_through(net, conditions, link.out)
+    and gets_through(net, conditions, link.back)
 }
 
-pub spec fn can_talk(net: Network, power: Power, near: Int, far: Int) -> Bool {
-  any link: Link { is_contact(net, power, near, far, link) }
+pub spec fn can_talk(net: Network, conditions: Conditions, near: Int, far: Int) -> Bool {
+  any link: Link { is_contact(net, conditions, near, far, link) }
 }
 
-pub spec fn has_contact(net: Network, power: Power, person: Int) -> Bool {
-  any other in 0..net.volunteers.size { can_talk(net, power, person, other) }
+pub spec fn has_contact(net: Network, conditions: Conditions, person: Int) -> Bool {
+  any other in 0..net.volunteers.size { can_talk(net, conditions, person, other) }
 }
 
 // Every way for two volunteers to talk directly, the most convenient first.
-pub fn links(air: Coverage, power: Power, near: Person, far: Person) -> List<Link> {
-  claim every link in result { is_contact(air.net, power, near, far, link) }
-  claim result.is_empty() == not can_talk(air.net, power, near, far)
+pub fn links(air: Coverage, conditions: Conditions, near: Person, far: Person) -> List<Link> {
+  claim every link in result { is_contact(air.net, conditions, near, far, link) }
+  claim result.is_empty() == not can_talk(air.net, conditions, near, far)
 
   var found = List<Link>()
   if near == far { return found }
   for mine in air.net.volunteers[near].radios {
-    for theirs in air.net.volunteers[far].radios { found += radio_links(air, power, mine, theirs) }
+    for theirs in air.net.volunteers[far].radios {
+      found += radio_links(air, conditions, mine, theirs)
+    }
   }
 
-  found.sort_by(
-    link => (link.is_split(), not link.on_mains(air.net).is_empty(), link.uses_repeater())
-  )
+  found.sort_by(link => (link.is_split(), link.needs_mains(air.net), link.uses_repeater()))
   found
 }
 
-fn radio_links(air: Coverage, power: Power, mine: RadioId, theirs: RadioId) -> List<Link> {
+fn radio_links(
+  air: Coverage,
+  conditions: Conditions,
+  mine: RadioId,
+  theirs: RadioId,
+) -> List<Link> {
   claim every link in result {
-    link.out.sender == mine and link.out.receiver == theirs and is_two_way(air.net, power, link)
+    link.out.sender == mine
+      and link.out.receiver == theirs
+      and is_two_way(air.net, conditions, link)
   }
 
   claim every link: Link {
     if link.out.sender == mine
         and link.out.receiver == theirs
-        and is_two_way(air.net, power, link) {
+        and is_two_way(air.net, conditions, link) {
       not result.is_empty()
     }
   }
 
-  outs = air.legs(power, mine, theirs)
+  outs = air.legs(conditions, mine, theirs)
   if outs.is_empty() { return [] }
-  backs = air.legs(power, theirs, mine)
+  backs = air.legs(conditions, theirs, mine)
   outs.flat_map(out => backs.filter(back => back.mode == out.mode).map(back => Link { out, back }))
 }
 
@@ -78,22 +91,40 @@ pub fn Link.is_split(self) -> Bool {
 
 fn Link.uses_repeater(self) -> Bool { @out.repeater is not none or @back.repeater is not none }
 
-// The radios and repeaters in a link that a blackout would switch off.
-pub fn Link.on_mains(self, net: Network) -> List<Station> {
+// The radios and repeaters that a link uses.
+fn Link.stations(self) -> List<Station> {
   var stations = List<Station>()
   for leg in [@out, @back] {
-    if not net.radios[leg.sender].has_battery { stations.push(:radio(leg.sender)) }
-    if leg.repeater is some(id) and not net.repeaters[id].has_battery {
-      _ = stations.push_unique(:repeater(id))
-    }
+    stations.push(:radio(leg.sender))
+    if leg.repeater is some(id) { _ = stations.push_unique(:repeater(id)) }
   }
 
   stations
 }
 
+// Those of them that are off the air, or that a blackout has switched off.
+pub fn Link.dead_stations(self, net: Network, conditions: Conditions) -> List<Station> {
+  @stations().filter(station => {
+    conditions.off.has(station) or (conditions.power is :blackout and not net.has_battery(station))
+  })
+}
+
+fn Link.needs_mains(self, net: Network) -> Bool {
+  [@out, @back].any(leg => {
+    not net.radios[leg.sender].has_battery
+      or (leg.repeater is some(id) and not net.repeaters[id].has_battery)
+  })
+}
+
 // The harm to rule out in a blackout is being sent to equipment that's dead.
-pub proof fn blackout_uses_only_batteries(air: Coverage, near: Person, far: Person) {
-  claim every link in links(air, :blackout, near, far) {
+pub proof fn blackout_uses_only_batteries(
+  air: Coverage,
+  conditions: Conditions,
+  near: Person,
+  far: Person,
+) {
+  require conditions.power is :blackout
+  claim every link in links(air, conditions, near, far) {
     every leg in [link.out, link.back] {
       air.net.radios[leg.sender].has_battery
         and air.net.radios[leg.receiver].has_battery
@@ -102,9 +133,31 @@ pub proof fn blackout_uses_only_batteries(air: Coverage, near: Person, far: Pers
   }
 }
 
+// The same goes for equipment that's off the air, on either power.
+pub proof fn nothing_off_the_air_is_used(
+  air: Coverage,
+  conditions: Conditions,
+  near: Person,
+  far: Person,
+) {
+  claim every link in links(air, conditions, near, far) {
+    every leg in [link.out, link.back], station in conditions.off {
+      match station {
+        :radio(id) => id != leg.sender and id != leg.receiver
+        :repeater(id) => leg.repeater != id
+      }
+    }
+  }
+}
+
 // The harm to rule out with range tests is calling someone whose answer can't be heard.
-pub proof fn each_end_has_been_heard(air: Coverage, power: Power, near: Person, far: Person) {
-  claim every link in links(air, power, near, far) {
+pub proof fn each_end_has_been_heard(
+  air: Coverage,
+  conditions: Conditions,
+  near: Person,
+  far: Person,
+) {
+  claim every link in links(air, conditions, near, far) {
     every radio in [link.out.sender, link.out.receiver] {
       (any pass in air.net.tests { pass.was_heard and pass.path.from == :radio(radio) })
         and (any pass in air.net.tests { pass.was_heard and pass.path.to == :radio(radio) })
@@ -116,7 +169,7 @@ pub proof fn each_end_has_been_heard(air: Coverage, power: Power, near: Person, 
 // required here depends on what either radio needs or sends.
 pub proof fn tones_cost_no_contact_outside_fm(
   net: Network,
-  power: Power,
+  conditions: Conditions,
   near: Person,
   far: Person,
   out: Path,
@@ -124,40 +177,47 @@ pub proof fn tones_cost_no_contact_outside_fm(
 ) {
   require out.mode is not :fm, back.mode == out.mode, back.from == out.to, back.to == out.from
   require near != far
-  require out.from is :radio(mine) and is_ready(net, power, near, mine)
-  require out.to is :radio(theirs) and is_ready(net, power, far, theirs)
+  require out.from is :radio(mine) and is_ready(net, conditions, near, mine)
+  require out.to is :radio(theirs) and is_ready(net, conditions, far, theirs)
   require could_be_tested(net.radios, out), is_proven(net.tests, out)
   require could_be_tested(net.radios, back), is_proven(net.tests, back)
-  claim can_talk(net, power, near, far)
+  claim can_talk(net, conditions, near, far)
 
   if out.from is :radio(mine) and out.to is :radio(theirs) {
-    prove is_contact(net, power, near, far, Link {
+    prove is_contact(net, conditions, near, far, Link {
       out: coverage.tune(net, mine, theirs, :simplex(out.frequency, out.mode)),
       back: coverage.tune(net, theirs, mine, :simplex(back.frequency, back.mode)),
     })
   }
 }
 
-spec fn is_ready(net: Network, power: Power, person: Int, id: RadioId) -> Bool {
+spec fn is_ready(net: Network, conditions: Conditions, person: Int, id: RadioId) -> Bool {
   owns(net, person, id)
     and net.radios.get(Int(id)) is some(radio)
-    and (power is :normal or radio.has_battery)
+    and (conditions.power is :normal or radio.has_battery)
+    and not conditions.off.has(:radio(id))
 }
 
 // If I can talk to you, you can talk to me, on the same settings.
-pub proof fn contact_is_mutual(net: Network, power: Power, near: Int, far: Int) {
-  require can_talk(net, power, near, far)
-  claim can_talk(net, power, far, near)
+pub proof fn contact_is_mutual(net: Network, conditions: Conditions, near: Int, far: Int) {
+  require can_talk(net, conditions, near, far)
+  claim can_talk(net, conditions, far, near)
 
   prove every link: Link {
-    if is_contact(net, power, near, far, link) {
-      is_contact(net, power, far, near, Link { out: link.back, back: link.out })
+    if is_contact(net, conditions, near, far, link) {
+      is_contact(net, conditions, far, near, Link { out: link.back, back: link.out })
     }
   }
 }
 
-// What works on batteries also works with the mains on.
-pub proof fn blackout_adds_no_contact(net: Network, near: Int, far: Int) {
-  require can_talk(net, :blackout, near, far)
-  claim can_talk(net, :normal, near, far)
+// Neither a blackout nor taking a station off the air adds a contact.
+pub proof fn outage_adds_no_contact(
+  net: Network,
+  worse: Conditions,
+  better: Conditions,
+  near: Int,
+  far: Int,
+) {
+  require is_no_better(worse, better), can_talk(net, worse, near, far)
+  claim can_talk(net, better, near, far)
 }

@@ -8,9 +8,9 @@ const radios = """
 const knob = "Knob,146.34,146.94,100.0,,yes"
 
 // Returns A's radio, and what each end transmits on.
-fn ways(tests: [Str], power: Power = :normal) -> List<Text> {
+fn ways(tests: [Str], power: coverage.Power = :normal) -> List<Text> {
   air = Coverage.new(network_from(radios, knob, tests.join("\n")))
-  links(air, power, 0, 1).map(link => {
+  links(air, Conditions { power }, 0, 1).map(link => {
     frequencies = [link.out, link.back].map(leg => leg.transmit.text().without_trailing_zeros())
     "{air.net.radios[link.out.sender].name} {frequencies.join("/")}"
   })
@@ -60,5 +60,5 @@ test "a base station's test says nothing about the handheld that's left in a bla
 }
 
 test "nobody is their own contact through a repeater" {
-  expect links(Coverage.new(network_from(radios, knob, b_and_knob)), :normal, 1, 1).is_empty()
+  expect links(Coverage.new(network_from(radios, knob, b_and_knob)), Conditions {}, 1, 1).is_empty()
 }

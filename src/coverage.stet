@@ -5,6 +5,17 @@ import ./signal { Mhz, Mode, Tone }
 
 pub type Power = normal | blackout
 
+// The power that there is, and the stations that have been taken off the air.
+pub data Conditions { power: Power = :normal, off: Set<Station> = Set() }
+
+// What losses are measured against.
+pub const as_usual = Conditions {}
+
+// Whether `worse` switches off all that `better` does.
+pub spec fn is_no_better(worse: Conditions, better: Conditions) -> Bool {
+  (better.power is :normal or worse.power is :blackout) and worse.off.has_all(better.off)
+}
+
 pub type Channel = simplex(Mhz, Mode) | repeater(RepeaterId)
 
 // One direction of a contact: what the sender transmits, and where the receiver listens.
@@ -20,6 +31,7 @@ pub data Leg {
 
 // Why a leg doesn't work.
 pub type Obstacle =
+  | off_air(Station)
   | no_battery(Station)
   | lacks_mode(RadioId)
   | cant_transmit
@@ -29,11 +41,13 @@ pub type Obstacle =
   | unproven(Path)
 
 // The rule, for any settings at all. It calls none of the code below, which is proved against it.
-pub spec fn gets_through(net: Network, power: Power, leg: Leg) -> Bool {
+pub spec fn gets_through(net: Network, conditions: Conditions, leg: Leg) -> Bool {
   sender = net.radios.get(Int(leg.sender)) else return false
   receiver = net.radios.get(Int(leg.receiver)) else return false
   can_be_set_up(sender, receiver, leg)
-    and (power is :normal or (sender.has_battery and receiver.has_battery))
+    and (conditions.power is :normal or (sender.has_battery and receiver.has_battery))
+    and not conditions.off.has(:radio(leg.sender))
+    and not conditions.off.has(:radio(leg.receiver))
     and match leg.repeater {
       none => leg.transmit == leg.receive
         and (if leg.mode is :fm { opens(receiver.needs_tone, leg.tone) } else { leg.tone is none })
@@ -44,7 +58,8 @@ pub spec fn gets_through(net: Network, power: Power, leg: Leg) -> Bool {
           mode: leg.mode,
         })
       some(id) => net.repeaters.get(Int(id)) is some(repeater)
-        and (power is :normal or repeater.has_battery)
+        and (conditions.power is :normal or repeater.has_battery)
+        and not conditions.off.has(:repeater(id))
         and leg.mode is :fm
         and leg.transmit == repeater.input
         and leg.receive == repeater.output
@@ -115,37 +130,42 @@ pub fn Coverage.new(take net: Network) -> Coverage {
 }
 
 // Every way for `sender` to be heard by `receiver`.
-pub fn Coverage.legs(self, power: Power, sender: RadioId, receiver: RadioId) -> List<Leg> {
+pub fn Coverage.legs(
+  self,
+  conditions: Conditions,
+  sender: RadioId,
+  receiver: RadioId,
+) -> List<Leg> {
   claim every leg in result {
-    leg.sender == sender and leg.receiver == receiver and gets_through(@net, power, leg)
+    leg.sender == sender and leg.receiver == receiver and gets_through(@net, conditions, leg)
   }
 
   claim every leg: Leg {
-    if leg.sender == sender and leg.receiver == receiver and gets_through(@net, power, leg) {
+    if leg.sender == sender and leg.receiver == receiver and gets_through(@net, conditions, leg) {
       any found in result { found.mode == leg.mode }
     }
   }
 
   attempts = @attempts(sender, receiver)
   prove every leg: Leg {
-    if leg.sender == sender and leg.receiver == receiver and gets_through(@net, power, leg) {
+    if leg.sender == sender and leg.receiver == receiver and gets_through(@net, conditions, leg) {
       any attempt in attempts {
-        attempt.mode == leg.mode and gets_through(@net, power, attempt)
+        attempt.mode == leg.mode and gets_through(@net, conditions, attempt)
       }
     }
   } by {
-    is_attempted(self, power, leg, attempts)
+    is_attempted(self, conditions, leg, attempts)
   }
 
-  attempts.filter(leg => @obstacle(power, leg) is none)
+  attempts.filter(leg => @obstacle(conditions, leg) is none)
 }
 
 // Settings that work have a passed test, which puts their channel among the attempts.
-proof fn is_attempted(coverage: Coverage, power: Power, leg: Leg, attempts: [Leg]) {
+proof fn is_attempted(coverage: Coverage, conditions: Conditions, leg: Leg, attempts: [Leg]) {
   require attempts == coverage.attempts(leg.sender, leg.receiver)
-  require gets_through(coverage.net, power, leg)
+  require gets_through(coverage.net, conditions, leg)
   claim any attempt in attempts {
-    attempt.mode == leg.mode and gets_through(coverage.net, power, attempt)
+    attempt.mode == leg.mode and gets_through(coverage.net, conditions, attempt)
   }
 }
 
@@ -177,10 +197,13 @@ pub fn tune(net: Network, sender: RadioId, receiver: RadioId, channel: Channel) 
   }
 }
 
-// What stops a leg that `tune` made, or none if it works. Power comes last, so that a blackout is
-// blamed only for what would otherwise work.
-pub fn Coverage.obstacle(self, power: Power, leg: Leg) -> Obstacle? {
-  equipment_obstacle(@net, leg) else @range_obstacle(leg) else power_obstacle(@net, power, leg)
+// What stops a leg that `tune` made, or none if it works. The conditions come last, so that
+// they're blamed only for what would otherwise work, and being off the air comes before a battery.
+pub fn Coverage.obstacle(self, conditions: Conditions, leg: Leg) -> Obstacle? {
+  equipment_obstacle(@net, leg)
+    else @range_obstacle(leg)
+    else off_air_obstacle(conditions.off, leg)
+    else power_obstacle(@net, conditions.power, leg)
 }
 
 fn equipment_obstacle(net: Network, leg: Leg) -> Obstacle? {
@@ -215,6 +238,13 @@ fn Leg.paths(self) -> (Path, Path?) {
     Path { ..direct, to: :repeater(id) },
     Path { ..direct, from: :repeater(id), frequency: @receive },
   )
+}
+
+fn off_air_obstacle(off: Set<Station>, leg: Leg) -> Obstacle? {
+  if off.has(:radio(leg.sender)) { return :off_air(:radio(leg.sender)) }
+  if off.has(:radio(leg.receiver)) { return :off_air(:radio(leg.receiver)) }
+  id = try leg.repeater
+  if off.has(:repeater(id)) { :off_air(:repeater(id)) } else { none }
 }
 
 fn power_obstacle(net: Network, power: Power, leg: Leg) -> Obstacle? {

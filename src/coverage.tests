@@ -12,13 +12,13 @@ fn pair(tests: Str, sender: Str = usual, receiver: Str = usual, repeater: Str = 
   Coverage.new(network_from("A,,Radio,{sender}\nB,,Radio,{receiver}", repeater, tests))
 }
 
-fn Coverage.stops(self, power: Power = :normal) -> Obstacle? {
+fn Coverage.stops(self, power: Power = :normal, off: [Station] = []) -> Obstacle? {
   [leg] = @attempts(a, b) else panic("one channel was tested")
-  @obstacle(power, leg)
+  @obstacle(Conditions { power, off: Set.of(off) }, leg)
 }
 
 test "a simplex leg is on one frequency, with the tone that the receiver needs" {
-  expect pair(direct, receiver: "144-148,,,,123.0,yes").legs(:normal, a, b) == [
+  expect pair(direct, receiver: "144-148,,,,123.0,yes").legs(as_usual, a, b) == [
     Leg {
       sender: a,
       receiver: b,
@@ -32,7 +32,7 @@ test "a simplex leg is on one frequency, with the tone that the receiver needs" 
 }
 
 test "a leg through a repeater goes in with its tone, and comes out on its second frequency" {
-  expect pair(through_knob).legs(:blackout, a, b) == [
+  expect pair(through_knob).legs(Conditions { power: :blackout }, a, b) == [
     Leg {
       sender: a,
       receiver: b,
@@ -46,12 +46,12 @@ test "a leg through a repeater goes in with its tone, and comes out on its secon
 }
 
 test "a test one way gives no leg back" {
-  expect pair(each(direct, through_knob)).legs(:normal, b, a).is_empty()
+  expect pair(each(direct, through_knob)).legs(as_usual, b, a).is_empty()
 }
 
 test "reaching a repeater doesn't prove hearing it, nor the reverse" {
-  expect pair(",A,,Knob,,,,yes\n,B,,Knob,,,,yes").legs(:normal, a, b).is_empty()
-  expect pair(",Knob,,A,,,,yes\n,Knob,,B,,,,yes").legs(:normal, a, b).is_empty()
+  expect pair(",A,,Knob,,,,yes\n,B,,Knob,,,,yes").legs(as_usual, a, b).is_empty()
+  expect pair(",Knob,,A,,,,yes\n,Knob,,B,,,,yes").legs(as_usual, a, b).is_empty()
 }
 
 test "a passed test isn't enough if the equipment can't do it" {
@@ -78,4 +78,15 @@ test "in a blackout, both radios and the repeater need batteries" {
   expect pair(direct, receiver: on_mains).stops(:blackout) == :no_battery(:radio(b))
   expect pair(through_knob, repeater: "Knob,146.34,146.94,,,no").stops(:blackout)
     == :no_battery(:repeater(RepeaterId(0)))
+}
+
+test "a station that's off the air carries nothing, and is blamed before its battery" {
+  on_mains = "144-148,,,ctcss,,no"
+  air = pair(through_knob, on_mains, on_mains, "Knob,146.34,146.94,,,no")
+  station = each(Station.radio(a), Station.radio(b), Station.repeater(RepeaterId(0)))
+  expect air.stops(each(Power.all), [station]) == :off_air(station)
+}
+
+test "a repeater that's off the air doesn't stop a simplex leg" {
+  expect pair(direct).stops(off: [:repeater(RepeaterId(0))]) is none
 }

@@ -1,6 +1,6 @@
 // Networks for tests, written as the rows of their files.
 import time { Date }
-import ./coverage { Coverage, Power }
+import ./coverage { Conditions, Coverage, Power }
 import ./load
 import ./network { Network }
 import ./survey { Survey }
@@ -34,5 +34,5 @@ pub fn example() -> Network {
 }
 
 pub fn survey_of(net: Network, power: Power) -> Survey {
-  Survey.new(Frozen.of(Coverage.new(net)), power)
+  Survey.new(Frozen.of(Coverage.new(net)), Conditions { power })
 }

@@ -42,3 +42,10 @@ pub type Station = radio(RadioId) | repeater(RepeaterId)
 pub data Path { from: Station, to: Station, frequency: Mhz, mode: Mode }
 
 pub data RangeTest { path: Path, was_heard: Bool, date: Date? }
+
+pub fn Network.has_battery(self, station: Station) -> Bool {
+  match station {
+    :radio(id) => @radios[id].has_battery
+    :repeater(id) => @repeaters[id].has_battery
+  }
+}

@@ -1,7 +1,7 @@
 // What a contact opens into: both ends' settings, for each step of the way.
 import unicode
 import ./contact { Link, can_talk, is_contact, links }
-import ./coverage { Coverage, Leg, Power }
+import ./coverage { Coverage, Leg, Conditions, Power, as_usual }
 import ./network { Network, Person }
 import ./signal { frequency_text }
 import ./words
@@ -13,14 +13,14 @@ pub data Line { text: Text, emphasis: Emphasis = :plain }
 const blank = Line { text: "" }
 
 // Every way to talk directly. Split channels are left out unless there's nothing simpler.
-pub fn direct(air: Coverage, power: Power, near: Person, far: Person) -> List<Line> {
+pub fn direct(air: Coverage, conditions: Conditions, near: Person, far: Person) -> List<Line> {
   claim before settings(net, _, a, b, link) {
-    a == near and b == far and is_contact(net, power, a, b, link) and net == air.net
+    a == near and b == far and is_contact(net, conditions, a, b, link) and net == air.net
   }
 
-  claim result.is_empty() == not can_talk(air.net, power, near, far)
+  claim result.is_empty() == not can_talk(air.net, conditions, near, far)
 
-  var ways = links(air, power, near, far)
+  var ways = links(air, conditions, near, far)
   if ways.any(link => not link.is_split()) { ways.retain(link => not link.is_split()) }
 
   var lines = List<Line>()
@@ -32,9 +32,9 @@ pub fn direct(air: Coverage, power: Power, near: Person, far: Person) -> List<Li
 }
 
 // The most convenient link for each step of a chain.
-pub fn relayed(air: Coverage, power: Power, chain: [Person]) -> List<Line> {
+pub fn relayed(air: Coverage, conditions: Conditions, chain: [Person]) -> List<Line> {
   claim before settings(net, _, a, b, link) {
-    is_contact(net, power, a, b, link) and net == air.net
+    is_contact(net, conditions, a, b, link) and net == air.net
   }
 
   claim settings.calls.size == max(chain.size - 1, 0)
@@ -47,26 +47,27 @@ pub fn relayed(air: Coverage, power: Power, chain: [Person]) -> List<Line> {
   var lines: List<Line> = [Line { text: words.calls(air.net, chain) }, blank]
   for step in 1..chain.size {
     (near, far) = (chain[step - 1], chain[step])
-    link = links(air, power, near, far).first() else panic("each step of a chain is a contact")
+    link = links(air, conditions, near, far).first() else panic("each step of a chain is a contact")
     lines += settings(air.net, "Step {step} of {chain.size - 1}", near, far, link)
   }
 
   lines
 }
 
-// Shows where a blackout breaks the chain that's usually used.
-pub fn cut_off(air: Coverage, usual: [Person]) -> List<Line> {
+// Shows where the conditions break the chain that's usually used.
+pub fn cut_off(air: Coverage, conditions: Conditions, usual: [Person]) -> List<Line> {
+  when = if conditions.off.is_empty() { "With mains power" } else { "Usually" }
   var lines: List<Line> = [
-    Line { text: "Cut off in a blackout. No chain works on batteries alone.", emphasis: :bad },
+    Line { text: verdict(conditions.power, not conditions.off.is_empty()), emphasis: :bad },
     blank,
-    Line { text: "With mains power: {words.calls(air.net, usual)}", emphasis: :heading },
+    Line { text: "{when}: {words.calls(air.net, usual)}", emphasis: :heading },
   ]
 
   for step in 1..usual.size {
     ends = words.calls(air.net, usual[step - 1..=step])
-    if broken_link(air, usual[step - 1], usual[step]) is some(link) {
+    if broken_link(air, conditions, usual[step - 1], usual[step]) is some(link) {
       lines.push(Line { text: "  ✗ {ends} fails", emphasis: :bad })
-      lines.push(Line { text: "    {words.without_batteries(air.net, link)}" })
+      lines.push(Line { text: "    {words.outage(air.net, conditions, link)}" })
     } else {
       lines.push(Line { text: "  ✓ {ends} still works" })
     }
@@ -75,27 +76,34 @@ pub fn cut_off(air: Coverage, usual: [Person]) -> List<Line> {
   lines + [blank]
 }
 
-// One line on where a blackout first breaks the chain that's usually used.
-pub fn first_break(air: Coverage, usual: [Person]) -> Text {
+table verdict(power: Power, is_anything_off: Bool) -> Str {
+  :normal   | _     => "Cut off. No chain works with what's left on the air."
+  :blackout | false => "Cut off in a blackout. No chain works on batteries alone."
+  :blackout | true  => "Cut off. No chain works on batteries with what's left on the air."
+}
+
+// One line on where the conditions first break the chain that's usually used.
+pub fn first_break(air: Coverage, conditions: Conditions, usual: [Person]) -> Text {
   for step in 1..usual.size {
-    if broken_link(air, usual[step - 1], usual[step]) is some(link) {
-      return words.without_batteries(air.net, link)
+    if broken_link(air, conditions, usual[step - 1], usual[step]) is some(link) {
+      return words.outage(air.net, conditions, link)
     }
   }
 
   panic("a chain that's cut off has a step that's broken")
 }
 
-// If two contacts can't talk in a blackout, returns their link that's closest to surviving it.
-fn broken_link(air: Coverage, near: Person, far: Person) -> Link? {
+// If two usual contacts can't talk now, returns their link that's closest to working.
+fn broken_link(air: Coverage, conditions: Conditions, near: Person, far: Person) -> Link? {
   claim (result is not none)
-    == (can_talk(air.net, :normal, near, far) and not can_talk(air.net, :blackout, near, far))
+    == (can_talk(air.net, as_usual, near, far) and not can_talk(air.net, conditions, near, far))
   claim if result is some(link) {
-    is_contact(air.net, :normal, near, far, link) and not link.on_mains(air.net).is_empty()
+    is_contact(air.net, as_usual, near, far, link)
+      and not link.dead_stations(air.net, conditions).is_empty()
   }
 
-  if not links(air, :blackout, near, far).is_empty() { return none }
-  links(air, :normal, near, far).min_by(link => link.on_mains(air.net).size)
+  if not links(air, conditions, near, far).is_empty() { return none }
+  links(air, as_usual, near, far).min_by(link => link.dead_stations(air.net, conditions).size)
 }
 
 fn settings(net: Network, title: Str, near: Person, far: Person, link: Link) -> List<Line> {

@@ -1,67 +1,73 @@
-// Who can raise whom across the whole network, on one kind of power.
+// Who can raise whom across the whole network, in one set of conditions.
 import ./contact { can_talk }
-import ./coverage { Coverage, Power }
+import ./coverage { Coverage, Conditions, as_usual }
 import ./network { Network, Person }
 import ./reach { can_raise, can_relay, chain_raises }
 import ./relay { Chain, Route, is_chain, shortest_chains }
 
 pub type Survey {
   pub readonly air: Frozen<Coverage>,  // Every survey of a network shares this.
-  pub readonly power: Power,
+  pub readonly conditions: Conditions,
   pub readonly talks: List<List<Bool>>,
 }
-  claim is_table_of(@air.net, @power, @talks)
+  claim is_table_of(@air.net, @conditions, @talks)
 
 // How one volunteer can be raised by another.
 pub type Standing =
   | reached(Chain)
-  | cut_off(Chain)  // only by a blackout, which breaks this chain and every other
+  | cut_off(Chain)  // only by the conditions, which break this chain and every other
   | out_of_reach
 
-spec fn is_table_of(net: Network, power: Power, talks: [List<Bool>]) -> Bool {
+spec fn is_table_of(net: Network, conditions: Conditions, talks: [List<Bool>]) -> Bool {
   talks.size == net.volunteers.size
-    and every near, row in talks { is_row_of(net, power, near, row) }
+    and every near, row in talks { is_row_of(net, conditions, near, row) }
 }
 
-spec fn is_row_of(net: Network, power: Power, near: Int, row: [Bool]) -> Bool {
+spec fn is_row_of(net: Network, conditions: Conditions, near: Int, row: [Bool]) -> Bool {
   row.size == net.volunteers.size
-    and every far, talks in row { talks == can_talk(net, power, near, far) }
+    and every far, talks in row { talks == can_talk(net, conditions, near, far) }
 }
 
-pub spec fn is_right(net: Network, power: Power, start: Int, end: Int, standing: Standing) -> Bool {
+pub spec fn is_right(
+  net: Network,
+  conditions: Conditions,
+  start: Int,
+  end: Int,
+  standing: Standing,
+) -> Bool {
   match standing {
-    :reached(chain) => can_relay(net, power, start, end, chain) and every other: Route {
-      if can_relay(net, power, start, end, other.people) { chain.size <= other.people.size }
+    :reached(chain) => can_relay(net, conditions, start, end, chain) and every other: Route {
+      if can_relay(net, conditions, start, end, other.people) { chain.size <= other.people.size }
     }
     :cut_off(usual) =>
-      can_relay(net, :normal, start, end, usual) and not can_raise(net, power, start, end)
+      can_relay(net, as_usual, start, end, usual) and not can_raise(net, conditions, start, end)
     :out_of_reach =>
-      not can_raise(net, power, start, end) and not can_raise(net, :normal, start, end)
+      not can_raise(net, conditions, start, end) and not can_raise(net, as_usual, start, end)
   }
 }
 
-pub fn Survey.new(air: Frozen<Coverage>, power: Power) -> Survey {
-  claim result.air.net == air.net and result.power == power
+pub fn Survey.new(air: Frozen<Coverage>, conditions: Conditions) -> Survey {
+  claim result.air.net == air.net and identical(result.conditions, conditions)
 
-  Survey { air, power, talks: talk_table(air.value, power) }
+  Survey { air, conditions, talks: talk_table(air.value, conditions) }
 }
 
-fn talk_table(air: Coverage, power: Power) -> List<List<Bool>> {
-  claim is_table_of(air.net, power, result)
+fn talk_table(air: Coverage, conditions: Conditions) -> List<List<Bool>> {
+  claim is_table_of(air.net, conditions, result)
 
   size = air.net.volunteers.size
   List.filled_by(
     size,
-    near => List.filled_by(size, far => not contact.links(air, power, near, far).is_empty()),
+    near => List.filled_by(size, far => not contact.links(air, conditions, near, far).is_empty()),
   )
 }
 
 // Returns everyone's standing with `start`, by their place in the roster.
 pub fn Survey.standings(self, baseline: Survey, start: Person) -> List<Standing> {
-  proved require baseline.air.net == @air.net and baseline.power is :normal
+  proved require baseline.air.net == @air.net and identical(baseline.conditions, as_usual)
 
   claim result.size == @air.net.volunteers.size
-  claim every end in 0..result.size { is_right(@air.net, @power, start, end, result[end]) }
+  claim every end in 0..result.size { is_right(@air.net, @conditions, start, end, result[end]) }
 
   chains = @chains(start)
   usual = baseline.chains(start)
@@ -75,22 +81,22 @@ pub fn Survey.standings(self, baseline: Survey, start: Person) -> List<Standing>
 pub fn Survey.chains(self, start: Person) -> List<Chain> {
   claim result.size == @air.net.volunteers.size
   claim every end in 0..result.size {
-    result[end].is_empty() == not can_raise(@air.net, @power, start, end)
+    result[end].is_empty() == not can_raise(@air.net, @conditions, start, end)
   }
 
   claim every end in 0..result.size {
-    result[end].is_empty() or can_relay(@air.net, @power, start, end, result[end])
+    result[end].is_empty() or can_relay(@air.net, @conditions, start, end, result[end])
   }
 
   claim every end in 0..result.size, other: Route {
-    if can_relay(@air.net, @power, start, end, other.people) {
+    if can_relay(@air.net, @conditions, start, end, other.people) {
       0 < result[end].size <= other.people.size
     }
   }
 
   chains = shortest_chains(@talks, start)
   prove every end in 0..chains.size, other: Route {
-    if can_relay(@air.net, @power, start, end, other.people) {
+    if can_relay(@air.net, @conditions, start, end, other.people) {
       is_chain(@talks, start, end, other.people)
     }
   }
@@ -98,20 +104,20 @@ pub fn Survey.chains(self, start: Person) -> List<Chain> {
   chains
 }
 
-// Whatever the power, someone is out of reach just if there's no chain to them even on mains.
+// Whatever the conditions, someone is out of reach just if there's usually no chain to them.
 pub proof fn out_of_reach_means_no_chain(
   net: Network,
-  power: Power,
+  conditions: Conditions,
   start: Int,
   end: Int,
   standing: Standing,
 ) {
-  require is_right(net, power, start, end, standing)
-  claim (standing is not :out_of_reach) == can_raise(net, :normal, start, end)
+  require is_right(net, conditions, start, end, standing)
+  claim (standing is not :out_of_reach) == can_raise(net, as_usual, start, end)
 
   match standing {
-    :reached(chain) => chain_raises(net, power, start, end, chain)
-    :cut_off(usual) => chain_raises(net, :normal, start, end, usual)
+    :reached(chain) => chain_raises(net, conditions, start, end, chain)
+    :cut_off(usual) => chain_raises(net, as_usual, start, end, usual)
     :out_of_reach => {}
   }
 }

@@ -1,7 +1,7 @@
 import ./fixtures { example, survey_of }
 
 // Describes everyone's standing with Ada, by their first names.
-fn from_ada(power: Power) -> List<Text> {
+fn from_ada(power: coverage.Power) -> List<Text> {
   survey = survey_of(example(), power)
   names = survey.air.net.volunteers.map(volunteer => Text(volunteer.name.cut(' ').0))
   standings = survey.standings(survey_of(example(), :normal), 0)

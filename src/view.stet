@@ -39,7 +39,9 @@ const contact_columns = [
 pub fn show(edit state: App) {
   ui.row(() => {
     ui.label(" {title(state)}", style: strong, width: :fill)
-    if state.power() is :blackout { ui.label(" BLACKOUT: batteries only ", style: alarm) }
+    if state.conditions().power is :blackout {
+      ui.label(" BLACKOUT: batteries only ", style: alarm)
+    }
   })
 
   match state.place.screen {
@@ -50,7 +52,7 @@ pub fn show(edit state: App) {
 
   // During a search, letters are for typing.
   if state.place.query is none {
-    other_power = if state.power() is :normal { "blackout" } else { "mains" }
+    other_power = if state.conditions().power is :normal { "blackout" } else { "mains" }
     if ui.is_pressed(:char('b'), help: other_power) { state.toggle_blackout() }
     if ui.is_pressed(:char('q'), help: "quit") { ui.quit() }
   }
@@ -116,7 +118,7 @@ fn roster_summary(state: App) -> Text {
   alone = state.tallies().count(tally => tally.reached() == 0)
   volunteers = state.tallies().size.with_noun("volunteer", "volunteers")
   summary = "{volunteers}, {groups.with_noun("group", "groups")}"
-  if state.power() is :normal { return "{summary}, {alone} with no contacts" }
+  if state.conditions().power is :normal { return "{summary}, {alone} with no contacts" }
 
   cut_off = List
     .filled_by(state.tallies().size, person => state.is_cut_off(person))
@@ -163,12 +165,19 @@ fn contacts(edit state: App, picked: Person) {
 fn contacts_summary(state: App, picked: Person) -> Text {
   tally = state.tallies()[picked]
   others = state.tallies().size - 1 - tally.reached() - state.lost(picked)
-  cut_off = if state.power() is :blackout { " {state.lost(picked)} cut off," } else { "" }
+  cut_off = if state.conditions().power is :blackout {
+    " {state.lost(picked)} cut off,"
+  } else {
+    ""
+  }
+
   "{tally.direct} direct, {tally.relayed} through relays,{cut_off} {others} out of reach"
 }
 
 fn contact_cell(state: App, picked: Person, person: Person, column: Size) {
-  claim before words.route(_, link) { is_contact(state.net(), state.power(), picked, person, link) }
+  claim before words.route(_, link) {
+    is_contact(state.net(), state.conditions(), picked, person, link)
+  }
 
   match column {
     0 => ui.label(state.volunteer(person).call)
@@ -182,7 +191,7 @@ fn contact_cell(state: App, picked: Person, person: Person, column: Size) {
     else => match state.standing(person) {
       :reached([_, _]) => ui.label(words.route(state.net(), state.links(picked, person)[0]))
       :reached(chain) => ui.label(words.relays(state.net(), chain))
-      :cut_off(usual) => ui.label(report.first_break(state.air(), usual))
+      :cut_off(usual) => ui.label(report.first_break(state.air(), state.conditions(), usual))
       :out_of_reach => ui.label("open to see why", style: faint)
     }
   }
@@ -209,23 +218,26 @@ fn page_keys(edit state: App) {
 }
 
 fn contents(state: App, picked: Person, person: Person) -> (Text, List<report.Line>) {
-  claim before report.direct(_, power, near, far) {
-    power == state.power() and near == picked and far == person
+  claim before report.direct(_, conditions, near, far) {
+    identical(conditions, state.conditions()) and near == picked and far == person
   }
 
-  claim before report.relayed(_, power, chain) {
-    power == state.power() and state.standing(person) is :reached(shortest) and chain == shortest
+  claim before report.relayed(_, conditions, chain) {
+    identical(conditions, state.conditions())
+      and state.standing(person) is :reached(shortest)
+      and chain == shortest
   }
 
   air = state.air()
   if state.standing(person) is :reached([_, _]) {
-    return ("Settings, in MHz", report.direct(air, state.power(), picked, person))
+    return ("Settings, in MHz", report.direct(air, state.conditions(), picked, person))
   }
 
-  reasons = why.no_direct_contact(air, state.power(), picked, person)
+  reasons = why.no_direct_contact(air, state.conditions(), picked, person)
   match state.standing(person) {
-    :reached(chain) => ("Relay chain, in MHz", report.relayed(air, state.power(), chain) + reasons)
-    :cut_off(usual) => ("Cut off", report.cut_off(air, usual) + reasons)
+    :reached(chain) =>
+      ("Relay chain, in MHz", report.relayed(air, state.conditions(), chain) + reasons)
+    :cut_off(usual) => ("Cut off", report.cut_off(air, state.conditions(), usual) + reasons)
     :out_of_reach => ("Out of reach, even through relays", reasons)
   }
 }

@@ -1,13 +1,18 @@
 // Explains why two volunteers can't talk directly, so that the coordinator knows what to test or
 // mend.
-import ./coverage { Channel, Coverage, Leg, Obstacle, Power, tune }
+import ./coverage { Channel, Coverage, Leg, Obstacle, Conditions, tune }
 import ./network { Network, Path, Person, RadioId, RepeaterId }
 import ./report { Line }
 import ./words { station }
 
-pub fn no_direct_contact(air: Coverage, power: Power, near: Person, far: Person) -> List<Line> {
-  (out, is_heard) = direction(air, power, near, far)
-  (back, can_hear) = direction(air, power, far, near)
+pub fn no_direct_contact(
+  air: Coverage,
+  conditions: Conditions,
+  near: Person,
+  far: Person,
+) -> List<Line> {
+  (out, is_heard) = direction(air, conditions, near, far)
+  (back, can_hear) = direction(air, conditions, far, near)
   var lines: List<Line> = [Line { text: "Why there's no direct contact", emphasis: :heading }]
   lines += out + back
   if is_heard and can_hear {
@@ -18,7 +23,12 @@ pub fn no_direct_contact(air: Coverage, power: Power, near: Person, far: Person)
 }
 
 // Describes what's been tried in one direction, and returns whether any of it works.
-fn direction(air: Coverage, power: Power, from: Person, to: Person) -> (List<Line>, Bool) {
+fn direction(
+  air: Coverage,
+  conditions: Conditions,
+  from: Person,
+  to: Person,
+) -> (List<Line>, Bool) {
   net = air.net
   var tried = List<Leg>()
   for sender in net.volunteers[from].radios {
@@ -39,7 +49,7 @@ fn direction(air: Coverage, power: Power, from: Person, to: Person) -> (List<Lin
   for leg in tried {
     way =
       "{net.radios[leg.sender].name} to {net.radios[leg.receiver].name}, {words.channel(net, leg)}"
-    if air.obstacle(power, leg) is some(obstacle) {
+    if air.obstacle(conditions, leg) is some(obstacle) {
       lines.push(Line { text: "  ✗ {way}", emphasis: :bad })
       lines.push(Line { text: "    {reason(net, leg, obstacle)}" })
     } else {
@@ -47,7 +57,7 @@ fn direction(air: Coverage, power: Power, from: Person, to: Person) -> (List<Lin
     }
   }
 
-  (lines, tried.any(leg => air.obstacle(power, leg) is none))
+  (lines, tried.any(leg => air.obstacle(conditions, leg) is none))
 }
 
 // The channels of the tests from one radio to the other, and then the repeaters that they share.
@@ -85,6 +95,7 @@ fn reason(net: Network, leg: Leg, obstacle: Obstacle) -> Text {
   sender = station(net, :radio(leg.sender))
   receiver = station(net, :radio(leg.receiver))
   match obstacle {
+    :off_air(which) => "{station(net, which)} is off the air"
     :no_battery(which) => "{station(net, which)} has no battery"
     :lacks_mode(radio) => words.lack(net, :mode(radio, leg.mode))
     :cant_transmit => words.lack(net, :transmit(leg.sender, leg.transmit))

@@ -1,11 +1,20 @@
+import ./coverage { Power }
 import ./fixtures { network_from }
+import ./network { Station }
 
 const usual = "144-148,,,ctcss,,yes"
 const both_use_knob = ",A,,Knob,,,,yes\n,Knob,,B,,,,yes"
 
-fn explain(tests: Str, a: Str = usual, b: Str = usual, power: Power = :normal) -> List<Text> {
+fn explain(
+  tests: Str,
+  a: Str = usual,
+  b: Str = usual,
+  power: Power = :normal,
+  off: [Station] = [],
+) -> List<Text> {
   net = network_from("A,,Base,{a}\nB,,Mobile,{b}", "Knob,146.34,146.94,100.0,,no", tests)
-  no_direct_contact(Coverage.new(net), power, 0, 1)[1..].map(line => Text(line.text.trim()))
+  no_direct_contact(Coverage.new(net), Conditions { power, off: Set.of(off) }, 0, 1)[1..]
+    .map(line => Text(line.text.trim()))
 }
 
 test "a test in one direction is shown, beside the one that's missing" {
@@ -25,6 +34,8 @@ test "each obstacle names the equipment at fault" {
   expect explain(both_use_knob, b: "144-148,,,,88.5,yes")[2]
     == "B's Mobile needs 88.5 Hz, which the repeater doesn't send"
   expect explain(both_use_knob, power: :blackout)[2] == "Knob has no battery"
+  expect explain(both_use_knob, power: each(Power.all), off: [:repeater(RepeaterId(0))])[2]
+    == "Knob is off the air"
 }
 
 test "a path that failed is told apart from one that wasn't tested" {

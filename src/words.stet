@@ -1,6 +1,6 @@
 // Short descriptions that several screens share.
 import ./contact { Link }
-import ./coverage { Leg }
+import ./coverage { Conditions, Leg }
 import ./doubt { Lack, Warning }
 import ./load { tests_file }
 import ./network { Network, Person, Radio, Station, Volunteer }
@@ -78,7 +78,15 @@ pub fn warning(net: Network, which: Warning) -> Text {
   Problem { file: tests_file, line: which.line, message }.text()
 }
 
-// Says what a blackout switches off in a link.
-pub fn without_batteries(net: Network, link: Link) -> Text {
-  "no battery: {link.on_mains(net).map(each => station(net, each)).join(", ")}"
+// Says what stops a link that usually works. A station that's off the air is named only for that.
+pub fn outage(net: Network, conditions: Conditions, link: Link) -> Text {
+  dead = link.dead_stations(net, conditions)
+  off = dead.filter(each => conditions.off.has(each))
+  on_mains = dead.filter(each => not conditions.off.has(each))
+  var parts = List<Text>()
+  if not off.is_empty() { parts.push("off the air: {stations(net, off)}") }
+  if not on_mains.is_empty() { parts.push("no battery: {stations(net, on_mains)}") }
+  parts.join("; ")
 }
+
+fn stations(net: Network, all: [Station]) -> Text { all.map(each => station(net, each)).join(", ") }
