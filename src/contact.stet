@@ -58,6 +58,17 @@ pub fn links(air: Coverage, conditions: Conditions, near: Person, far: Person) -
   found
 }
 
+// Whether there's any way at all, which is quicker to find than every way.
+pub fn has_link(air: Coverage, conditions: Conditions, near: Person, far: Person) -> Bool {
+  claim result == can_talk(air.net, conditions, near, far)
+
+  near != far and air.net.volunteers[near].radios.any(mine => {
+    air.net.volunteers[far].radios.any(
+      theirs => not radio_links(air, conditions, mine, theirs).is_empty()
+    )
+  })
+}
+
 fn radio_links(
   air: Coverage,
   conditions: Conditions,

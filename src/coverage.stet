@@ -11,6 +11,10 @@ pub data Conditions { power: Power = :normal, off: Set<Station> = Set() }
 // What losses are measured against.
 pub const as_usual = Conditions {}
 
+pub fn Conditions.without(self, stations: Set<Station>) -> Conditions {
+  Conditions { ..self, off: @off.union(stations) }
+}
+
 // Whether `worse` switches off all that `better` does.
 pub spec fn is_no_better(worse: Conditions, better: Conditions) -> Bool {
   (better.power is :normal or worse.power is :blackout) and worse.off.has_all(better.off)

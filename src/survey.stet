@@ -1,7 +1,7 @@
 // Who can raise whom across the whole network, in one set of conditions.
 import ./contact { can_talk }
 import ./coverage { Coverage, Conditions, as_usual }
-import ./network { Network, Person }
+import ./network { Network, Person, Station }
 import ./reach { can_raise, can_relay, chain_raises }
 import ./relay { Chain, Route, is_chain, shortest_chains }
 
@@ -58,8 +58,27 @@ fn talk_table(air: Coverage, conditions: Conditions) -> List<List<Bool>> {
   size = air.net.volunteers.size
   List.filled_by(
     size,
-    near => List.filled_by(size, far => not contact.links(air, conditions, near, far).is_empty()),
+    near => List.filled_by(size, far => contact.has_link(air, conditions, near, far)),
   )
+}
+
+// The survey with these stations off the air too. It asks again only about the contacts that could
+// have used them, since the page of stations needs one of these for every row.
+pub fn Survey.without(self, stations: Set<Station>) -> Survey {
+  claim result.air.net == @air.net and identical(result.conditions, @conditions.without(stations))
+
+  conditions = @conditions.without(stations)
+  has_repeater = stations.any(station => station is :repeater(_))
+  is_affected = @air.net.volunteers.map(
+    volunteer => has_repeater or volunteer.radios.any(id => stations.has(:radio(id)))
+  )
+  talks = List.filled_by(@talks.size, near => List.filled_by(@talks.size, far => {
+    @talks[near][far]
+      and (not (is_affected[near] or is_affected[far])
+        or contact.has_link(@air.value, conditions, near, far))
+  }))
+
+  Survey { air: @air, conditions, talks }
 }
 
 // Returns everyone's standing with `start`, by their place in the roster.

@@ -1,7 +1,9 @@
+import ./coverage { Power }
 import ./fixtures { example, survey_of }
+import ./network { RadioId, RepeaterId }
 
 // Describes everyone's standing with Ada, by their first names.
-fn from_ada(power: coverage.Power) -> List<Text> {
+fn from_ada(power: Power) -> List<Text> {
   survey = survey_of(example(), power)
   names = survey.air.net.volunteers.map(volunteer => Text(volunteer.name.cut(' ').0))
   standings = survey.standings(survey_of(example(), :normal), 0)
@@ -44,4 +46,18 @@ test "a blackout makes some chains longer, and breaks others" {
     "Kit is cut off",
     "Lou is cut off",
   ]
+}
+
+test "taking any two stations off gives the same contacts as starting without them" {
+  start = survey_of(example(), each(Power.all))
+  stations = List.filled_by(start.air.net.radios.size, at => Station.radio(RadioId(at)))
+    + List.filled_by(start.air.net.repeaters.size, at => Station.repeater(RepeaterId(at)))
+  for first in stations {
+    for second in stations {
+      afresh =
+        Survey.new(start.air, Conditions { ..start.conditions, off: Set.of([first, second]) })
+      expect start.without(Set.of([first])).without(Set.of([second])).talks == afresh.talks
+      expect start.without(Set.of([first, second])).talks == afresh.talks
+    }
+  }
 }
