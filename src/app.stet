@@ -2,18 +2,20 @@
 import text_search
 import unicode { name_key }
 import ./contact { Link, can_talk, has_contact, is_contact }
-import ./coverage { Coverage, Conditions, Power, as_usual }
+import ./coverage { Conditions, Coverage, Power, as_usual, is_off_air }
 import ./doubt { Warning }
 import ./load { Loaded }
-import ./network { Network, Person, Volunteer }
+import ./network { Network, Person, Station, Volunteer }
 import ./reach { can_raise }
 import ./survey { Standing, Survey, is_right }
 import ./tally { Tally, are_tallies_of, tallies }
 import ./words
 
 // A survey, and what it adds up to.
-type Outlook { survey: Survey, tallies: List<Tally> }
+type Outlook { survey: Survey, tallies: List<Tally>, off_air: List<Person> }
   claim are_tallies_of(@survey.air.net, @survey.conditions, @tallies)
+  claim @off_air == range_list(0, @tallies.size)
+    .filter(person => is_off_air(@survey.air.net, @survey.conditions, person))
 
 // What's worked out once, at the start.
 type Facts { normal: Frozen<Outlook>, blackout: Frozen<Outlook>, warnings: List<Warning> }
@@ -63,7 +65,7 @@ spec fn are_standings_for(
   }
 }
 
-// Only a search hides anyone. In a blackout, those whom a volunteer has lost stay on their list.
+// Only a search hides anyone. Those who are lost or off the air stay on a volunteer's list.
 spec fn is_list_for(net: Network, place: Place, listed: [Person]) -> Bool {
   place.query is not none or every person in 0..net.volunteers.size {
     match place.screen {
@@ -88,7 +90,8 @@ pub fn App.new(take loaded: Loaded) -> App {
 fn outlook_of(take all: Survey) -> Frozen<Outlook> {
   claim identical(result.survey, old all)
 
-  Frozen.of(Outlook { tallies: tallies(all), survey: all })
+  off_air = all.air.net.everyone().filter(person => all.is_off_air(person))
+  Frozen.of(Outlook { tallies: tallies(all), off_air, survey: all })
 }
 
 // Lists the people for a place, with the cursor on `keep` if they're among them.
@@ -106,20 +109,21 @@ fn App.at(
   var listed = matching_people(now.survey.air.net, place.query), standings = List<Standing>()
   match place.screen {
     :roster | :warnings => listed.sort_by(person => {
-      (not facts.is_cut_off(now.value, person), -facts.lost(now.value, person))
+      if now.survey.is_off_air(person) { return (2, 0) }
+      (Int(not facts.is_cut_off(now.value, person)), -facts.lost(now.value, person))
     })
     :contacts(picked) | :opened(picked, _) => {
       standings = now.survey.standings(facts.normal.survey, picked)
       prove every person, standing in standings {
-        (standing is not :out_of_reach) == can_raise(now.survey.air.net, as_usual, picked, person)
+        standing.is_usually_reached() == can_raise(now.survey.air.net, as_usual, picked, person)
       } by {
-        survey.out_of_reach_means_no_chain(
+        survey.standing_tells_the_usual_reach(
           now.survey.air.net, now.survey.conditions, picked, person, standing,
         )
       }
 
       listed.retain(person => {
-        person != picked and (place.lists_out_of_reach or standings[person] is not :out_of_reach)
+        person != picked and (place.lists_out_of_reach or standings[person].is_usually_reached())
       })
 
       listed.sort_by(person => rank(standings[person]))
@@ -136,7 +140,7 @@ fn matching_people(net: Network, query: Str?) -> List<Person> {
     every person in 0..net.volunteers.size { result.has(person) }
   }
 
-  var people: List<Person> = List.filled_by(net.volunteers.size, person => person)
+  var people = net.everyone()
   if query is some(typed) {
     people.retain(person => text_search.contains(words.full_name(net.volunteers[person]), typed))
   }
@@ -146,27 +150,33 @@ fn matching_people(net: Network, query: Str?) -> List<Person> {
 }
 
 // Those who are cut off come first, so that a long list can't hide them.
-fn rank(standing: Standing) -> Int {
+fn rank(standing: Standing) -> (Int, Int) {
   match standing {
-    :cut_off(_) => 0
-    :reached(chain) => chain.size
-    :out_of_reach => Int.max_value()
+    :cut_off(_) => (0, 0)
+    :reached(chain) => (1, chain.size)
+    :out_of_reach => (2, 0)
+    :off_air(_) => (3, 0)
   }
 }
 
-fn Facts.outlook(self, power: Power) -> Frozen<Outlook> {
-  match power {
-    :normal => @normal
-    :blackout => @blackout
-  }
+fn Facts.outlook(self, power: Power, off: Set<Station>) -> Frozen<Outlook> {
+  claim result.survey.air.net == @normal.survey.air.net
+  claim result.survey.conditions == Conditions { power, off }
+
+  all_on = if power is :normal { @normal } else { @blackout }
+  if off.is_empty() { all_on } else { outlook_of(all_on.survey.without(off)) }
 }
 
 fn Facts.lost(self, now: Outlook, person: Person) -> Int {
-  @normal.tallies[person].reached() - now.tallies[person].reached()
+  usual = @normal.tallies
+  absent = now.off_air.count(other => other != person and usual[person].shares_group(usual[other]))
+  usual[person].reached() - now.tallies[person].reached() - absent
 }
 
 fn Facts.is_cut_off(self, now: Outlook, person: Person) -> Bool {
-  @lost(now, person) > 0 and now.tallies[person].reached() == 0
+  @normal.tallies[person].reached() > 0
+    and now.tallies[person].reached() == 0
+    and not now.survey.is_off_air(person)
 }
 
 pub fn App.air(self) -> read Coverage { @now.survey.air.value }
@@ -185,10 +195,11 @@ pub fn App.tallies(self) -> [Tally] {
   @now.tallies
 }
 
-// How many people someone can usually raise, but can't now.
+// How many people on the air someone can usually raise, but can't now.
 pub fn App.lost(self, person: Person) -> Int {
   claim result == range_list(0, @net().volunteers.size).count(other => {
-    can_raise(@net(), as_usual, person, other)
+    not is_off_air(@net(), @conditions(), other)
+      and can_raise(@net(), as_usual, person, other)
       and not can_raise(@net(), @conditions(), person, other)
   })
 
@@ -196,12 +207,20 @@ pub fn App.lost(self, person: Person) -> Int {
   @facts.lost(@now.value, person)
 }
 
-// Whether the blackout has taken all of someone's contacts.
+pub fn App.is_off_air(self, person: Person) -> Bool {
+  claim result == is_off_air(@net(), @conditions(), person)
+
+  @now.survey.is_off_air(person)
+}
+
+// Whether someone who's on the air has lost all their contacts.
 pub fn App.is_cut_off(self, person: Person) -> Bool {
   claim result
-    == (has_contact(@net(), as_usual, person) and not has_contact(@net(), @conditions(), person))
+    == (not is_off_air(@net(), @conditions(), person)
+      and has_contact(@net(), as_usual, person)
+      and not has_contact(@net(), @conditions(), person))
 
-  // On either power, someone can raise anyone at all only if they have a direct contact.
+  // In any conditions, someone can raise anyone at all only if they have a direct contact.
   proof tally.reach_starts_with_a_contact(@net(), as_usual, person)
   proof tally.reach_starts_with_a_contact(@net(), @conditions(), person)
   @facts.is_cut_off(@now.value, person)
@@ -257,7 +276,23 @@ pub fn App.go_back(edit self) {
 
 pub fn App.toggle_blackout(edit self) {
   power: Power = if @conditions().power is :normal { :blackout } else { :normal }
-  self = App.at(@facts, @facts.outlook(power), @place, @current())
+  @change_to(@facts.outlook(power, @conditions().off))
+}
+
+// Takes these stations off the air, or puts them back if they're all off.
+pub fn App.switch(edit self, stations: Set<Station>) {
+  Conditions { power, off } = @conditions()
+  if off.has_all(stations) {
+    @change_to(@facts.outlook(power, off.difference(stations)))
+  } else {
+    @change_to(outlook_of(@now.survey.without(stations)))
+  }
+}
+
+fn App.change_to(edit self, take now: Frozen<Outlook>) {
+  proved require now.survey.air.net == @net()
+
+  self = App.at(@facts, now, @place, @current())
 }
 
 pub fn App.toggle_out_of_reach(edit self) {

@@ -15,6 +15,13 @@ pub fn Conditions.without(self, stations: Set<Station>) -> Conditions {
   Conditions { ..self, off: @off.union(stations) }
 }
 
+pub fn Conditions.is_usual(self) -> Bool { @power is :normal and @off.is_empty() }
+
+pub spec fn is_off_air(net: Network, conditions: Conditions, person: Int) -> Bool {
+  net.volunteers.get(person) is some(volunteer)
+    and every id in volunteer.radios { conditions.off.has(:radio(id)) }
+}
+
 // Whether `worse` switches off all that `better` does.
 pub spec fn is_no_better(worse: Conditions, better: Conditions) -> Bool {
   (better.power is :normal or worse.power is :blackout) and worse.off.has_all(better.off)

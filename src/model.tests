@@ -2,7 +2,9 @@
 // networks. The model works on the cells as they're written, and calls none of the program.
 import ./app { App }
 import ./coverage { Power }
-import ./world { Hill, Rig, Trial, World, frequencies, modes, people, random_world }
+import ./world {
+  Hill, Rig, Trial, World, frequencies, modes, people, random_world, world_with_outage,
+}
 
 pub const far = 99
 
@@ -13,6 +15,18 @@ pub data Way { out: Hop, back: Hop }
 
 pub fn Hop.tone(self) -> Text {
   if @mode == "FM" { @hill?.needs else @to.needs } else { "" }
+}
+
+pub fn Hop.names(self) -> List<Text> {
+  if @hill is some(hill) {
+    [@from.title(), hill.name, @to.title()]
+  } else {
+    [@from.title(), @to.title()]
+  }
+}
+
+pub fn is_off(world: World, person: Int) -> Bool {
+  not world.rigs.any(rig => rig.owner == person and not world.off.has(rig.title()))
 }
 
 fn or_else(cell: Str, meaning_of_blank: Str) -> Text {
@@ -59,6 +73,7 @@ fn passed(world: World, from: Str, to: Str, frequency: Str, mode: Str) -> Bool {
 
 fn works(world: World, power: Power, hop: Hop) -> Bool {
   (a, b) = (hop.from, hop.to)
+  if not world.off.is_empty() and hop.names().any(name => world.off.has(name)) { return false }
   if power is :blackout and (a.battery == "no" or b.battery == "no") { return false }
   if not [a.modes, b.modes].all(cell => or_else(cell, "FM").contains(hop.mode)) { return false }
   if not is_within(hop.transmit, a.sends) or not can_send(a, hop.tone()) { return false }
@@ -130,7 +145,7 @@ pub fn faults(world: World, power: Power, hop: Hop) -> List<Text> {
   (a, b) = (hop.from, hop.to)
   var found = List<Text>()
   for rig in [a, b] {
-    if power is :blackout and rig.battery == "no" { found.push("{rig.title()} has no battery") }
+    found += outage_faults(world, power, rig.title(), rig.battery)
     if not or_else(rig.modes, "FM").contains(hop.mode) {
       found.push("{rig.title()} has no {hop.mode}")
     }
@@ -152,7 +167,7 @@ pub fn faults(world: World, power: Power, hop: Hop) -> List<Text> {
     else return found + range_faults(world, a.cells(), b.cells(), hop.transmit, hop.mode)
       .map(fault => "{a.title()} to {b.title()} {fault}")
 
-  if power is :blackout and hill.battery == "no" { found.push("{hill.name} has no battery") }
+  found += outage_faults(world, power, hill.name, hill.battery)
   if b.needs != "" and b.needs != hill.sends {
     found.push("{b.title()} needs {tone_text(b.needs)}, which the repeater doesn't send")
   }
@@ -162,6 +177,11 @@ pub fn faults(world: World, power: Power, hop: Hop) -> List<Text> {
   found
     + up.map(fault => "{a.title()} to {hill.name} {fault}")
     + down.map(fault => "{hill.name} to {b.title()} {fault}")
+}
+
+fn outage_faults(world: World, power: Power, name: Text, battery: Str) -> List<Text> {
+  if world.off.has(name) { return ["{name} is off the air"] }
+  if power is :blackout and battery == "no" { ["{name} has no battery"] } else { [] }
 }
 
 fn range_faults(world: World, from: Str, to: Str, frequency: Str, mode: Str) -> List<Text> {
@@ -240,20 +260,20 @@ pub fn fewest_steps(world: World, power: Power) -> List<List<Int>> {
   steps
 }
 
-fn check_world(seed: u64, power: Power) {
-  world = random_world(seed)
-  (steps, usual) = (fewest_steps(world, power), fewest_steps(world, :normal))
+fn check_world(world: World, power: Power) {
+  (steps, usual) = (fewest_steps(world, power), fewest_steps(world.as_usual(), :normal))
   var state = App.new(world.loaded())
+  state.switch(world.stations_off())
   if power is :blackout { state.toggle_blackout() }
   for a in 0..people {
     tally = state.tallies()[a]
     lost = List
-      .filled_by(people, b => steps[a][b] == far and usual[a][b] < far)
+      .filled_by(people, b => steps[a][b] == far and usual[a][b] < far and not is_off(world, b))
       .count(is_lost => is_lost)
     expect tally.direct == steps[a].count(n => n == 1)
     expect tally.relayed == steps[a].count(n => 1 < n < far)
     expect state.lost(a) == lost
-      and state.is_cut_off(a) == (lost > 0 and steps[a].count(n => n < far) == 1)
+      and state.is_cut_off(a) == (not is_off(world, a) and usual[a].has(1) and not steps[a].has(1))
 
     state.move_to(state.listed.find(a) else panic("everyone is on the roster"))
     state.pick()
@@ -262,10 +282,12 @@ fn check_world(seed: u64, power: Power) {
       expect (tally.group is not none and tally.group == state.tallies()[b].group)
           == (steps[a][b] < far)
         or a == b
+      expect (state.standing(b) is :off_air(_)) == is_off(world, b)
       match state.standing(b) {
         :reached(chain) => expect chain.size == steps[a][b] + 1
         :cut_off(chain) => expect steps[a][b] == far and chain.size == usual[a][b] + 1
         :out_of_reach => expect usual[a][b] == far
+        :off_air(is_usually_reached) => expect is_usually_reached == (usual[a][b] < far)
       }
     }
 
@@ -275,7 +297,13 @@ fn check_world(seed: u64, power: Power) {
 
 test "the program agrees with the model" {
   for seed in 0..200 {
-    for power in Power.all { check_world(u64(seed), power) }
+    for power in Power.all { check_world(random_world(u64(seed)), power) }
+  }
+}
+
+test "it agrees with stations off the air too" {
+  for seed in 0..200 {
+    for power in Power.all { check_world(world_with_outage(u64(seed)), power) }
   }
 }
 

@@ -43,6 +43,8 @@ pub data Path { from: Station, to: Station, frequency: Mhz, mode: Mode }
 
 pub data RangeTest { path: Path, was_heard: Bool, date: Date? }
 
+pub fn Network.everyone(self) -> List<Person> { List.filled_by(@volunteers.size, person => person) }
+
 pub fn Network.has_battery(self, station: Station) -> Bool {
   match station {
     :radio(id) => @radios[id].has_battery

@@ -54,6 +54,10 @@ pub fn relayed(air: Coverage, conditions: Conditions, chain: [Person]) -> List<L
   lines
 }
 
+pub fn off_air(net: Network, person: Person) -> List<Line> {
+  [Line { text: "{net.volunteers[person].call} is off the air.", emphasis: :bad }, blank]
+}
+
 // Shows where the conditions break the chain that's usually used.
 pub fn cut_off(air: Coverage, conditions: Conditions, usual: [Person]) -> List<Line> {
   when = if conditions.off.is_empty() { "With mains power" } else { "Usually" }

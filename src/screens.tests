@@ -2,9 +2,11 @@
 import extra/term_ui as ui
 import ./app { App }
 import ./coverage { Power }
-import ./model { Hop, Way, every_hop, far, faults, fewest_steps, hops, is_tried, tone_text, ways }
+import ./model {
+  Hop, Way, every_hop, far, faults, fewest_steps, hops, is_off, is_tried, tone_text, ways,
+}
 import ./view
-import ./world { World, people, random_world }
+import ./world { World, people, random_world, world_with_outage }
 
 // A screen that's large enough for nothing to wrap or scroll.
 type Browser { state: App, session: ui.Session = ui.Session.new((120, 90)) }
@@ -24,13 +26,18 @@ fn Browser.press(edit self, keys: Str) -> List<Text> {
 // What the model says of one network, on one kind of power.
 data Expected { world: World, power: Power, steps: List<List<Int>>, usual: List<List<Int>> }
 
-fn Expected.new(seed: u64, power: Power) -> Expected {
-  world = random_world(seed)
-  Expected { steps: fewest_steps(world, power), usual: fewest_steps(world, :normal), world, power }
+fn Expected.new(world: World, power: Power) -> Expected {
+  Expected {
+    steps: fewest_steps(world, power),
+    usual: fewest_steps(world.as_usual(), :normal),
+    world,
+    power,
+  }
 }
 
 fn Expected.browser(self) -> Browser {
   var browser = Browser { state: App.new(@world.loaded()) }
+  browser.state.switch(@world.stations_off())
   _ = browser.press(if @power is :blackout { "b" } else { "" })
   browser
 }
@@ -124,17 +131,35 @@ fn Expected.check_relayed(self, a: Int, b: Int, page: [Text]) {
   }
 }
 
-// What a blackout switches off in the ways to talk that come closest to surviving it.
+// What's off the air in a way to talk, and what else a blackout has switched off.
+fn Expected.dead_in(self, way: Way) -> (List<Text>, List<Text>) {
+  var off = List<Text>()
+  for hop in [way.out, way.back] {
+    for name in hop.names()[..hop.names().size - 1] {
+      if @world.off.has(name) { _ = off.push_unique(name) }
+    }
+  }
+
+  (off, on_mains(way).filter(name => @power is :blackout and not off.has(name)))
+}
+
+// What stops the usual ways to talk that come closest to working.
 fn Expected.dead_equipment(self, a: Int, b: Int) -> List<Text> {
-  all = ways(@world, :normal, a, b).map(on_mains)
-  all
-    .filter(names => all.all(other => names.size <= other.size))
-    .map(names => "no battery: {names.join(", ")}")
+  all = ways(@world.as_usual(), :normal, a, b).map(way => @dead_in(way))
+  fewest = all.map(((off, flat)) => off.size + flat.size).min()
+  all.filter(((off, flat)) => off.size + flat.size == fewest).map(((off, flat)) => {
+    if off.is_empty() { return "no battery: {flat.join(", ")}" }
+    if flat.is_empty() { return "off the air: {off.join(", ")}" }
+    "off the air: {off.join(", ")}; no battery: {flat.join(", ")}"
+  })
 }
 
 fn Expected.check_cut_off(self, a: Int, b: Int, page: [Text]) {
   chain = chain_between(@usual, a, b)
-  expect page[0].starts_with("Cut off") and page[1] == "With mains power: {@calls(chain)}"
+  when = if @world.off.is_empty() { "With mains power" } else { "Usually" }
+  expect page[0].starts_with("Cut off") and page[1] == "{when}: {@calls(chain)}"
+  expect page[0].contains("batteries") == (@power is :blackout)
+  expect page[0].contains("on the air") == not @world.off.is_empty()
 
   var at = 2
   for step in 1..chain.size {
@@ -183,15 +208,23 @@ fn Expected.check_reasons(self, a: Int, b: Int, lines: [Text]) {
   @check_direction(b, a, lines[turn + 1..lines.size - Int(is_unpaired)])
 }
 
+fn Expected.check_notices(self, screen: [Text]) {
+  expect screen[0].contains("BLACKOUT") == (@power is :blackout)
+  expect screen[0].contains("OFF THE AIR") == not @world.off.is_empty()
+}
+
 fn Expected.check_page(self, a: Int, b: Int, screen: [Text]) {
   expect screen[0].starts_with("{@call(a)} to {@call(b)}")
+  @check_notices(screen)
 
   body = screen[1..screen.size - 1]  // The last line has the keys.
   if @steps[a][b] == 1 { return @check_direct(a, b, body) }
 
   why = body.find("Why there's no direct contact") else panic("it says why")
   @check_reasons(a, b, body[why + 1..])
-  if @steps[a][b] < far {
+  if is_off(@world, b) {
+    expect body[..why] == ["{@call(b)} is off the air."]
+  } else if @steps[a][b] < far {
     @check_relayed(a, b, body[..why])
   } else if @usual[a][b] < far {
     @check_cut_off(a, b, body[..why])
@@ -204,13 +237,17 @@ fn Expected.direct(self, person: Int) -> Int { @steps[person].count(n => n == 1)
 
 fn Expected.relayed(self, person: Int) -> Int { @steps[person].count(n => 1 < n < far) }
 
-fn Expected.is_lost(self, a: Int, b: Int) -> Bool { @usual[a][b] < far and @steps[a][b] == far }
+fn Expected.is_lost(self, a: Int, b: Int) -> Bool {
+  @usual[a][b] < far and @steps[a][b] == far and not is_off(@world, b)
+}
 
 fn Expected.lost(self, a: Int) -> Int { everyone().count(b => @is_lost(a, b)) }
 
 fn Expected.is_alone(self, person: Int) -> Bool { @direct(person) == 0 }
 
-fn Expected.is_cut_off(self, person: Int) -> Bool { @is_alone(person) and @usual[person].has(1) }
+fn Expected.is_cut_off(self, person: Int) -> Bool {
+  @is_alone(person) and @usual[person].has(1) and not is_off(@world, person)
+}
 
 // The largest comes first, and then the one whose first member is earliest in radios.csv.
 fn Expected.groups(self) -> List<List<Int>> {
@@ -224,6 +261,7 @@ fn Expected.groups(self) -> List<List<Int>> {
 
 fn Expected.roster_row(self, person: Int) -> Text {
   counts = "{@call(person)} {@direct(person)} {@relayed(person)}"
+  if is_off(@world, person) { return "{counts} - OFF AIR" }
   if @is_cut_off(person) { return "{counts} - CUT OFF" }
   group = @groups().find_where(members => members.has(person)) else return "{counts} - no contacts"
   if @lost(person) > 0 {
@@ -235,21 +273,29 @@ fn Expected.roster_row(self, person: Int) -> Text {
 
 fn table_rows(screen: [Text]) -> List<Text> { screen.filter(line => line.starts_with("P")) }
 
+// The totals of those who are cut off, and of those in `listed` who are off the air.
+fn Expected.losses(self, cut_off: Int, listed: [Int]) -> Text {
+  if @power is :normal and @world.off.is_empty() { return "" }
+  off_air = listed.count(person => is_off(@world, person))
+  if off_air > 0 { " {cut_off} cut off, {off_air} off the air," } else { " {cut_off} cut off," }
+}
+
 fn Expected.check_roster(self, screen: [Text]) {
-  order = everyone().sorted_by(person => (not @is_cut_off(person), -@lost(person), @call(person)))
+  @check_notices(screen)
+  on_air = everyone().filter(person => not is_off(@world, person))
+  order = on_air.sorted_by(person => (not @is_cut_off(person), -@lost(person), @call(person)))
+    + everyone().filter(person => not on_air.has(person)).sorted_by(person => @call(person))
   expect table_rows(screen) == order.map(person => @roster_row(person))
 
-  cut_off = everyone().count(person => @is_cut_off(person))
-  never_heard = everyone().count(person => not @usual[person].has(1))
-  expect screen[1]
-    == "{people} volunteers, {@groups().size.with_noun("group", "groups")}, " + match @power {
-      :normal => "{never_heard} with no contacts"
-      :blackout => "{cut_off} cut off, {never_heard} with no contacts anyway"
-    }
+  losses = @losses(everyone().count(person => @is_cut_off(person)), everyone())
+  never_heard = on_air.count(person => not @usual[person].has(1))
+  rest = "{losses} {never_heard} with no contacts{if losses.is_empty() { "" } else { " anyway" }}"
+  expect screen[1] == "{people} volunteers, {@groups().size.with_noun("group", "groups")},{rest}"
 }
 
 // The Contact and Through columns. There are several answers if two ways to talk tie.
 fn Expected.contact_cells(self, a: Int, b: Int) -> List<Text> {
+  if is_off(@world, b) { return ["OFF AIR"] }
   if @usual[a][b] == far { return ["out of reach open to see why"] }
   if @is_lost(a, b) {
     chain = chain_between(@usual, a, b)
@@ -268,29 +314,33 @@ fn Expected.contact_cells(self, a: Int, b: Int) -> List<Text> {
 
 // Checks a list that includes those who are out of reach.
 fn Expected.check_contacts(self, a: Int, screen: [Text]) {
-  others =
-    everyone().filter(b => b != a).sorted_by(b => (not @is_lost(a, b), @steps[a][b], @call(b)))
+  @check_notices(screen)
+  others = everyone()
+    .filter(b => b != a)
+    .sorted_by(b => (is_off(@world, b), not @is_lost(a, b), @steps[a][b], @call(b)))
   rows = table_rows(screen)
   expect rows.size == others.size
   for at, b in others {
     expect @contact_cells(a, b).map(cells => "{@call(b)} {cells}").has(rows[at])
   }
 
-  cut_off = if @power is :blackout { " {@lost(a)} cut off," } else { "" }
-  rest = "{cut_off} {@usual[a].count(n => n == far)} out of reach"
+  out_of_reach = others.count(b => @usual[a][b] == far and not is_off(@world, b))
+  rest = "{@losses(@lost(a), others)} {out_of_reach} out of reach"
   expect screen[1] == "{@direct(a)} direct, {@relayed(a)} through relays,{rest}"
 }
 
 // Visits the roster, everyone's list, and every page of each.
-fn check_screens(seed: u64, power: Power) {
-  expected = Expected(seed, power)
+fn check_screens(world: World, power: Power) {
+  expected = Expected(world, power)
   var browser = expected.browser()
   expected.check_roster(browser.press(""))
   for a in 0..people {
     in_reach = table_rows(browser.press("/{expected.call(a)}\r"))
     whole_list = browser.press("o")
     expected.check_contacts(a, whole_list)
-    expect in_reach == table_rows(whole_list).filter(row => not row.contains("out of reach"))
+    usual_calls = everyone().filter(b => expected.usual[a][b] < far).map(b => "{expected.call(b)} ")
+    expect in_reach
+      == table_rows(whole_list).filter(row => usual_calls.any(call => row.starts_with(call)))
 
     for b in everyone().filter(each => each != a) {
       expected.check_page(a, b, browser.press("/{expected.call(b)}\r"))
@@ -304,6 +354,13 @@ fn check_screens(seed: u64, power: Power) {
 test "every screen shows what the model finds" {
   set_time_limit(240s)
   for seed in 0..200 {
-    for power in Power.all { check_screens(u64(seed), power) }
+    for power in Power.all { check_screens(random_world(u64(seed)), power) }
+  }
+}
+
+test "with stations off the air, every screen shows what the model finds" {
+  set_time_limit(240s)
+  for seed in 0..200 {
+    for power in Power.all { check_screens(world_with_outage(u64(seed)), power) }
   }
 }

@@ -1,6 +1,6 @@
 // Who can raise whom across the whole network, in one set of conditions.
 import ./contact { can_talk }
-import ./coverage { Coverage, Conditions, as_usual }
+import ./coverage { Conditions, Coverage, as_usual, is_off_air }
 import ./network { Network, Person, Station }
 import ./reach { can_raise, can_relay, chain_raises }
 import ./relay { Chain, Route, is_chain, shortest_chains }
@@ -17,6 +17,11 @@ pub type Standing =
   | reached(Chain)
   | cut_off(Chain)  // only by the conditions, which break this chain and every other
   | out_of_reach
+  | off_air(is_usually_reached: Bool)
+
+pub fn Standing.is_usually_reached(self) -> Bool {
+  self is :reached(_) | :cut_off(_) | :off_air(true)
+}
 
 spec fn is_table_of(net: Network, conditions: Conditions, talks: [List<Bool>]) -> Bool {
   talks.size == net.volunteers.size
@@ -35,7 +40,8 @@ pub spec fn is_right(
   end: Int,
   standing: Standing,
 ) -> Bool {
-  match standing {
+  (standing is :off_air(_)) == is_off_air(net, conditions, end) and match standing {
+    :off_air(is_usually_reached) => is_usually_reached == can_raise(net, as_usual, start, end)
     :reached(chain) => can_relay(net, conditions, start, end, chain) and every other: Route {
       if can_relay(net, conditions, start, end, other.people) { chain.size <= other.people.size }
     }
@@ -81,6 +87,13 @@ pub fn Survey.without(self, stations: Set<Station>) -> Survey {
   Survey { air: @air, conditions, talks }
 }
 
+// Having no battery in a blackout doesn't count.
+pub fn Survey.is_off_air(self, person: Person) -> Bool {
+  claim result == is_off_air(@air.net, @conditions, person)
+
+  @air.net.volunteers[person].radios.all(id => @conditions.off.has(:radio(id)))
+}
+
 // Returns everyone's standing with `start`, by their place in the roster.
 pub fn Survey.standings(self, baseline: Survey, start: Person) -> List<Standing> {
   proved require baseline.air.net == @air.net and identical(baseline.conditions, as_usual)
@@ -91,6 +104,7 @@ pub fn Survey.standings(self, baseline: Survey, start: Person) -> List<Standing>
   chains = @chains(start)
   usual = baseline.chains(start)
   List.filled_by(chains.size, end => {
+    if @is_off_air(end) { return :off_air(not usual[end].is_empty()) }
     if not chains[end].is_empty() { return :reached(chains[end]) }
     if usual[end].is_empty() { :out_of_reach } else { :cut_off(usual[end]) }
   })
@@ -123,8 +137,8 @@ pub fn Survey.chains(self, start: Person) -> List<Chain> {
   chains
 }
 
-// Whatever the conditions, someone is out of reach just if there's usually no chain to them.
-pub proof fn out_of_reach_means_no_chain(
+// Whatever the conditions, a standing tells whether there's usually a chain.
+pub proof fn standing_tells_the_usual_reach(
   net: Network,
   conditions: Conditions,
   start: Int,
@@ -132,11 +146,11 @@ pub proof fn out_of_reach_means_no_chain(
   standing: Standing,
 ) {
   require is_right(net, conditions, start, end, standing)
-  claim (standing is not :out_of_reach) == can_raise(net, as_usual, start, end)
+  claim standing.is_usually_reached() == can_raise(net, as_usual, start, end)
 
   match standing {
     :reached(chain) => chain_raises(net, conditions, start, end, chain)
     :cut_off(usual) => chain_raises(net, as_usual, start, end, usual)
-    :out_of_reach => {}
+    :out_of_reach | :off_air(_) => {}
   }
 }

@@ -11,6 +11,7 @@ fn from_ada(power: Power) -> List<Text> {
     :reached(chain) => chain.map(each => names[each]).join(" ")
     :cut_off(_) => "{names[person]} is cut off"
     :out_of_reach => "{names[person]} is out of reach"
+    :off_air(_) => "{names[person]} is off the air"
   })
 }
 

@@ -13,6 +13,10 @@ pub data Tally { direct: Int = 0, relayed: Int = 0, group: Int? = none }
 
 pub fn Tally.reached(self) -> Int { @direct + @relayed }
 
+pub fn Tally.shares_group(self, other: Tally) -> Bool {
+  @group is not none and @group == other.group
+}
+
 pub spec fn are_tallies_of(net: Network, conditions: Conditions, counted: [Tally]) -> Bool {
   counted.size == net.volunteers.size
     and (every person, tally in counted { is_tally_of(net, conditions, person, tally) })

@@ -14,6 +14,7 @@ const good = Style { color: :green }
 const indirect = Style { color: :cyan }
 const bad = Style { color: :red, bold: true }
 const alarm = Style { color: :yellow, bold: true, reverse: true }
+const absent = Style { color: :magenta, bold: true }
 const caution = Style { color: :yellow }
 
 const roster_columns = [
@@ -39,6 +40,10 @@ const contact_columns = [
 pub fn show(edit state: App) {
   ui.row(() => {
     ui.label(" {title(state)}", style: strong, width: :fill)
+    if not state.conditions().off.is_empty() {
+      ui.label(" SOME OFF THE AIR ", style: Style { ..absent, reverse: true })
+    }
+
     if state.conditions().power is :blackout {
       ui.label(" BLACKOUT: batteries only ", style: alarm)
     }
@@ -115,15 +120,19 @@ fn warnings(edit state: App) {
 
 fn roster_summary(state: App) -> Text {
   groups = state.tallies().filter_map(tally => tally.group).max() else 0
-  alone = state.tallies().count(tally => tally.reached() == 0)
   volunteers = state.tallies().size.with_noun("volunteer", "volunteers")
   summary = "{volunteers}, {groups.with_noun("group", "groups")}"
-  if state.conditions().power is :normal { return "{summary}, {alone} with no contacts" }
 
-  cut_off = List
-    .filled_by(state.tallies().size, person => state.is_cut_off(person))
-    .count(is_cut_off => is_cut_off)
-  "{summary}, {cut_off} cut off, {alone - cut_off} with no contacts anyway"
+  everyone = state.net().everyone()
+  cut_off = everyone.count(person => state.is_cut_off(person))
+  off_air = everyone.count(person => state.is_off_air(person))
+  alone = state.tallies().count(tally => tally.reached() == 0) - cut_off - off_air
+  if state.conditions().is_usual() { return "{summary}, {alone} with no contacts" }
+  "{summary}, {losses(cut_off, off_air)}, {alone} with no contacts anyway"
+}
+
+fn losses(cut_off: Int, off_air: Int) -> Text {
+  if off_air == 0 { "{cut_off} cut off" } else { "{cut_off} cut off, {off_air} off the air" }
 }
 
 fn roster_cell(state: App, person: Person, column: Size) {
@@ -134,6 +143,7 @@ fn roster_cell(state: App, person: Person, column: Size) {
     2 => ui.label("{tally.direct}", align: :right)
     3 => ui.label("{tally.relayed}", align: :right)
     4 => ui.label(if tally.group is some(number) { "{number}" } else { "-" }, align: :right)
+    _ if state.is_off_air(person) => ui.label("OFF AIR", style: absent)
     _ if state.is_cut_off(person) => ui.label("CUT OFF", style: bad)
     _ if state.lost(person) > 0 => ui.label("loses {state.lost(person)}", style: caution)
     else => ui.label(if tally.reached() == 0 { "no contacts" } else { "" }, style: faint)
@@ -144,7 +154,9 @@ fn equipment(state: App, person: Person, spare_rows: Int) {
   if spare_rows < 3 { return }  // Its border takes two.
   volunteer = state.volunteer(person)
   ui.panel(words.full_name(volunteer), height: :at_most(min(spare_rows, 10)), () => {
-    for id in volunteer.radios { ui.text(words.radio_summary(state.net().radios[id])) }
+    for id in volunteer.radios {
+      ui.text(words.radio_summary(state.net().radios[id], state.conditions().off.has(:radio(id))))
+    }
   })
 }
 
@@ -164,14 +176,13 @@ fn contacts(edit state: App, picked: Person) {
 
 fn contacts_summary(state: App, picked: Person) -> Text {
   tally = state.tallies()[picked]
-  others = state.tallies().size - 1 - tally.reached() - state.lost(picked)
-  cut_off = if state.conditions().power is :blackout {
-    " {state.lost(picked)} cut off,"
-  } else {
-    ""
-  }
+  summary = "{tally.direct} direct, {tally.relayed} through relays"
 
-  "{tally.direct} direct, {tally.relayed} through relays,{cut_off} {others} out of reach"
+  cut_off = state.lost(picked)
+  off_air = state.net().everyone().count(person => person != picked and state.is_off_air(person))
+  others = state.tallies().size - 1 - tally.reached() - cut_off - off_air
+  if state.conditions().is_usual() { return "{summary}, {others} out of reach" }
+  "{summary}, {losses(cut_off, off_air)}, {others} out of reach"
 }
 
 fn contact_cell(state: App, picked: Person, person: Person, column: Size) {
@@ -187,12 +198,14 @@ fn contact_cell(state: App, picked: Person, person: Person, column: Size) {
       :reached(chain) => ui.label((chain.size - 2).with_noun("relay", "relays"), style: indirect)
       :cut_off(_) => ui.label("CUT OFF", style: bad)
       :out_of_reach => ui.label("out of reach", style: faint)
+      :off_air(_) => ui.label("OFF AIR", style: absent)
     }
     else => match state.standing(person) {
       :reached([_, _]) => ui.label(words.route(state.net(), state.links(picked, person)[0]))
       :reached(chain) => ui.label(words.relays(state.net(), chain))
       :cut_off(usual) => ui.label(report.first_break(state.air(), state.conditions(), usual))
       :out_of_reach => ui.label("open to see why", style: faint)
+      :off_air(_) => ui.label("")
     }
   }
 }
@@ -239,6 +252,7 @@ fn contents(state: App, picked: Person, person: Person) -> (Text, List<report.Li
       ("Relay chain, in MHz", report.relayed(air, state.conditions(), chain) + reasons)
     :cut_off(usual) => ("Cut off", report.cut_off(air, state.conditions(), usual) + reasons)
     :out_of_reach => ("Out of reach, even through relays", reasons)
+    :off_air(_) => ("Off the air", report.off_air(air.net, person) + reasons)
   }
 }
 

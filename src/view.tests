@@ -56,6 +56,14 @@ test "the selected volunteer's radios are shown" {
     .has("Scanner: mains, only receives 118-174 MHz AM/FM")
 }
 
+test "the panel marks the radios that are off the air" {
+  var start = example_app()
+  start.switch(Set.of([network.Station.radio(network.RadioId(0))]))
+  lines = lines_after("", start)
+  expect lines.any(line => line.starts_with("Base: OFF AIR, mains, "))
+  expect lines.any(line => line.starts_with("Handheld: battery, "))
+}
+
 test "on a short terminal, the radios leave room for the roster" {
   var state = example_app(), session = ui.Session.new((80, 10))
   expect ui.highlighted_text(render(edit session, edit state)).contains("KX1ADA")

@@ -15,7 +15,7 @@ pub fn power_source(has_battery: Bool) -> Str {
   if has_battery { "battery" } else { "mains" }
 }
 
-pub fn radio_summary(radio: Radio) -> Text {
+pub fn radio_summary(radio: Radio, is_off_air: Bool) -> Text {
   modes = radio.modes.map(mode => mode.title).join("/")
   var parts: List<Text> = [power_source(radio.has_battery)]
   if radio.transmits.is_empty() {
@@ -29,6 +29,7 @@ pub fn radio_summary(radio: Radio) -> Text {
   }
 
   if radio.needs_tone is some(tone) { parts.push("needs {tone}") }
+  if is_off_air { parts.insert(0, "OFF AIR") }
   "{radio.name}: {parts.join(", ")}"
 }
 

@@ -2,6 +2,7 @@
 import random
 import ./fixtures
 import ./load { Loaded }
+import ./network { RadioId, RepeaterId, Station }
 
 pub const people = 5
 
@@ -47,6 +48,7 @@ pub data World {
   rigs: List<Rig> = [],
   hills: List<Hill> = [],
   trials: List<Trial> = [],
+  off: List<Text> = [],  // the titles of rigs and the names of hills, which aren't in the files
 }
 
 pub fn Rig.cells(self) -> Text { "{@call},{@name}" }
@@ -88,6 +90,28 @@ pub fn random_world(seed: u64) -> World {
   world.trials = random_trials(edit rng, world.rigs, world.hills)
   rng.shuffle(edit world.trials)
   world
+}
+
+// The same world, with one to four stations off the air.
+pub fn world_with_outage(seed: u64) -> World {
+  var rng = random.new(seed + 1000), world = random_world(seed)
+  world.off = world.rigs.map(rig => rig.title()) + world.hills.map(hill => hill.name)
+  rng.shuffle(edit world.off)
+  world.off.truncate(1 + rng.below(4))
+  world
+}
+
+pub fn World.as_usual(self) -> World { World { ..self, off: [] } }
+
+// What's off the air, as the program knows it.
+pub fn World.stations_off(self) -> Set<Station> {
+  Set.of(@off.map(name => {
+    if @hills.find_where(hill => hill.name == name) is some(at) {
+      return Station.repeater(RepeaterId(at))
+    }
+
+    Station.radio(RadioId(@rigs.find_where(rig => rig.title() == name) else panic("it's a rig")))
+  }))
 }
 
 fn random_rig(edit rng: random.Rng, owner: Int, call: Str, name: Str) -> Rig {
