@@ -260,6 +260,46 @@ pub fn fewest_steps(world: World, power: Power) -> List<List<Int>> {
   steps
 }
 
+pub fn everyone() -> List<Int> { List.filled_by(people, person => person) }
+
+// The largest comes first, and then the one whose first member is earliest in radios.csv.
+pub fn groups_in(steps: [List<Int>]) -> List<List<Int>> {
+  var groups = List<List<Int>>()
+  for a in everyone().filter(each => steps[each].has(1)) {
+    _ = groups.push_unique(everyone().filter(b => steps[a][b] < far))
+  }
+
+  groups.sorted_by(members => -members.size)
+}
+
+// A row of the page of stations, and the rigs or the hill that it stands for.
+pub data StationRow { name: Text, stations: List<Text> }
+
+pub fn station_rows(world: World) -> List<StationRow> {
+  var rows = world.hills.map(hill => StationRow { name: hill.name, stations: [hill.name] })
+  for person, call in world.calls {
+    titles = world.rigs.filter(rig => rig.owner == person).map(rig => rig.title())
+    rows.push(StationRow { name: call, stations: titles })
+    if titles.size > 1 {
+      rows += titles.map(title => StationRow { name: title, stations: [title] })
+    }
+  }
+
+  rows
+}
+
+pub fn stranded(world: World, power: Power, stations: List<Text>) -> List<Int> {
+  after = World { ..world, off: world.off + stations }
+  pieces = groups_in(fewest_steps(after, power))
+  var found = List<Int>()
+  for group in groups_in(fewest_steps(world, power)) {
+    remaining = pieces.first_where(piece => group.has(piece[0])) else List<Int>()
+    found += group.filter(person => not remaining.has(person) and not is_off(after, person))
+  }
+
+  found.sorted()
+}
+
 fn check_world(world: World, power: Power) {
   (steps, usual) = (fewest_steps(world, power), fewest_steps(world.as_usual(), :normal))
   var state = App.new(world.loaded())

@@ -3,7 +3,7 @@ import extra/term_ui as ui
 import ./app { App }
 import ./coverage { Power }
 import ./model {
-  Hop, Way, every_hop, far, faults, fewest_steps, hops, is_off, is_tried, tone_text, ways,
+  Hop, Way, every_hop, everyone, far, faults, fewest_steps, hops, is_off, is_tried, tone_text, ways,
 }
 import ./view
 import ./world { World, people, random_world, world_with_outage }
@@ -45,8 +45,6 @@ fn Expected.browser(self) -> Browser {
 fn Expected.call(self, person: Int) -> Str { @world.calls[person] }
 
 fn Expected.calls(self, chain: [Int]) -> Text { chain.map(each => @call(each)).join(" → ") }
-
-fn everyone() -> List<Int> { List.filled_by(people, person => person) }
 
 // Of the shortest chains, the one whose last relay is earliest in radios.csv.
 fn chain_between(steps: [List<Int>], start: Int, end: Int) -> List<Int> {
@@ -243,21 +241,11 @@ fn Expected.is_lost(self, a: Int, b: Int) -> Bool {
 
 fn Expected.lost(self, a: Int) -> Int { everyone().count(b => @is_lost(a, b)) }
 
-fn Expected.is_alone(self, person: Int) -> Bool { @direct(person) == 0 }
-
 fn Expected.is_cut_off(self, person: Int) -> Bool {
-  @is_alone(person) and @usual[person].has(1) and not is_off(@world, person)
+  @direct(person) == 0 and @usual[person].has(1) and not is_off(@world, person)
 }
 
-// The largest comes first, and then the one whose first member is earliest in radios.csv.
-fn Expected.groups(self) -> List<List<Int>> {
-  var groups = List<List<Int>>()
-  for a in everyone().filter(each => not @is_alone(each)) {
-    _ = groups.push_unique(everyone().filter(b => @steps[a][b] < far))
-  }
-
-  groups.sorted_by(members => -members.size)
-}
+fn Expected.groups(self) -> List<List<Int>> { model.groups_in(@steps) }
 
 fn Expected.roster_row(self, person: Int) -> Text {
   counts = "{@call(person)} {@direct(person)} {@relayed(person)}"
