@@ -7,6 +7,7 @@ import ./doubt { Warning }
 import ./load { Loaded }
 import ./network { Network, Person, Station, Volunteer }
 import ./reach { can_raise }
+import ./roll { Roll, are_rows_for }
 import ./survey { Standing, Survey, is_right }
 import ./tally { Tally, are_tallies_of, tallies }
 import ./words
@@ -26,6 +27,7 @@ type Facts { normal: Frozen<Outlook>, blackout: Frozen<Outlook>, warnings: List<
 pub type Screen =
   | roster
   | warnings
+  | stations(roll: Roll, left_on: Person?)  // `left_on` is where the roster's cursor was
   | contacts(picked: Person)
   | opened(picked: Person, contact: Person)
 
@@ -42,15 +44,16 @@ pub type App {
   now: Frozen<Outlook>,  // in the conditions that are chosen
   pub readonly place: Place,
   standings: Frozen<List<Standing>>,  // with the picked volunteer
-  pub readonly listed: List<Person>,
-  pub readonly cursor: Size,  // a position in `listed`
+  pub readonly listed: List<Size>,    // people, or on the page of stations, positions in its rows
+  pub readonly cursor: Size,          // a position in `listed`
 }
   claim @now.survey.air.net == @facts.normal.survey.air.net
-  claim are_standings_for(@now.survey.air.net, @now.survey.conditions, @place, @standings.value)
+  claim is_current(@now.survey.air.net, @now.survey.conditions, @place, @standings.value)
   claim is_list_for(@now.survey.air.net, @place, @listed)
 
-// The standings are never left over from another volunteer, or from other conditions.
-spec fn are_standings_for(
+// Neither the standings nor those who'd be stranded are ever left over from another volunteer, or
+// from other conditions.
+spec fn is_current(
   net: Network,
   conditions: Conditions,
   place: Place,
@@ -58,6 +61,7 @@ spec fn are_standings_for(
 ) -> Bool {
   match place.screen {
     :roster | :warnings => true
+    :stations(roll, _) => are_rows_for(net, conditions, roll.rows.value)
     :contacts(picked) | :opened(picked, _) => standings.size == net.volunteers.size
       and every person, standing in standings {
         is_right(net, conditions, picked, person, standing)
@@ -73,7 +77,7 @@ spec fn is_list_for(net: Network, place: Place, listed: [Person]) -> Bool {
       :contacts(picked) => listed.has(person)
         == (person != picked
           and (place.lists_out_of_reach or can_raise(net, as_usual, picked, person)))
-      :opened(_, _) => true
+      :stations(_, _) | :opened(_, _) => true
     }
   }
 }
@@ -94,14 +98,17 @@ fn outlook_of(take all: Survey) -> Frozen<Outlook> {
   Frozen.of(Outlook { tallies: tallies(all), off_air, survey: all })
 }
 
-// Lists the people for a place, with the cursor on `keep` if they're among them.
+// Lists the people or the rows for a place, with the cursor on `keep` if they're among them.
 fn App.at(
   take facts: Frozen<Facts>,
   take now: Frozen<Outlook>,
   take place: Place,
-  keep: Person?,
+  keep: Size?,
 ) -> App {
   proved require now.survey.air.net == facts.normal.survey.air.net
+  proved require if place.screen is :stations(roll, _) {
+    are_rows_for(now.survey.air.net, now.survey.conditions, roll.rows.value)
+  }
 
   claim result.place == old place
   claim identical(result.facts, old facts) and identical(result.now, old now)
@@ -112,6 +119,7 @@ fn App.at(
       if now.survey.is_off_air(person) { return (2, 0) }
       (Int(not facts.is_cut_off(now.value, person)), -facts.lost(now.value, person))
     })
+    :stations(roll, _) => listed = roll.matching(now.survey.air.net, place.query)
     :contacts(picked) | :opened(picked, _) => {
       standings = now.survey.standings(facts.normal.survey, picked)
       prove every person, standing in standings {
@@ -241,8 +249,8 @@ pub fn App.links(self, near: Person, far: Person) -> List<Link> {
   contact.links(@air(), @conditions(), near, far)
 }
 
-// The person under the cursor, unless the list is empty.
-pub fn App.current(self) -> Person? { @listed.get(@cursor) }
+// The person or the row under the cursor, unless the list is empty.
+pub fn App.current(self) -> Size? { @listed.get(@cursor) }
 
 pub fn App.move_to(edit self, row: Size) {
   if row < @listed.size { @cursor = row }
@@ -265,10 +273,23 @@ pub fn App.open_warnings(edit self) {
   if @place.screen is :roster { @place.screen = :warnings }
 }
 
+pub fn App.open_stations(edit self) {
+  if @place.screen is not :roster { return }
+  @go_to(
+    Place {
+      ..@place,
+      screen: :stations(Roll.new(@now.survey, @now.tallies), @current()),
+      query: none,
+    },
+    none,
+  )
+}
+
 pub fn App.go_back(edit self) {
   match @place.screen {
     :roster => {}
     :warnings => @place.screen = :roster
+    :stations(_, left_on) => @go_to(Place { ..@place, screen: :roster }, left_on)
     :contacts(picked) => @go_to(Place { ..@place, screen: :roster }, picked)
     :opened(picked, person) => @go_to(Place { ..@place, screen: :contacts(picked) }, person)
   }
@@ -277,6 +298,14 @@ pub fn App.go_back(edit self) {
 pub fn App.toggle_blackout(edit self) {
   power: Power = if @conditions().power is :normal { :blackout } else { :normal }
   @change_to(@facts.outlook(power, @conditions().off))
+}
+
+// Switches the row under the cursor, and ends any search.
+pub fn App.switch_row(edit self) {
+  :stations(roll, _) = @place.screen else return
+  at = @current() else return
+  @switch(copy roll.rows.value[at].stations)
+  @search(none)
 }
 
 // Takes these stations off the air, or puts them back if they're all off.
@@ -289,10 +318,20 @@ pub fn App.switch(edit self, stations: Set<Station>) {
   }
 }
 
+pub fn App.put_all_back(edit self) { @change_to(@facts.outlook(@conditions().power, Set())) }
+
 fn App.change_to(edit self, take now: Frozen<Outlook>) {
   proved require now.survey.air.net == @net()
 
-  self = App.at(@facts, now, @place, @current())
+  var place = @place
+  if @place.screen is :stations(shown, left_on) {
+    // Only the power moves the rows, so that they keep still during a roll call.
+    var roll = Roll.new(now.survey, now.tallies)
+    if now.survey.conditions.power == @conditions().power { roll.order = shown.order }
+    place.screen = :stations(roll, left_on)
+  }
+
+  self = App.at(@facts, now, place, @current())
 }
 
 pub fn App.toggle_out_of_reach(edit self) {
@@ -302,6 +341,10 @@ pub fn App.toggle_out_of_reach(edit self) {
 // Narrows the list to the calls and names that contain `query`. None ends the search.
 pub fn App.search(edit self, take query: Text?) { @go_to(Place { ..@place, query }, @current()) }
 
-fn App.go_to(edit self, take place: Place, keep: Person?) {
+fn App.go_to(edit self, take place: Place, keep: Size?) {
+  proved require if place.screen is :stations(roll, _) {
+    are_rows_for(@net(), @conditions(), roll.rows.value)
+  }
+
   self = App.at(@facts, @now, place, keep)
 }

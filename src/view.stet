@@ -5,6 +5,7 @@ import ./app { App }
 import ./contact { is_contact }
 import ./network { Person }
 import ./report
+import ./roll { Roll, Row }
 import ./why
 import ./words
 
@@ -36,6 +37,12 @@ const contact_columns = [
   ui.TableColumn { title: "Through" },
 ]
 
+const station_columns = [
+  ui.TableColumn { title: "Station", width: :at_most(36) },
+  ui.TableColumn { title: "Strands", width: :fixed(7), align: :right },
+  ui.TableColumn { title: "Who" },
+]
+
 // This runs again after every key, so it changes the state only in answer to an event.
 pub fn show(edit state: App) {
   ui.row(() => {
@@ -51,6 +58,7 @@ pub fn show(edit state: App) {
 
   match state.place.screen {
     :roster | :warnings => roster(edit state)
+    :stations(roll, _) => stations(edit state, roll)
     :contacts(picked) => contacts(edit state, picked)
     :opened(picked, person) => opened(edit state, picked, person)
   }
@@ -69,6 +77,7 @@ pub fn show(edit state: App) {
 fn title(state: App) -> Text {
   match state.place.screen {
     :roster | :warnings => "Who Can Raise Whom"
+    :stations(_, _) => "Who would each station strand?"
     :contacts(picked) => "Who can {words.full_name(state.volunteer(picked))} raise?"
     :opened(picked, person) => {
       "{words.full_name(state.volunteer(picked))} to {words.full_name(state.volunteer(person))}"
@@ -82,15 +91,19 @@ fn roster(edit state: App) {
   ui.with_size((_, all_rows) => {
     first_warning(state, all_rows)
     ui.with_size((_, rows) => {
-      is_chosen = people_table(edit state, "Roster", roster_columns, roster_cell)
+      is_chosen = listed_table(edit state, "Roster", roster_columns, roster_cell)
       if state.current() is some(person) { equipment(state, person, rows - min_roster_rows) }
     })
   })
 
   if is_forward_pressed("pick") or is_chosen { state.pick() }
   list_keys(edit state)
-  if state.place.query is not none or state.warnings().is_empty() { return }
-  if ui.is_pressed(:char('w'), help: "warnings") { state.open_warnings() }
+  if state.place.query is not none { return }
+  if not state.warnings().is_empty() and ui.is_pressed(:char('w'), help: "warnings") {
+    state.open_warnings()
+  }
+
+  if ui.is_pressed(:char('s'), help: "stations") { state.open_stations() }
 }
 
 // A long one is cut short to leave the roster its border, its headings, any search and one person.
@@ -160,9 +173,34 @@ fn equipment(state: App, person: Person, spare_rows: Int) {
   })
 }
 
+fn stations(edit state: App, roll: Roll) {
+  is_chosen = listed_table(edit state, "Stations", station_columns, (shown, at, column) => {
+    station_cell(shown, roll.rows.value[at], column)
+  })
+
+  if ui.is_pressed(:enter, help: "off/on") or is_chosen { state.switch_row() }
+  list_keys(edit state)
+  if state.place.query is not none { return }
+  if is_back_pressed() { state.go_back() }
+  if ui.is_pressed(:char('c'), help: "all on") { state.put_all_back() }
+}
+
+fn station_cell(state: App, row: Row, column: Size) {
+  match column {
+    0 => ui.label(row.name)
+    1 if row.is_off(state.conditions()) => ui.label("OFF AIR", style: absent)
+    1 => ui.label(
+      "{row.stranded.size}",
+      style: if row.stranded.is_empty() { faint } else { caution },
+      align: :right,
+    )
+    else => ui.label(row.stranded.map(person => state.volunteer(person).call).join(", "))
+  }
+}
+
 fn contacts(edit state: App, picked: Person) {
   ui.label(" {contacts_summary(state, picked)}")
-  is_chosen = people_table(edit state, "Contacts", contact_columns, (shown, person, column) => {
+  is_chosen = listed_table(edit state, "Contacts", contact_columns, (shown, person, column) => {
     contact_cell(shown, picked, person, column)
   })
 
@@ -269,12 +307,12 @@ fn is_forward_pressed(help: Str) -> Bool {
 
 fn is_back_pressed() -> Bool { ui.is_pressed(:escape, help: "back") or ui.is_pressed(:left) }
 
-// Draws the listed people, below the search box if it's open. Returns true at Enter in that box.
-fn people_table(
+// Draws what's listed, below the search box if it's open. Returns true at Enter in that box.
+fn listed_table(
   edit state: App,
   heading: Str,
   columns: [ui.TableColumn],
-  cell: fn(App, Person, Size),
+  cell: fn(App, Size, Size),
 ) -> Bool {
   var is_chosen = false
   ui.panel(heading, height: :fill, () => {
@@ -307,7 +345,10 @@ fn people_table(
 
 fn why_empty(state: App) -> Str {
   if state.place.query is not none { return "Nobody here matches." }
-  if state.place.screen is :roster { return "Nobody. Add a row to radios.csv for each radio." }
+  if state.place.screen is :roster | :stations(_, _) {
+    return "Nobody. Add a row to radios.csv for each radio."
+  }
+
   if state.place.lists_out_of_reach { return "Nobody else is on the roster." }
   "Nobody. Press o to list those out of reach, and see why."
 }

@@ -1,0 +1,204 @@
+// Works the page of stations by its keys, as the coordinator would.
+import extra/term_ui as ui
+import extra/tui
+import ./app { App }
+import ./fixtures { example_files, files_from }
+import ./load { Files }
+import ./view
+
+const escape = "\x1b"
+
+fn frame_after(
+  keys: Str,
+  files: Files = example_files(),
+  size: (Size, Size) = (80, 24),
+) -> tui.Frame {
+  var state = App.new(load.read(files, fixtures.today)), session = ui.Session.new(size)
+  session.send_keys(keys, uses_alt: false)
+  session.render((edit provider) => with ui.View = edit provider { view.show(edit state) })
+}
+
+// Returns the lines that aren't blank, without borders, and with one space between words.
+fn lines_after(keys: Str, files: Files = example_files()) -> List<Text> {
+  frame_after(keys, files)
+    .text()
+    .lines()
+    .filter(line => not line.contains("─"))
+    .map(line => line.replace("│", " ").replace("┃", " ").words().list().join(" "))
+    .filter(line => not line.is_empty())
+}
+
+// The rows of the page of stations, which lie between its headings and its keys.
+fn stations_after(keys: Str, files: Files = example_files()) -> List<Text> {
+  lines = lines_after(keys, files)
+  headings = lines.find("Station Strands Who") else panic("the page isn't open: {lines}")
+  copy lines[headings + 1..lines.size - 1]
+}
+
+// The rows of the roster, or of a volunteer's list.
+fn people_after(keys: Str) -> List<Text> {
+  lines_after(keys).filter(line => line.starts_with("KX1"))
+}
+
+fn selected_after(keys: Str) -> Text {
+  ui.highlighted_text(frame_after(keys)).words().list().join(" ")
+}
+
+// The keys that find a row and press Enter on it.
+fn enter(name: Str) -> Text { "/{name}\r" }
+
+// The keys that take a row off from the roster, and go back there.
+fn take_off(name: Str) -> Text { "s{enter(name)}{escape}" }
+
+test "s lists the example's weak points first" {
+  rows = stations_after("s")
+  expect rows.size == 18 and rows[9..].all(row => row.ends_with(" 0"))
+  expect rows[..10] == [
+    "Bald Knob 4 KX1DEV, KX1HAL, KX1KIT, KX1LOU",
+    "KX1ADA 2 KX1CHO, KX1IDA",
+    "KX1ADA's Handheld 2 KX1CHO, KX1IDA",
+    "KX1FAY's Mobile 2 KX1FAY, KX1GUS",
+    "Water Tower 2 KX1CHO, KX1IDA",
+    "KX1DEV 1 KX1HAL",
+    "KX1FAY 1 KX1GUS",
+    "KX1FAY's Field kit 1 KX1GUS",
+    "KX1KIT 1 KX1LOU",
+    "KX1ADA's Base 0",
+  ]
+}
+
+test "a blackout has other weak points" {
+  rows = stations_after(each("sb", "bs"))
+  expect rows[..2]
+    == ["KX1ADA's Handheld 3 KX1ADA, KX1CHO, KX1IDA", "KX1BEN 3 KX1ELI, KX1FAY, KX1GUS"]
+  expect rows.has("KX1KIT 1 KX1LOU") and rows.has("KX1LOU 1 KX1KIT") and rows.has("Bald Knob 0")
+}
+
+test "a repeater that's off splits the example in three, on mains power" {
+  rows = stations_after("s\r")
+  ben = stations_after("s").find("KX1BEN 0") else panic("Ben has a row")
+  expect rows[0] == "Bald Knob OFF AIR" and rows[ben] == "KX1BEN 3 KX1ELI, KX1FAY, KX1GUS"
+
+  keys = take_off("knob")
+  expect lines_after(keys).has("12 volunteers, 3 groups, 0 cut off, 1 with no contacts anyway")
+  expect people_after(keys)[..4] == [
+    "KX1DEV Dev Patel 1 0 2 loses 9",
+    "KX1HAL Hal Whitaker 1 0 2 loses 9",
+    "KX1KIT Kit Adeyemi 1 0 3 loses 9",
+    "KX1LOU Lou Ferreira 1 0 3 loses 9",
+  ]
+  expect people_after("{keys}{enter("ada")}")[..4] == [
+    "KX1DEV Dev Patel CUT OFF off the air: Bald Knob",
+    "KX1HAL Hal Whitaker CUT OFF off the air: Bald Knob",
+    "KX1KIT Kit Adeyemi CUT OFF off the air: Bald Knob",
+    "KX1LOU Lou Ferreira CUT OFF off the air: Bald Knob",
+  ]
+  expect lines_after("{keys}{enter("ada")}{enter("fay")}").has("KX1ADA → KX1BEN → KX1ELI → KX1FAY")
+
+  page = lines_after("{keys}{enter("ada")}{enter(each("dev", "hal", "kit", "lou"))}")
+  body = page[..page.size - 1].join("\n").lower_ascii()  // The last line has the keys.
+  expect body.contains("off the air: bald knob")
+  expect not body.contains("batter") and not body.contains("blackout")
+}
+
+test "a volunteer who's off comes last, and has a total of their own" {
+  keys = take_off("KX1KIT")
+  expect lines_after(keys)
+    .has("12 volunteers, 1 group, 1 cut off, 1 off the air, 1 with no contacts anyway")
+  roster = people_after(keys)
+  expect roster[0] == "KX1LOU Lou Ferreira 0 0 - CUT OFF"
+    and roster.has("KX1ADA Ada Okafor 5 3 1 loses 1")
+  expect roster.last() == "KX1KIT Kit Adeyemi 0 0 - OFF AIR"
+
+  ada = "{keys}{enter("ada")}"
+  expect lines_after(ada)
+    .has("5 direct, 3 through relays, 1 cut off, 1 off the air, 1 out of reach")
+  expect people_after(ada)[0] == "KX1LOU Lou Ferreira CUT OFF off the air: KX1KIT's Mobile"
+  expect people_after(ada).last() == "KX1KIT Kit Adeyemi OFF AIR"
+
+  kit = people_after("{keys}{enter("kit")}")
+  expect kit.size == 10 and kit.all(row => row.contains("CUT OFF"))
+}
+
+test "one radio can go off alone, and Enter on its owner switches them all" {
+  keys = take_off("ada's base")
+  expect not people_after(keys).any(row => row.contains("loses") or row.contains("OFF"))
+  expect people_after(keys).has("KX1ADA Ada Okafor 3 7 1")
+  expect lines_after("{keys}{enter("ada")}{enter("dev")}").has("KX1ADA → KX1BEN → KX1DEV")
+
+  expect stations_after("{keys}s{enter("KX1ADA")}").filter(row => row.contains("OFF AIR"))
+    == ["KX1ADA OFF AIR", "KX1ADA's Handheld OFF AIR", "KX1ADA's Base OFF AIR"]
+  expect frame_after("{keys}s{enter("KX1ADA")}\r{escape}").text() == frame_after("").text()
+}
+
+test "a blackout adds to what's off, and c leaves just the blackout" {
+  keys = "{take_off("KX1BEN")}b"
+  lines = lines_after(keys)
+  expect lines[0] == "Who Can Raise Whom SOME OFF THE AIR BLACKOUT: batteries only"
+  expect lines[1].starts_with("12 volunteers, 3 groups, 2 cut off, 1 off the air")
+  expect people_after(keys)[..5] == [
+    "KX1DEV Dev Patel 0 0 - CUT OFF",
+    "KX1HAL Hal Whitaker 0 0 - CUT OFF",
+    "KX1KIT Kit Adeyemi 1 0 3 loses 8",
+    "KX1LOU Lou Ferreira 1 0 3 loses 8",
+    "KX1ADA Ada Okafor 2 0 1 loses 7",
+  ]
+  expect frame_after("{keys}sc{escape}").text() == frame_after("b").text()
+}
+
+test "someone whose only contact is off is cut off, though they count nobody as lost" {
+  files = files_from(
+    "KA,,HT,144-148,,,,,yes\nKB,,HT,144-148,,,,,yes",
+    "",
+    ",KA,,KB,,146.52,,yes\n,KB,,KA,,146.52,,yes",
+  )
+  expect stations_after("s", files) == ["KA 1 KB", "KB 1 KA"]
+  expect stations_after("s\r", files) == ["KA OFF AIR", "KB 0"]
+  expect lines_after("s\r{escape}", files)[3..5] == ["KB 0 0 - CUT OFF", "KA 0 0 - OFF AIR"]
+}
+
+test "the rows move only when the page opens or the power changes" {
+  expect stations_after("s\r/kx1{escape}jj")[0] == "Bald Knob OFF AIR"
+  expect stations_after(each("s\r{escape}s", "s\rb", "s\rbb")).last() == "Bald Knob OFF AIR"
+  expect stations_after("s\r{escape}sc").last() == "Bald Knob 4 KX1DEV, KX1HAL, KX1KIT, KX1LOU"
+}
+
+test "the cursor stays on its row, and on the roster's person" {
+  expect selected_after("jjs").starts_with("Bald Knob")
+  expect selected_after("sj{each("\r", "\rc", "b", "/{escape}")}").contains("KX1ADA ")
+  expect selected_after("s{enter("KX1KIT")}").contains("KX1KIT OFF AIR")
+  expect selected_after("jjsjjjj\r{each(escape, "\x1b[D")}").contains("KX1CHO")
+}
+
+test "Enter in a search switches the row under the cursor, and ends the search" {
+  rows = stations_after("s/fay\x1b[B\r")
+  expect rows.size == 18 and rows.filter(row => row.contains("OFF AIR")).size == 3
+  expect lines_after("s/zz\r").has("Nobody here matches.")
+  expect lines_after("s\r/cbqs").has("Find: cbqs")
+    and lines_after("s\r/c")[0].contains("OFF THE AIR")
+}
+
+test "s is only a key of the roster, and c of the page" {
+  expect lines_after("").last() == "enter pick / find s stations b blackout q quit"
+  expect lines_after("/s").has("Find: s") and lines_after("\rs") == lines_after("\r")
+  expect lines_after("{take_off("knob")}c") == lines_after(take_off("knob"))
+}
+
+test "an empty network has no stations to switch" {
+  expect lines_after("sj\rcb", files_from("", "", ""))
+    .has("Nobody. Add a row to radios.csv for each radio.")
+}
+
+test "what's off the air doesn't change the page of warnings" {
+  var files = example_files()
+  files.tests += "2026-12-01,KX1KIT,,KX1LOU,,146580,,no,\n"
+  keys = "{take_off("KX1KIT")}w{each("", "s", "c")}"
+  expect frame_after(keys, files).text() == frame_after("w", files).text()
+}
+
+test "at 60 by 9, the cursor's row and both notices are on the page" {
+  frame = frame_after("s\rb{each("", "/")}", size: (60, 9))
+  expect frame.text().contains("SOME OFF THE AIR")
+    and frame.text().contains("BLACKOUT: batteries only")
+  expect ui.highlighted_text(frame).contains("Bald Knob")
+}
