@@ -63,9 +63,21 @@ pub fn has_link(air: Coverage, conditions: Conditions, near: Person, far: Person
   claim result == can_talk(air.net, conditions, near, far)
 
   near != far and air.net.volunteers[near].radios.any(mine => {
-    air.net.volunteers[far].radios.any(
-      theirs => not radio_links(air, conditions, mine, theirs).is_empty()
-    )
+    air.net.volunteers[far].radios.any(theirs => radios_can_talk(air, conditions, mine, theirs))
+  })
+}
+
+fn radios_can_talk(air: Coverage, conditions: Conditions, mine: RadioId, theirs: RadioId) -> Bool {
+  claim result == any link: Link {
+    link.out.sender == mine
+      and link.out.receiver == theirs
+      and is_two_way(air.net, conditions, link)
+  }
+
+  // This only saves trying every channel of a radio that's dead.
+  if [mine, theirs].any(id => conditions.stops(air.net, :radio(id))) { return false }
+  air.net.radios[mine].modes.any(mode => {
+    air.has_leg(conditions, mine, theirs, mode) and air.has_leg(conditions, theirs, mine, mode)
   })
 }
 
@@ -113,11 +125,9 @@ fn Link.stations(self) -> List<Station> {
   stations
 }
 
-// Those of them that are off the air, or that a blackout has switched off.
+// Those of them that the conditions stop.
 pub fn Link.dead_stations(self, net: Network, conditions: Conditions) -> List<Station> {
-  @stations().filter(station => {
-    conditions.off.has(station) or (conditions.power is :blackout and not net.has_battery(station))
-  })
+  @stations().filter(station => conditions.stops(net, station))
 }
 
 fn Link.needs_mains(self, net: Network) -> Bool {

@@ -17,6 +17,11 @@ pub fn Conditions.without(self, stations: Set<Station>) -> Conditions {
 
 pub fn Conditions.is_usual(self) -> Bool { @power is :normal and @off.is_empty() }
 
+// Whether a station is off the air, or a blackout has switched it off.
+pub fn Conditions.stops(self, net: Network, station: Station) -> Bool {
+  @off.has(station) or (@power is :blackout and not net.has_battery(station))
+}
+
 pub spec fn is_off_air(net: Network, conditions: Conditions, person: Int) -> Bool {
   net.volunteers.get(person) is some(volunteer)
     and every id in volunteer.radios { conditions.off.has(:radio(id)) }
@@ -169,6 +174,25 @@ pub fn Coverage.legs(
   }
 
   attempts.filter(leg => @obstacle(conditions, leg) is none)
+}
+
+// Whether `legs` would find one in this mode. It stops at the first.
+pub fn Coverage.has_leg(
+  self,
+  conditions: Conditions,
+  sender: RadioId,
+  receiver: RadioId,
+  mode: Mode,
+) -> Bool {
+  claim result == any leg: Leg {
+    leg.sender == sender
+      and leg.receiver == receiver
+      and leg.mode == mode
+      and gets_through(@net, conditions, leg)
+  }
+
+  attempts = @attempts(sender, receiver)
+  attempts.any(leg => leg.mode == mode and @obstacle(conditions, leg) is none)
 }
 
 // Settings that work have a passed test, which puts their channel among the attempts.

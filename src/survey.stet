@@ -75,14 +75,18 @@ pub fn Survey.without(self, stations: Set<Station>) -> Survey {
 
   conditions = @conditions.without(stations)
   has_repeater = stations.any(station => station is :repeater(_))
-  is_affected = @air.net.volunteers.map(
-    volunteer => has_repeater or volunteer.radios.any(id => stations.has(:radio(id)))
-  )
-  talks = List.filled_by(@talks.size, near => List.filled_by(@talks.size, far => {
-    @talks[near][far]
-      and (not (is_affected[near] or is_affected[far])
-        or contact.has_link(@air.value, conditions, near, far))
-  }))
+  var talks = @talks
+  for near, volunteer in @air.net.volunteers {
+    if not has_repeater and not volunteer.radios.any(id => stations.has(:radio(id))) { continue }
+
+    // Contact is mutual, so if everyone is asked about, each pair needs asking only once.
+    for far in (if has_repeater { near } else { 0 })..talks.size {
+      if talks[near][far] and not contact.has_link(@air.value, conditions, near, far) {
+        talks[near][far] = false
+        talks[far][near] = false
+      }
+    }
+  }
 
   Survey { air: @air, conditions, talks }
 }

@@ -6,7 +6,8 @@ import tasks
 import extra/tui
 
 // Opens the folder net. For each step, types its keys and waits for its text. Then quits.
-pub fn play(steps: [(Str, Str)]) {
+// `limit` is how long any keys may take to be answered.
+pub fn play(steps: [(Str, Str)], limit: Duration = 60s) {
   program = settings.program("PROGRAM") else panic("PROGRAM isn't set")
   options = exec.Start {
     input: :terminal,
@@ -20,8 +21,11 @@ pub fn play(steps: [(Str, Str)]) {
   terminal = Exec.stream(child, :input) else panic("it has no terminal")
   var screen = tui.Pane.new(80, 24, 0)
   for (keys, text) in steps {
+    start = Clock.monotonic()
     terminal.add(keys.bytes)
     wait_for(terminal, edit screen, text)
+    taken = Clock.monotonic() - start
+    if not keys.is_empty() and taken > limit { panic("it took {taken} to show {text}") }
   }
 
   terminal.add("q".bytes)
