@@ -61,6 +61,22 @@ test "any two keys do the same however quickly they're typed" {
   expect slowly.contains("╭") and screen_after(keys, 1ms) == slowly
 }
 
+test "the same goes for two keys on the page of stations" {
+  run_as_written()
+  all: [Str] = ["\r", "\x1b", "\x1b[B", "j", "b", "c", "s", "/"]
+  keys = ["s", all[each(0..all.size)], all[each(0..all.size)]]
+  slowly = screen_after(keys, 1s)
+  expect slowly.contains("╭") and screen_after(keys, 1ms) == slowly
+}
+
+test "q quits from the page of stations, and no file has changed" {
+  run_as_written()
+  Stdin.after(1s, "s\r")
+  Stdin.after(2s, "q")
+  Stdin.after(3s, "\x03")
+  expect main() == 0 and Stdout.out.contains("OFF AIR") and Fs.files == example_disk().files
+}
+
 test "the clock decides which tests are in the future" {
   run_as_written()
   (tomorrow, day_after) = (time.date(Clock.now() + 24h), time.date(Clock.now() + 48h))

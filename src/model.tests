@@ -288,11 +288,12 @@ pub fn station_rows(world: World) -> List<StationRow> {
   rows
 }
 
-pub fn stranded(world: World, power: Power, stations: List<Text>) -> List<Int> {
+// `steps` has the fewest steps as things are now.
+pub fn stranded(world: World, power: Power, steps: [List<Int>], stations: List<Text>) -> List<Int> {
   after = World { ..world, off: world.off + stations }
   pieces = groups_in(fewest_steps(after, power))
   var found = List<Int>()
-  for group in groups_in(fewest_steps(world, power)) {
+  for group in groups_in(steps) {
     remaining = pieces.first_where(piece => group.has(piece[0])) else List<Int>()
     found += group.filter(person => not remaining.has(person) and not is_off(after, person))
   }

@@ -3,7 +3,8 @@ import extra/term_ui as ui
 import ./app { App }
 import ./coverage { Power }
 import ./model {
-  Hop, Way, every_hop, everyone, far, faults, fewest_steps, hops, is_off, is_tried, tone_text, ways,
+  Hop, StationRow, Way, every_hop, everyone, far, faults, fewest_steps, hops, is_off, is_tried,
+  tone_text, ways,
 }
 import ./view
 import ./world { World, people, random_world, world_with_outage }
@@ -37,9 +38,16 @@ fn Expected.new(world: World, power: Power) -> Expected {
 
 fn Expected.browser(self) -> Browser {
   var browser = Browser { state: App.new(@world.loaded()) }
-  browser.state.switch(@world.stations_off())
+  for name in @world.off { _ = browser.press("s{@keys_to_switch(name)}\x1b") }
   _ = browser.press(if @power is :blackout { "b" } else { "" })
   browser
+}
+
+// A rig's row has its owner's name if they have no other.
+fn Expected.keys_to_switch(self, station: Str) -> Text {
+  row = model.station_rows(@world).first_where(each => each.stations == [Text(station)])
+    else panic("every station has a row")
+  "/{row.name}\r"
 }
 
 fn Expected.call(self, person: Int) -> Str { @world.calls[person] }
@@ -350,5 +358,57 @@ test "with stations off the air, every screen shows what the model finds" {
   set_time_limit(240s)
   for seed in 0..200 {
     for power in Power.all { check_screens(world_with_outage(u64(seed)), power) }
+  }
+}
+
+fn Expected.is_row_off(self, row: StationRow) -> Bool {
+  row.stations.all(name => @world.off.has(name))
+}
+
+fn Expected.stranded(self, row: StationRow) -> List<Text> {
+  model.stranded(@world, @power, @steps, row.stations).map(person => Text(@call(person))).sorted()
+}
+
+fn Expected.station_line(self, row: StationRow) -> Text {
+  if @is_row_off(row) { return "{row.name} OFF AIR" }
+  calls = @stranded(row)
+  Text("{row.name} {calls.size} {calls.join(", ")}".trim())
+}
+
+// What the model says after Enter on a row.
+fn Expected.after_enter(self, row: StationRow) -> Expected {
+  others = @world.off.filter(name => not row.stations.has(name))
+  Expected(
+    World { ..@world, off: if @is_row_off(row) { others } else { others + row.stations } },
+    @power,
+  )
+}
+
+// Reads the page of stations, switches one row, and reads the page and the roster again.
+fn check_stations(world: World, power: Power, choice: Int) {
+  before = Expected(world, power)
+  rows = model.station_rows(world)
+    .map(row => (row, before.stranded(row).size))
+    .sorted_by(((row, count)) => (before.is_row_off(row), -count, row.name.lower_ascii()))
+    .map(((row, _)) => row)
+
+  var browser = before.browser()
+  page = browser.press("s")
+  before.check_notices(page)
+  expect page[2..page.size - 1] == rows.map(row => before.station_line(row))
+
+  at = choice % rows.size
+  after = before.after_enter(rows[at])
+  switched = browser.press("{"j".repeat(at)}\r")
+  after.check_notices(switched)
+  expect switched[2..switched.size - 1] == rows.map(row => after.station_line(row))
+  after.check_roster(browser.press("\x1b"))
+}
+
+test "the page of stations shows what the model finds, before and after Enter" {
+  set_time_limit(240s)
+  for seed in 0..200 {
+    world = if seed % 4 < 2 { random_world(u64(seed)) } else { world_with_outage(u64(seed)) }
+    check_stations(world, Power.all[seed % 2], seed / 4)
   }
 }

@@ -37,9 +37,11 @@ test "a smaller group that's untouched isn't stranded, and nor is someone who wa
 
 fn check_world(start: World, power: Power) {
   now = survey_of(start.loaded().network, power).without(start.stations_off())
+  steps = model.fewest_steps(start, power)
   for row in model.station_rows(start) {
     stations = World { ..start, off: row.stations }.stations_off()
-    expect stranded(now, tallies(now), stations) == model.stranded(start, power, row.stations)
+    expect stranded(now, tallies(now), stations)
+      == model.stranded(start, power, steps, row.stations)
   }
 }
 
