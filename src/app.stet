@@ -8,8 +8,9 @@ import ./load { Loaded }
 import ./network { Network, Person, Station, Volunteer }
 import ./reach { can_raise }
 import ./roll { Roll, are_rows_for }
+import ./strand { are_stranded }
 import ./survey { Standing, Survey, is_right }
-import ./tally { Tally, are_tallies_of, tallies }
+import ./tally { Tally, are_tallies_of, reach_count, tallies }
 import ./words
 
 // A survey, and what it adds up to.
@@ -176,8 +177,33 @@ fn Facts.outlook(self, power: Power, off: Set<Station>) -> Frozen<Outlook> {
 }
 
 fn Facts.lost(self, now: Outlook, person: Person) -> Int {
+  proved require now.survey.air.net == @normal.survey.air.net
+
+  spec net = now.survey.air.net
+  claim result
+    == reach_count(net, as_usual, person)
+      - reach_count(net, now.survey.conditions, person)
+      - range_list(0, net.volunteers.size).count(
+        other => other != person
+          and is_off_air(net, now.survey.conditions, other)
+          and can_raise(net, as_usual, person, other)
+      )
+
   usual = @normal.tallies
+  prove every other in 0..usual.size {
+    if person < usual.size and other != person {
+      usual[person].shares_group(usual[other]) == can_raise(net, as_usual, person, other)
+    }
+  }
+
   absent = now.off_air.count(other => other != person and usual[person].shares_group(usual[other]))
+  prove absent
+    == now.off_air.count(other => other != person and can_raise(net, as_usual, person, other))
+  prove absent == range_list(0, net.volunteers.size).count(
+    other => other != person
+      and is_off_air(net, now.survey.conditions, other)
+      and can_raise(net, as_usual, person, other)
+  )
   usual[person].reached() - now.tallies[person].reached() - absent
 }
 
@@ -296,12 +322,24 @@ pub fn App.go_back(edit self) {
 }
 
 pub fn App.toggle_blackout(edit self) {
+  claim @conditions().power != (old self).conditions().power
+    and @conditions().off == (old self).conditions().off
+
   power: Power = if @conditions().power is :normal { :blackout } else { :normal }
   @change_to(@facts.outlook(power, @conditions().off))
 }
 
 // Switches the row under the cursor, and ends any search.
 pub fn App.switch_row(edit self) {
+  // Those whom the row named are just those who are stranded by taking it off.
+  claim if (old @place).screen is :stations(shown, _)
+      and (old @listed).get(old @cursor) is some(chosen)
+      and shown.rows.value.get(chosen) is some(row)
+      and not row.is_off((old self).conditions()) {
+    row.is_off(@conditions())
+      and are_stranded(@net(), (old self).conditions(), @conditions(), row.stranded)
+  }
+
   :stations(roll, _) = @place.screen else return
   at = @current() else return
   @switch(copy roll.rows.value[at].stations)
@@ -310,6 +348,14 @@ pub fn App.switch_row(edit self) {
 
 // Takes these stations off the air, or puts them back if they're all off.
 pub fn App.switch(edit self, stations: Set<Station>) {
+  spec before = (old self).conditions()
+  claim @net() == (old self).net()
+  claim if before.off.has_all(stations) {
+    @conditions() == Conditions { ..before, off: before.off.difference(stations) }
+  } else {
+    (before.without(stations) returns _) and identical(@conditions(), before.without(stations))
+  }
+
   Conditions { power, off } = @conditions()
   if off.has_all(stations) {
     @change_to(@facts.outlook(power, off.difference(stations)))
@@ -318,10 +364,16 @@ pub fn App.switch(edit self, stations: Set<Station>) {
   }
 }
 
-pub fn App.put_all_back(edit self) { @change_to(@facts.outlook(@conditions().power, Set())) }
+pub fn App.put_all_back(edit self) {
+  claim @conditions().off.is_empty() and @conditions().power == (old self).conditions().power
+
+  @change_to(@facts.outlook(@conditions().power, Set()))
+}
 
 fn App.change_to(edit self, take now: Frozen<Outlook>) {
   proved require now.survey.air.net == @net()
+
+  claim identical(@now, old now)
 
   var place = @place
   if @place.screen is :stations(shown, left_on) {
@@ -339,12 +391,18 @@ pub fn App.toggle_out_of_reach(edit self) {
 }
 
 // Narrows the list to the calls and names that contain `query`. None ends the search.
-pub fn App.search(edit self, take query: Text?) { @go_to(Place { ..@place, query }, @current()) }
+pub fn App.search(edit self, take query: Text?) {
+  claim identical(@now, old @now)
+
+  @go_to(Place { ..@place, query }, @current())
+}
 
 fn App.go_to(edit self, take place: Place, keep: Size?) {
   proved require if place.screen is :stations(roll, _) {
     are_rows_for(@net(), @conditions(), roll.rows.value)
   }
+
+  claim identical(@now, old @now)
 
   self = App.at(@facts, @now, place, keep)
 }

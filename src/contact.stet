@@ -1,5 +1,5 @@
 // Decides whether two volunteers can talk, which takes a working leg in each direction.
-import ./coverage { Coverage, Leg, Conditions, gets_through, is_no_better }
+import ./coverage { Coverage, Leg, Conditions, as_usual, gets_through, is_no_better }
 import ./doubt { could_be_tested }
 import ./evidence { is_proven }
 import ./network { Network, Path, Person, RadioId, Station }
@@ -76,6 +76,18 @@ fn radios_can_talk(air: Coverage, conditions: Conditions, mine: RadioId, theirs:
 
   // This only saves trying every channel of a radio that's dead.
   if [mine, theirs].any(id => conditions.stops(air.net, :radio(id))) { return false }
+  prove every out: Leg, back: Leg {
+    if out.sender == mine
+        and out.receiver == theirs
+        and back.sender == theirs
+        and back.receiver == mine
+        and back.mode == out.mode
+        and gets_through(air.net, conditions, out)
+        and gets_through(air.net, conditions, back) {
+      is_two_way(air.net, conditions, Link { out, back })
+    }
+  }
+
   air.net.radios[mine].modes.any(mode => {
     air.has_leg(conditions, mine, theirs, mode) and air.has_leg(conditions, theirs, mine, mode)
   })
@@ -114,8 +126,17 @@ pub fn Link.is_split(self) -> Bool {
 
 fn Link.uses_repeater(self) -> Bool { @out.repeater is not none or @back.repeater is not none }
 
+pub spec fn Link.uses(self, station: Station) -> Bool {
+  match station {
+    :radio(id) => id == @out.sender or id == @back.sender
+    :repeater(id) => @out.repeater == id or @back.repeater == id
+  }
+}
+
 // The radios and repeaters that a link uses.
 fn Link.stations(self) -> List<Station> {
+  claim every station: Station { result.has(station) == @uses(station) }
+
   var stations = List<Station>()
   for leg in [@out, @back] {
     stations.push(:radio(leg.sender))
@@ -127,6 +148,11 @@ fn Link.stations(self) -> List<Station> {
 
 // Those of them that the conditions stop.
 pub fn Link.dead_stations(self, net: Network, conditions: Conditions) -> List<Station> {
+  claim every station in result { @uses(station) and conditions.stops(net, station) }
+  claim if is_two_way(net, as_usual, self) and not is_two_way(net, conditions, self) {
+    not result.is_empty()
+  }
+
   @stations().filter(station => conditions.stops(net, station))
 }
 

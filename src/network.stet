@@ -43,7 +43,11 @@ pub data Path { from: Station, to: Station, frequency: Mhz, mode: Mode }
 
 pub data RangeTest { path: Path, was_heard: Bool, date: Date? }
 
-pub fn Network.everyone(self) -> List<Person> { List.filled_by(@volunteers.size, person => person) }
+pub fn Network.everyone(self) -> List<Person> {
+  claim result.size == @volunteers.size and every at, person in result { person == at }
+
+  List.filled_by(@volunteers.size, person => person)
+}
 
 pub fn Network.has_battery(self, station: Station) -> Bool {
   match station {

@@ -1,7 +1,7 @@
 // What it means to be able to raise someone, and why that divides a network into groups. All of
 // this is for claims, and none of it runs.
 import ./contact { can_talk, contact_is_mutual }
-import ./coverage { Conditions, as_usual }
+import ./coverage { Conditions, is_no_better, is_off_air }
 import ./network { Network, Person }
 import ./relay { Route }
 
@@ -85,7 +85,19 @@ pub proof fn raising_carries_on(
   }
 }
 
-pub proof fn outage_adds_nobody(net: Network, conditions: Conditions, start: Int, end: Int) {
-  require can_raise(net, conditions, start, end)
-  claim can_raise(net, as_usual, start, end)
+pub proof fn outage_adds_nobody(
+  net: Network,
+  worse: Conditions,
+  better: Conditions,
+  start: Int,
+  end: Int,
+) {
+  require is_no_better(worse, better), can_raise(net, worse, start, end)
+  claim can_raise(net, better, start, end)
+}
+
+// Someone who's off the air can be raised by nobody else.
+pub proof fn off_air_is_not_raised(net: Network, conditions: Conditions, start: Int, end: Int) {
+  require is_off_air(net, conditions, end), start != end
+  claim not can_raise(net, conditions, start, end)
 }

@@ -3,7 +3,7 @@ import text_search
 import unicode { name_key }
 import ./coverage { Conditions }
 import ./network { Network, Person, RepeaterId, Station }
-import ./strand { is_stranded }
+import ./strand { are_stranded }
 import ./survey { Survey }
 import ./tally { Tally, are_tallies_of }
 import ./words
@@ -16,8 +16,8 @@ pub data Row { name: Text, owner: Person?, stations: Set<Station>, stranded: Lis
 pub data Roll { rows: Frozen<List<Row>>, order: List<Size> }
 
 pub spec fn are_rows_for(net: Network, now: Conditions, rows: [Row]) -> Bool {
-  every row in rows, person in 0..net.volunteers.size {
-    row.stranded.has(person) == is_stranded(net, now, now.without(row.stations), person)
+  every row in rows {
+    if now.without(row.stations) returns after { are_stranded(net, now, after, row.stranded) }
   }
 }
 

@@ -1,4 +1,6 @@
 // Who can raise whom across the whole network, in one set of conditions.
+part proofs/survey
+
 import ./contact { can_talk }
 import ./coverage { Conditions, Coverage, as_usual, is_off_air }
 import ./network { Network, Person, Station }
@@ -76,11 +78,28 @@ pub fn Survey.without(self, stations: Set<Station>) -> Survey {
   conditions = @conditions.without(stations)
   has_repeater = stations.any(station => station is :repeater(_))
   var talks = @talks
+  proof compare_contacts(@air.net, @conditions, conditions, stations)
   for near, volunteer in @air.net.volunteers {
+    invariant is_between(@air.net, @conditions, conditions, talks)
+    invariant every done in 0..near {
+      if could_use(@air.net, done, stations) { is_row_of(@air.net, conditions, done, talks[done]) }
+    }
+
     if not has_repeater and not volunteer.radios.any(id => stations.has(:radio(id))) { continue }
 
     // Contact is mutual, so if everyone is asked about, each pair needs asking only once.
     for far in (if has_repeater { near } else { 0 })..talks.size {
+      invariant is_between(@air.net, @conditions, conditions, talks)
+      invariant every done in 0..near {
+        if could_use(@air.net, done, stations) {
+          is_row_of(@air.net, conditions, done, talks[done])
+        }
+      }
+
+      invariant every done in 0..far {
+        talks[near][done] == can_talk(@air.net, conditions, near, done)
+      }
+
       if talks[near][far] and not contact.has_link(@air.value, conditions, near, far) {
         talks[near][far] = false
         talks[far][near] = false

@@ -2,7 +2,7 @@
 part proofs/tally
 
 import ./contact { can_talk }
-import ./coverage { Conditions, as_usual }
+import ./coverage { Conditions, as_usual, is_off_air }
 import ./network { Network, Person }
 import ./reach { can_raise }
 import ./survey { Survey }

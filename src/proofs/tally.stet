@@ -33,7 +33,7 @@ spec fn is_numbered(found: [List<Person>], person: Person, number: Int?) -> Bool
 
 // Two people who can raise each other can raise the same people. This is why one search serves a
 // whole group.
-proof fn reach_is_shared(net: Network, conditions: Conditions, first: Int, member: Person) {
+pub proof fn reach_is_shared(net: Network, conditions: Conditions, first: Int, member: Person) {
   require can_raise(net, conditions, first, member), member < net.volunteers.size
   claim every other in 0..net.volunteers.size {
     can_raise(net, conditions, first, other) == can_raise(net, conditions, member, other)
@@ -97,18 +97,32 @@ proof fn same_number(
   }
 }
 
-// An outage adds nobody, so subtracting one count from the other counts those who are lost.
+// An outage adds nobody, and leaves no way to raise those who are off the air. So the others that
+// someone usually raises are each still raised, or off the air, or lost.
 pub proof fn losses_are_the_difference(net: Network, conditions: Conditions, person: Person) {
+  spec everyone = range_list(0, net.volunteers.size)
   claim reach_count(net, as_usual, person) - reach_count(net, conditions, person)
-    == range_list(0, net.volunteers.size).count(other => {
-      can_raise(net, as_usual, person, other) and not can_raise(net, conditions, person, other)
-    })
+    == everyone.count(
+      other => other != person
+        and is_off_air(net, conditions, other)
+        and can_raise(net, as_usual, person, other)
+    )
+      + everyone.count(other => {
+        not is_off_air(net, conditions, other)
+          and can_raise(net, as_usual, person, other)
+          and not can_raise(net, conditions, person, other)
+      })
 
   reach.raises_self(net, conditions, person)
   prove every other in 0..net.volunteers.size {
-    if can_raise(net, conditions, person, other) { can_raise(net, as_usual, person, other) }
+    if other != person and can_raise(net, conditions, person, other) {
+      can_raise(net, as_usual, person, other) and not is_off_air(net, conditions, other)
+    }
   } by {
-    reach.outage_adds_nobody(net, conditions, person, other)
+    reach.outage_adds_nobody(net, conditions, as_usual, person, other)
+    if is_off_air(net, conditions, other) {
+      reach.off_air_is_not_raised(net, conditions, person, other)
+    }
   }
 }
 
