@@ -32,23 +32,11 @@ proof fn remains_with_anchor(
   claim after[person].shares_group(after[best]) == remains(net, now, later, person)
 
   reach.raises_self(net, now, person)
-  reach.raises_self(net, later, person)
-  prove every other in 0..before.size {
-    can_raise(net, now, person, other) == (before[other].group == group)
-  }
 
-  prove every other in 0..before.size {
-    reach_count(net, later, other) == after[other].direct + after[other].relayed
-  }
-
+  // The anchor's piece outranks every other, and no other outranks it.
   if can_raise(net, later, person, best) {
     tally.reach_is_shared(net, later, person, best)
     tally.reach_is_shared(net, later, person, person)
-    prove every other in 0..before.size {
-      if can_raise(net, now, person, other) and not can_raise(net, later, person, other) {
-        outranks(net, later, person, other)
-      }
-    }
   } else {
     prove every member in 0..best {
       if can_raise(net, later, person, member) {

@@ -48,6 +48,7 @@ proof fn compare_contacts(
       can_talk(net, after, far, near) and can_talk(net, before, near, far)
     }
   } by {
+    // These are why a pair is asked about once, and only if they could talk before.
     contact.contact_is_mutual(net, after, near, far)
     contact.outage_adds_no_contact(net, after, before, near, far)
   }

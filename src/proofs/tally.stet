@@ -120,6 +120,8 @@ pub proof fn losses_are_the_difference(net: Network, conditions: Conditions, per
     }
   } by {
     reach.outage_adds_nobody(net, conditions, as_usual, person, other)
+
+    // So nobody is counted both as raised and as off the air.
     if is_off_air(net, conditions, other) {
       reach.off_air_is_not_raised(net, conditions, person, other)
     }
