@@ -1,6 +1,6 @@
 # Who Can Raise Whom
 
-A full-screen terminal program for the coordinator of a volunteer radio network. It reads the volunteers' equipment, the repeater list and the range tests, and shows who can actually talk to whom: directly, through relays, and in a blackout. It only reads its files.
+A full-screen terminal program for the coordinator of a volunteer radio network. It reads the volunteers' equipment, the repeater list and the range tests, and shows who can actually talk to whom: directly, through relays, in a blackout, and with stations off the air. It only reads its files.
 
     stet build
     tmp/main example
@@ -23,10 +23,23 @@ Press Enter on Ada, then `b`, and open Fay. Without the Bald Knob repeater, Ada 
 | `o` | Also list those who are out of reach. Each opens into the test or equipment that's missing |
 | `p` | Pick the contact under the cursor, to see their own contacts |
 | `/` | Find a call sign or a name |
+| `s` | On the roster, open the page of stations. There Enter takes a row off the air or puts it back, and `c` puts everything back |
 | `w` | On the roster, read all the warnings, if there are any. Their page only scrolls, goes back or quits |
 | `q` | Quit |
 
-On the roster, a *group* is everyone who can pass a message to each other. In a blackout, *CUT OFF* there means that someone loses all their contacts, and *loses 4* that they can raise four fewer people. In a picked volunteer's list, *CUT OFF* marks each person that they lose.
+On the roster, a *group* is everyone who can pass a message to each other. Losses are measured against the usual network, with mains power and everything on the air. *CUT OFF* there means that someone has lost all their contacts, and *loses 4* that they can no longer raise four people who are on the air. In a picked volunteer's list, *CUT OFF* marks each person that they lose. Someone whose radios are all off comes last, as *OFF AIR*, and counts in nobody's losses.
+
+## Weak points
+`s` lists each repeater, each volunteer, and each radio of those who have several, with the people that it would *strand* if it went off the air:
+
+    Station            Strands Who
+    Bald Knob                4 KX1DEV, KX1HAL, KX1KIT, KX1LOU
+    KX1ADA                   2 KX1CHO, KX1IDA
+    KX1ADA's Handheld        2 KX1CHO, KX1IDA
+
+That starts from the groups as they are now, on the chosen power and with whatever is already off. In each group, everyone outside the largest group that would remain of it is stranded, unless they'd be off the air themselves.
+
+Whatever you take off carries nothing on any screen, until you put it back or quit. The rows move only when the page opens or the power changes, so you can work down a roll call.
 
 ## The files
 Give it a folder of three CSV files in UTF-8, like those in example/. Every column below has to be there, in any order, and other columns are ignored. Frequencies are in MHz. A tone is a standard CTCSS tone such as `100.0`, a DCS code such as `D023`, or `1750` for a burst. If a row has a mistake, the program prints its file and line, and doesn't start.
@@ -59,13 +72,14 @@ Give it a folder of three CSV files in UTF-8, like those in example/. Every colu
 The roster warns of a test, passed or failed, that its radios couldn't have made: one of them lacks its mode, the sender can't transmit its frequency, or the listener can't receive it. With a repeater, that's FM and the repeater's input or output. Tones and batteries play no part. The row still counts as it's written, so until you mend a mistyped failure, its contact may stay listed. A date after tomorrow gets a warning too.
 
 ## What's proved
-For any network that has been loaded:
-- **Contacts.** A contact's settings work both ways. Each radio covers its frequencies and mode, every tone that a repeater or a receiver needs in FM is sent, and each path has a passed test in its own direction that's later than any failure. If any settings would work both ways, in one mode and with one radio at each end, the two people are found to be in contact. In AM, USB and LSB the settings have no tone, and no tone that a radio needs or can't send costs it a contact.
+For any network that has been loaded, on either power and whatever is off the air:
+- **Contacts.** A contact's settings work both ways. Each radio covers its frequencies and mode, every tone that a repeater or a receiver needs in FM is sent, and each path has a passed test in its own direction that's later than any failure. If any settings would work both ways, in one mode and with one radio at each end, on equipment that has power and is on the air, the two people are found to be in contact. In AM, USB and LSB the settings have no tone, and no tone that a radio needs or can't send costs it a contact.
 - **Chains.** Every step of a relay chain is a contact, and no chain has fewer people. Someone is out of reach only if there's no chain at all. If you can raise me, I can raise you.
-- **Blackouts.** Those settings use only radios and repeaters that have batteries, and a blackout adds no contact. The people that a picked volunteer loses are exactly those with a chain on mains power and none on batteries.
-- **The roster.** The Direct, Relayed and *loses* counts are exact. Two people share a group just if they can raise each other. In a blackout, someone is CUT OFF just if they have a contact on mains power and none on batteries.
-- **Lists.** After any actions, the roster has everyone, and a volunteer's list has everyone that they can raise on mains power, unless a search narrows it. What the list holds about each of them is for that volunteer, and for the power that's chosen.
-- **Settings.** Each table of settings, and each channel in the Through column, comes from a contact between those two people on the power that's chosen. A chain has a table for each step, in order. A table's cells hold each direction's frequencies, tone and mode, and its radio.
+- **Outages.** Those settings use nothing that's off the air, and in a blackout only radios and repeaters that have batteries. Neither kind of outage adds a contact. The people that a picked volunteer loses are exactly those on the air who usually have a chain and now have none. Someone counts as off the air just if all their radios are.
+- **Weak points.** Each row of the page of stations holds exactly the people that its stations would strand as things are now, and their number. They're the ones who are stranded once Enter has taken that row off. Switching a row changes just its own stations, `c` leaves nothing off, and `b` changes only the power.
+- **The roster.** The Direct, Relayed and *loses* counts are exact. Two people share a group just if they can raise each other. Someone is CUT OFF just if they're on the air, usually have a contact, and now have none.
+- **Lists.** After any actions, the roster has everyone, and a volunteer's list has everyone that they can usually raise, unless a search narrows it. What the list holds about each of them is for that volunteer, and for the power and the stations that are chosen.
+- **Settings.** Each table of settings, and each channel in the Through column, comes from a contact between those two people as things are now. A chain has a table for each step, in order. A table's cells hold each direction's frequencies, tone and mode, and its radio.
 
 These proofs stop at the numbers, lists and cells. Spelling out a frequency, a tone, a mode or a channel, and drawing it all on the screen, is only tested.
 
@@ -81,10 +95,11 @@ The last three are about the step that adds one row. That each row is given to t
 ## What's only tested
 - The rest of reading the files: finding each cell by its heading, what the other cells mean, the list of names, who owns each radio, which of someone's radios a test names, that a test with a repeater gets its frequency and FM, dates in the future, stray quotes, and the file and line of each mistake. Random networks are written in untidy layouts, and with mistakes in each column that can have one.
 - Which way to talk comes first, that every way is shown, which of two equal chains is used, the order of lists, the groups' numbers and the totals above each list.
+- Which rows the page of stations has, their names and order, and which stations each stands for.
 - Which radio, mode or frequency a warning blames, its words, and the page of warnings.
-- The explanations, including the page of someone who's cut off.
+- The explanations, including the page of someone who's cut off, and the notices and marks of what's off the air.
 - The keys, the search and the terminal.
 
-The roster, every list and every page are read off the screen on 200 random networks, on mains power and in a blackout, and compared with a plain model that starts from the files' cells. That includes the reason that each channel doesn't work, and every warning. Indexes are checked as the program runs.
+The roster, every list and every page are read off the screen on 200 random networks, on mains power and in a blackout, with and without stations off the air, and compared with a plain model that starts from the files' cells. That includes the reason that each channel doesn't work, and every warning. The page of stations is read on each network too, on one power, before and after Enter. Indexes are checked as the program runs.
 
-A thousand volunteers load in under a second if they have one radio each and share one repeater, and in about four if they have two radios and share three. That time grows with the square of the number of radios, and with the channels that they share.
+A thousand volunteers load in under a second, even if they have two radios each and share three repeaters. That time grows with the square of the number of radios, and with the channels that they share. With 200 such volunteers, each key on the page of stations takes a quarter of a second at most. Opening it, switching a row and changing the power there grow with the cube of their number, so with a thousand they take from one to about ten seconds.

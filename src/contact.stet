@@ -1,5 +1,5 @@
 // Decides whether two volunteers can talk, which takes a working leg in each direction.
-import ./coverage { Coverage, Leg, Conditions, as_usual, gets_through, is_no_better }
+import ./coverage { Conditions, Coverage, Leg, as_usual, gets_through, is_no_better }
 import ./doubt { could_be_tested }
 import ./evidence { is_proven }
 import ./network { Network, Path, Person, RadioId, Station }

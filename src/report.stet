@@ -1,7 +1,7 @@
 // What a contact opens into: both ends' settings, for each step of the way.
 import unicode
 import ./contact { Link, can_talk, is_contact, links }
-import ./coverage { Coverage, Leg, Conditions, Power, as_usual }
+import ./coverage { Conditions, Coverage, Leg, Power, as_usual }
 import ./network { Network, Person }
 import ./signal { frequency_text }
 import ./words

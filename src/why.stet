@@ -1,6 +1,6 @@
 // Explains why two volunteers can't talk directly, so that the coordinator knows what to test or
 // mend.
-import ./coverage { Channel, Coverage, Leg, Obstacle, Conditions, tune }
+import ./coverage { Channel, Conditions, Coverage, Leg, Obstacle, tune }
 import ./network { Network, Path, Person, RadioId, RepeaterId }
 import ./report { Line }
 import ./words { station }
