@@ -76,7 +76,7 @@ For any network that has been loaded, on either power and whatever is off the ai
 - **Contacts.** A contact's settings work both ways. Each radio covers its frequencies and mode, every tone that a repeater or a receiver needs in FM is sent, and each path has a passed test in its own direction that's later than any failure. If any settings would work both ways, in one mode and with one radio at each end, on equipment that has power and is on the air, the two people are found to be in contact. In AM, USB and LSB the settings have no tone, and no tone that a radio needs or can't send costs it a contact.
 - **Chains.** Every step of a relay chain is a contact, and no chain has fewer people. Someone is out of reach only if there's no chain at all. If you can raise me, I can raise you.
 - **Outages.** Those settings use nothing that's off the air, and in a blackout only radios and repeaters that have batteries. Neither kind of outage adds a contact. The people that a picked volunteer loses are exactly those on the air who usually have a chain and now have none. Someone counts as off the air just if all their radios are.
-- **Weak points.** Each row of the page of stations holds exactly the people that its stations would strand as things are now, and their number. They're the ones who are stranded once Enter has taken that row off. Switching a row changes just its own stations, `c` leaves nothing off, and `b` changes only the power.
+- **Weak points.** Each row of the page of stations holds exactly the people that its stations would strand as things are now, and their number. They're the ones who are stranded once Enter has taken that row off. Switching some stations changes no others, putting everything back leaves nothing off, and changing the power leaves the same stations off.
 - **The roster.** The Direct, Relayed and *loses* counts are exact. Two people share a group just if they can raise each other. Someone is CUT OFF just if they're on the air, usually have a contact, and now have none.
 - **Lists.** After any actions, the roster has everyone, and a volunteer's list has everyone that they can usually raise, unless a search narrows it. What the list holds about each of them is for that volunteer, and for the power and the stations that are chosen.
 - **Settings.** Each table of settings, and each channel in the Through column, comes from a contact between those two people as things are now. A chain has a table for each step, in order. A table's cells hold each direction's frequencies, tone and mode, and its radio.
@@ -95,7 +95,7 @@ The last three are about the step that adds one row. That each row is given to t
 ## What's only tested
 - The rest of reading the files: finding each cell by its heading, what the other cells mean, the list of names, who owns each radio, which of someone's radios a test names, that a test with a repeater gets its frequency and FM, dates in the future, stray quotes, and the file and line of each mistake. Random networks are written in untidy layouts, and with mistakes in each column that can have one.
 - Which way to talk comes first, that every way is shown, which of two equal chains is used, the order of lists, the groups' numbers and the totals above each list.
-- Which rows the page of stations has, their names and order, and which stations each stands for.
+- Which rows the page of stations has, their names and order, which stations each stands for, and that Enter puts back the row under the cursor.
 - Which radio, mode or frequency a warning blames, its words, and the page of warnings.
 - The explanations, including the page of someone who's cut off, and the notices and marks of what's off the air.
 - The keys, the search and the terminal.
