@@ -1,7 +1,7 @@
 # Notes
 
 ## Open questions about the spec
-None.
+- Should a longer chain that lasts beat a shorter one that needs mains power? SPEC.md and rule 4 say that chains use the fewest people, so for now it doesn't. I'm shown the shorter one, marked as needing mains power, and `b` shows the longer one.
 
 ## Rules that must always hold
 1. If I'm shown a contact, each end can transmit what the other receives, with any tone that's needed in FM. A tone never costs me a contact in another mode.
@@ -13,6 +13,8 @@ None.
 7. Every range test that its radios couldn't have made is among the warnings that I can read, and no other is warned of as impossible.
 8. Nothing that I'm shown as working depends on anything that's off the air, and nobody that I could still raise is shown as lost.
 9. A row's stranded people are exactly those who are stranded when I take it off.
+10. A chain that's said to work in a blackout does work in one, on the very settings shown.
+11. A chain that's said to need mains power has a step that a blackout would break.
 
 ## Other rules that a user would notice
 - A contact uses one radio at each end, and one mode, so a scanner never makes one. Its two directions may be on different frequencies or repeaters. Someone who relays may use a different radio for each step.
@@ -24,7 +26,10 @@ None.
 - A repeater doesn't pass the sender's tone on. A radio that needs a tone hears a repeater only if the repeater sends that tone.
 - A repeater isn't a person, so a contact through one is direct.
 - Of several ways to talk, the first is on one channel for both directions, then survives a blackout, then needs no repeater. Ways that use two channels are shown only if there's no other.
-- Of equally short chains, the one whose last relay is earliest in radios.csv is shown.
+- A chain *lasts* if each of its steps would still be a contact in a blackout, with whatever is off the air still off.
+- Of equally short chains, one that lasts is shown if there is one, and it's the one that a blackout would show. In a blackout, or if none lasts, it's the one whose last relay is earliest in radios.csv, and so on back to the start.
+- On mains power, the line under a relay chain's call signs says whether it lasts. If it does, each step has the settings that a blackout would show, even on two channels. If not, each has the first way to talk on mains power. A direct contact's settings don't depend on this.
+- Someone who's cut off is explained by the usual chain, which is the one that mains power shows with everything on the air. It gets no line on whether it lasts.
 - The reasons for no direct contact cover each channel that was tested between the two radios, and each repeater that both were tested with, in either direction.
 - An impossible test gets one warning, for the first of these that's lacking: the sender's mode, the sender's frequency, the listener's mode, the listener's frequency. A warning of its date comes before that.
 - The roster shows the first warning, and counts the rest. On the page of warnings `b` does nothing, so that Esc finds the roster as it was left.
@@ -38,7 +43,7 @@ None.
 - Losses are measured against the usual network: mains power, with everything on the air. The totals have *cut off* in a blackout or while anything is off, and *off the air* if they count anyone.
 - A volunteer is off the air just when all their radios are. Having no battery in a blackout isn't being off the air.
 - Someone who's off the air counts in nobody's *loses*, nor as cut off, out of reach or having no contacts. If they're usually out of my reach, they're in my total of those off the air, but are only listed after `o`.
-- If a radio or a repeater is off the air and has no battery, the reason given is that it's off the air. Either is blamed only for a channel that would otherwise work. On mains power, nothing blames a blackout.
+- If a radio or a repeater is off the air and has no battery, the reason given is that it's off the air. Either is blamed only for a channel that would otherwise work. On mains power, no reason blames a blackout.
 - A row of the page of stations strands, in each group as it is now, everyone outside the largest group that would remain of it, or all of them if none would. Of two as large, the one with the member who's earliest in radios.csv remains. Nobody who'd be off the air is stranded.
 - Those rows go by most stranded and then by name, in any case, with those that are off last. They move only when the page opens or the power changes.
 - A search of that page matches a row's own name or its volunteer's, and not those that it strands. Only Enter switches a row, and → doesn't. Leaving the page finds the roster's cursor on the same person.
