@@ -15,6 +15,9 @@ pub fn Conditions.without(self, stations: Set<Station>) -> Conditions {
   Conditions { ..self, off: @off.union(stations) }
 }
 
+// Whatever is off the air stays off.
+pub fn Conditions.in_blackout(self) -> Conditions { Conditions { ..self, power: :blackout } }
+
 pub fn Conditions.is_usual(self) -> Bool { @power is :normal and @off.is_empty() }
 
 // Whether a station is off the air, or a blackout has switched it off.

@@ -1,6 +1,6 @@
 // What a contact opens into: both ends' settings, for each step of the way.
 import unicode
-import ./contact { Link, can_talk, is_contact, links }
+import ./contact { Link, can_talk, has_link, is_contact, links }
 import ./coverage { Conditions, Coverage, Leg, Power, as_usual }
 import ./network { Network, Person }
 import ./signal { frequency_text }
@@ -31,7 +31,8 @@ pub fn direct(air: Coverage, conditions: Conditions, near: Person, far: Person) 
   lines
 }
 
-// The most convenient link for each step of a chain.
+// The most convenient link for each step of a chain. A chain that lasts has those of a blackout, so
+// that nobody has to retune.
 pub fn relayed(air: Coverage, conditions: Conditions, chain: [Person]) -> List<Line> {
   claim before settings(net, _, a, b, link) {
     is_contact(net, conditions, a, b, link) and net == air.net
@@ -44,14 +45,33 @@ pub fn relayed(air: Coverage, conditions: Conditions, chain: [Person]) -> List<L
       and b == chain[settings.calls.size + 1]
   }
 
-  var lines: List<Line> = [Line { text: words.calls(air.net, chain) }, blank]
+  does_last = lasts(air, conditions, chain)
+  tuned_for = if does_last { conditions.in_blackout() } else { conditions }
+  var lines: List<Line> = [Line { text: words.calls(air.net, chain) }]
+  if conditions.power is :normal { lines.push(power_line(does_last)) }
+  lines.push(blank)
   for step in 1..chain.size {
     (near, far) = (chain[step - 1], chain[step])
-    link = links(air, conditions, near, far).first() else panic("each step of a chain is a contact")
+    link = links(air, tuned_for, near, far).first() else panic("each step of a chain is a contact")
     lines += settings(air.net, "Step {step} of {chain.size - 1}", near, far, link)
   }
 
   lines
+}
+
+// Whether each step would still be a contact in a blackout.
+fn lasts(air: Coverage, conditions: Conditions, chain: [Person]) -> Bool {
+  blackout = conditions.in_blackout()
+  for step in 1..chain.size {
+    if not has_link(air, blackout, chain[step - 1], chain[step]) { return false }
+  }
+
+  true
+}
+
+table power_line(does_last: Bool) -> Line {
+  true  => Line { text: "This chain would work in a blackout." }
+  false => Line { text: "This chain needs mains power.", emphasis: :bad }
 }
 
 pub fn off_air(net: Network, person: Person) -> List<Line> {

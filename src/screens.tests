@@ -25,12 +25,19 @@ fn Browser.press(edit self, keys: Str) -> List<Text> {
 }
 
 // What the model says of one network, on one kind of power.
-data Expected { world: World, power: Power, steps: List<List<Int>>, usual: List<List<Int>> }
+data Expected {
+  world: World,
+  power: Power,
+  steps: List<List<Int>>,
+  usual: List<List<Int>>,
+  in_blackout: List<List<Int>>,
+}
 
 fn Expected.new(world: World, power: Power) -> Expected {
   Expected {
     steps: fewest_steps(world, power),
     usual: fewest_steps(world.as_usual(), :normal),
+    in_blackout: fewest_steps(world, :blackout),
     world,
     power,
   }
@@ -62,6 +69,10 @@ fn chain_between(steps: [List<Int>], start: Int, end: Int) -> List<Int> {
   }) else panic("they have a chain")
 
   chain_between(steps, start, relay) + [end]
+}
+
+fn works_throughout(steps: [List<Int>], chain: [Int]) -> Bool {
+  List.filled_by(chain.size - 1, at => steps[chain[at]][chain[at + 1]]).all(count => count == 1)
 }
 
 fn channel(hop: Hop) -> Text {
@@ -129,11 +140,22 @@ fn Expected.check_direct(self, a: Int, b: Int, page: [Text]) {
 
 fn Expected.check_relayed(self, a: Int, b: Int, page: [Text]) {
   chain = chain_between(@steps, a, b)
-  expect page[0] == @calls(chain) and page.size == 1 + 4 * (chain.size - 1)
+  lasts = works_throughout(@in_blackout, chain)
+  var top: List<Text> = [@calls(chain)]
+  if @power is :normal {
+    top.push(
+      if lasts { "This chain would work in a blackout." } else { "This chain needs mains power." }
+    )
+  }
+
+  expect page[..top.size] == top and page.size == top.size + 4 * (chain.size - 1)
+  tables = page[top.size..]
   for step in 1..chain.size {
-    best = most_convenient(ways(@world, @power, chain[step - 1], chain[step]))
+    best = most_convenient(
+      ways(@world, if lasts { :blackout } else { @power }, chain[step - 1], chain[step])
+    )
     title = "Step {step} of {chain.size - 1}"
-    expect best.map(way => settings(title, way)).has(copy page[4 * step - 3..=4 * step])
+    expect best.map(way => settings(title, way)).has(copy tables[4 * step - 4..4 * step])
   }
 }
 
