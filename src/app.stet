@@ -42,7 +42,8 @@ pub data Place {
 // The App is copied for each key, so whatever is large is Frozen.
 pub type App {
   facts: Frozen<Facts>,
-  now: Frozen<Outlook>,  // in the conditions that are chosen
+  now: Frozen<Outlook>,       // in the conditions that are chosen
+  blackout: Frozen<Outlook>,  // with the same stations off the air
   pub readonly place: Place,
   standings: Frozen<List<Standing>>,  // with the picked volunteer
   pub readonly listed: List<Size>,    // people, or on the page of stations, positions in its rows
@@ -89,7 +90,8 @@ pub fn App.new(take loaded: Loaded) -> App {
   air = Frozen.of(Coverage.new(loaded.network))
   normal = outlook_of(Survey.new(air, as_usual))
   blackout = outlook_of(Survey.new(air, Conditions { power: :blackout }))
-  App.at(Frozen.of(Facts { normal, blackout, warnings: loaded.warnings }), normal, Place {}, none)
+  facts = Frozen.of(Facts { normal, blackout, warnings: loaded.warnings })
+  App.at(facts, normal, blackout, Place {}, none)
 }
 
 fn outlook_of(take all: Survey) -> Frozen<Outlook> {
@@ -103,6 +105,7 @@ fn outlook_of(take all: Survey) -> Frozen<Outlook> {
 fn App.at(
   take facts: Frozen<Facts>,
   take now: Frozen<Outlook>,
+  take blackout: Frozen<Outlook>,
   take place: Place,
   keep: Size?,
 ) -> App {
@@ -122,7 +125,8 @@ fn App.at(
     })
     :stations(roll, _) => listed = roll.matching(now.survey.air.net, place.query)
     :contacts(picked) | :opened(picked, _) => {
-      standings = now.survey.standings(facts.normal.survey, picked)
+      usual = facts.normal.survey.preferred_chains(facts.blackout.survey, picked)
+      standings = now.survey.standings(blackout.survey, usual, picked)
       prove every person, standing in standings {
         standing.is_usually_reached() == can_raise(now.survey.air.net, as_usual, picked, person)
       } by {
@@ -140,7 +144,7 @@ fn App.at(
   }
 
   cursor = listed.find_where(person => person == keep) else 0
-  App { facts, now, place, standings: Frozen.of(standings), listed, cursor }
+  App { facts, now, blackout, place, standings: Frozen.of(standings), listed, cursor }
 }
 
 // Those whose call or name contains `query`, or else everyone, in order of call sign.
@@ -383,7 +387,15 @@ fn App.change_to(edit self, take now: Frozen<Outlook>) {
     place.screen = :stations(roll, left_on)
   }
 
-  self = App.at(@facts, now, place, @current())
+  blackout = @blackout_of(now)
+  self = App.at(@facts, now, blackout, place, @current())
+}
+
+// What a blackout would leave of `next`. It's worked out only if it isn't already at hand.
+fn App.blackout_of(self, next: Frozen<Outlook>) -> Frozen<Outlook> {
+  Conditions { power, off } = next.survey.conditions
+  if power is :blackout { return next }
+  if off == @conditions().off { @blackout } else { @facts.outlook(:blackout, off) }
 }
 
 pub fn App.toggle_out_of_reach(edit self) {
@@ -404,5 +416,5 @@ fn App.go_to(edit self, take place: Place, keep: Size?) {
 
   claim identical(@now, old @now)
 
-  self = App.at(@facts, @now, place, keep)
+  self = App.at(@facts, @now, @blackout, place, keep)
 }

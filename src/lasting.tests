@@ -106,3 +106,47 @@ test "a direct contact, and a chain that needs mains power, keep to one channel"
   expect headings(lines_after(open("KA", "KC"), split_line("KC")))
     == ["Step 1 of 2: Hill repeater", "Step 2 of 2: 146.520 FM simplex"]
 }
+
+test "a relay with a battery is preferred, in the list and on the page" {
+  expect lines_after("/KA\r", square("KB")).has("KD 1 relay KC")
+  expect lines_after(open("KA", "KD"), square("KB"))[..2] == ["KA → KC → KD", would_work]
+  expect lines_after(open("KD", "KA"), square("KB"))[..2] == ["KD → KC → KA", would_work]
+  expect lines_after(open("KB", "KC"), square("KB"))[..2] == ["KB → KA → KC", needs_mains]
+}
+
+test "a chain that avoids a repeater with no battery is preferred" {
+  pairs = passes("KA-Hill KB-Hill KB-KD KA-KC KC-KD")
+  expect lines_after(open("KA", "KD"), files_from(radios("KA KB KC KD", ""), hill, pairs))[..2]
+    == ["KA → KC → KD", would_work]
+}
+
+test "someone who's cut off is told of the chain that's usually preferred" {
+  keys = "{take_off("KC")}{take_off("KB")}"
+  expect lines_after("{keys}/KA\r", square("KB")).has("KD CUT OFF off the air: KC's HT")
+
+  page = lines_after("{keys}{open("KA", "KD")}{each("", "b")}", square("KB"))
+  expect page.has("Usually: KA → KC → KD")
+  expect not page.has(would_work) and not page.has(needs_mains)
+}
+
+test "the choice follows what's off the air, on whichever power it was switched" {
+  files =
+    files_from(radios("KA KB KC KD KE", "KB"), "", passes("KA-KB KA-KC KA-KD KB-KE KC-KE KD-KE"))
+  off = each(take_off("KC"), "b{take_off("KC")}b", "{take_off("KC")}bb")
+  expect lines_after("{off}{open("KA", "KE")}", files)[..2] == ["KA → KD → KE", would_work]
+
+  back_on = each(take_off("KC"), "sc\x1b", "bsc\x1bb")
+  expect lines_after("{off}{back_on}{open("KA", "KE")}", files)[..2] == ["KA → KC → KE", would_work]
+}
+
+test "a chain that lasts never wins by using more people" {
+  files = files_from(radios("KA KB KC KD KE", "KB"), "", passes("KA-KB KB-KE KA-KC KC-KD KD-KE"))
+  expect lines_after(open("KA", "KE"), files)[..2] == ["KA → KB → KE", needs_mains]
+  expect lines_after("{open("KA", "KE")}b", files)[0] == "KA → KC → KD → KE"
+}
+
+test "if no chain lasts, one that lasts part of the way isn't preferred" {
+  files = files_from(radios("KA KB KC KD KE", "KB KE"), "", passes("KA-KB KB-KD KA-KC KC-KD KD-KE"))
+  expect lines_after(open("KA", "KD"), files)[..2] == ["KA → KC → KD", would_work]
+  expect lines_after(open("KA", "KE"), files)[..2] == ["KA → KB → KD → KE", needs_mains]
+}

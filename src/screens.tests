@@ -7,7 +7,7 @@ import ./model {
   tone_text, ways,
 }
 import ./view
-import ./world { World, people, random_world, world_with_outage }
+import ./world { World, people, random_world, world_with_choices, world_with_outage }
 
 // A screen that's large enough for nothing to wrap or scroll.
 type Browser { state: App, session: ui.Session = ui.Session.new((120, 90)) }
@@ -31,6 +31,7 @@ data Expected {
   steps: List<List<Int>>,
   usual: List<List<Int>>,
   in_blackout: List<List<Int>>,
+  usual_in_blackout: List<List<Int>>,
 }
 
 fn Expected.new(world: World, power: Power) -> Expected {
@@ -38,6 +39,7 @@ fn Expected.new(world: World, power: Power) -> Expected {
     steps: fewest_steps(world, power),
     usual: fewest_steps(world.as_usual(), :normal),
     in_blackout: fewest_steps(world, :blackout),
+    usual_in_blackout: fewest_steps(world.as_usual(), :blackout),
     world,
     power,
   }
@@ -73,6 +75,26 @@ fn chain_between(steps: [List<Int>], start: Int, end: Int) -> List<Int> {
 
 fn works_throughout(steps: [List<Int>], chain: [Int]) -> Bool {
   List.filled_by(chain.size - 1, at => steps[chain[at]][chain[at + 1]]).all(count => count == 1)
+}
+
+// Every chain with the fewest steps.
+fn all_chains(steps: [List<Int>], start: Int, end: Int) -> List<List<Int>> {
+  if start == end { return [[start]] }
+  everyone()
+    .filter(relay => steps[start][relay] == steps[start][end] - 1 and steps[relay][end] == 1)
+    .flat_map(relay => all_chains(steps, start, relay).map(chain => chain + [end]))
+}
+
+// If any of those chains lasts, it's the one that a blackout shows.
+fn preferred(steps: [List<Int>], in_blackout: [List<Int>], start: Int, end: Int) -> List<Int> {
+  does_any_last = all_chains(steps, start, end).any(chain => works_throughout(in_blackout, chain))
+  chain_between(if does_any_last { in_blackout } else { steps }, start, end)
+}
+
+fn Expected.chain(self, a: Int, b: Int) -> List<Int> { preferred(@steps, @in_blackout, a, b) }
+
+fn Expected.usual_chain(self, a: Int, b: Int) -> List<Int> {
+  preferred(@usual, @usual_in_blackout, a, b)
 }
 
 fn channel(hop: Hop) -> Text {
@@ -139,7 +161,7 @@ fn Expected.check_direct(self, a: Int, b: Int, page: [Text]) {
 }
 
 fn Expected.check_relayed(self, a: Int, b: Int, page: [Text]) {
-  chain = chain_between(@steps, a, b)
+  chain = @chain(a, b)
   lasts = works_throughout(@in_blackout, chain)
   var top: List<Text> = [@calls(chain)]
   if @power is :normal {
@@ -183,7 +205,7 @@ fn Expected.dead_equipment(self, a: Int, b: Int) -> List<Text> {
 }
 
 fn Expected.check_cut_off(self, a: Int, b: Int, page: [Text]) {
-  chain = chain_between(@usual, a, b)
+  chain = @usual_chain(a, b)
   when = if @world.off.is_empty() { "With mains power" } else { "Usually" }
   expect page[0].starts_with("Cut off") and page[1] == "{when}: {@calls(chain)}"
   expect page[0].contains("batteries") == (@power is :blackout)
@@ -316,7 +338,7 @@ fn Expected.contact_cells(self, a: Int, b: Int) -> List<Text> {
   if is_off(@world, b) { return ["OFF AIR"] }
   if @usual[a][b] == far { return ["out of reach open to see why"] }
   if @is_lost(a, b) {
-    chain = chain_between(@usual, a, b)
+    chain = @usual_chain(a, b)
     step = everyone().find_where(at => @steps[chain[at]][chain[at + 1]] > 1)
       else panic("a step is broken")
     return @dead_equipment(chain[step], chain[step + 1]).map(names => "CUT OFF {names}")
@@ -327,7 +349,7 @@ fn Expected.contact_cells(self, a: Int, b: Int) -> List<Text> {
     return most_convenient(ways(@world, @power, a, b)).map(way => "direct {route(way)}")
   }
 
-  ["{relays.with_noun("relay", "relays")} {@calls(chain_between(@steps, a, b)[1..=relays])}"]
+  ["{relays.with_noun("relay", "relays")} {@calls(@chain(a, b)[1..=relays])}"]
 }
 
 // Checks a list that includes those who are out of reach.
@@ -381,6 +403,32 @@ test "with stations off the air, every screen shows what the model finds" {
   for seed in 0..200 {
     for power in Power.all { check_screens(world_with_outage(u64(seed)), power) }
   }
+}
+
+test "where there's a choice of chains, every screen shows what the model finds" {
+  set_time_limit(240s)
+  for seed in 0..200 {
+    for power in Power.all { check_screens(world_with_choices(u64(seed)), power) }
+  }
+}
+
+test "in those worlds, a chain that lasts often wins a tie, and often loses by being longer" {
+  var changed = 0, usual_changed = 0, too_long = 0
+  for seed in 0..200 {
+    expected = Expected(world_with_choices(u64(seed)), :normal)
+    for a in 0..people {
+      for b in 0..people {
+        if expected.is_lost(a, b) {
+          usual_changed += Int(expected.usual_chain(a, b) != chain_between(expected.usual, a, b))
+        } else if 1 < expected.steps[a][b] < far {
+          changed += Int(expected.chain(a, b) != chain_between(expected.steps, a, b))
+          too_long += Int(expected.steps[a][b] < expected.in_blackout[a][b] < far)
+        }
+      }
+    }
+  }
+
+  expect changed >= 10 and usual_changed >= 10 and too_long >= 10
 }
 
 fn Expected.is_row_off(self, row: StationRow) -> Bool {

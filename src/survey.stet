@@ -117,20 +117,30 @@ pub fn Survey.is_off_air(self, person: Person) -> Bool {
   @air.net.volunteers[person].radios.all(id => @conditions.off.has(:radio(id)))
 }
 
-// Returns everyone's standing with `start`, by their place in the roster.
-pub fn Survey.standings(self, baseline: Survey, start: Person) -> List<Standing> {
-  proved require baseline.air.net == @air.net and identical(baseline.conditions, as_usual)
-
+// Returns everyone's standing with `start`, by their place in the roster. `usual` has the chains
+// that are preferred in the usual conditions.
+pub fn Survey.standings(self, blackout: Survey, usual: [Chain], start: Person) -> List<Standing> {
   claim result.size == @air.net.volunteers.size
   claim every end in 0..result.size { is_right(@air.net, @conditions, start, end, result[end]) }
 
-  chains = @chains(start)
-  usual = baseline.chains(start)
+  chains = @preferred_chains(blackout, start)
   List.filled_by(chains.size, end => {
     if @is_off_air(end) { return :off_air(not usual[end].is_empty()) }
     if not chains[end].is_empty() { return :reached(chains[end]) }
     if usual[end].is_empty() { :out_of_reach } else { :cut_off(usual[end]) }
   })
+}
+
+// Like `chains`, but one that lasts is chosen if it's as short. `blackout` has the same stations
+// off the air.
+pub fn Survey.preferred_chains(self, blackout: Survey, start: Person) -> List<Chain> {
+  var chains = @chains(start)
+  if @conditions.power is :blackout { return chains }
+  for end, lasting in take blackout.chains(start) {
+    if lasting.size == chains[end].size { chains[end] = lasting }
+  }
+
+  chains
 }
 
 // Returns a shortest chain from `start` to each person, which is empty if there's none.

@@ -6,7 +6,9 @@ import ./network { RadioId, RepeaterId }
 fn from_ada(power: Power) -> List<Text> {
   survey = survey_of(example(), power)
   names = survey.air.net.volunteers.map(volunteer => Text(volunteer.name.cut(' ').0))
-  standings = survey.standings(survey_of(example(), :normal), 0)
+  blackout = survey_of(example(), :blackout)
+  usual = survey_of(example(), :normal).preferred_chains(blackout, 0)
+  standings = survey.standings(blackout, usual, 0)
   List.filled_by(names.size, person => match standings[person] {
     :reached(chain) => chain.map(each => names[each]).join(" ")
     :cut_off(_) => "{names[person]} is cut off"

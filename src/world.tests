@@ -101,6 +101,44 @@ pub fn world_with_outage(seed: u64) -> World {
   world
 }
 
+// A world of plain radios, where there are often several chains and only some of them last. Each
+// contact is between two people's Bases, which have no battery, or their Handhelds, which do.
+pub fn world_with_choices(seed: u64) -> World {
+  var rng = random.new(seed), world = World { calls: List.filled_by(people, at => "P{at}") }
+  rng.shuffle(edit world.calls)
+  for (name, battery) in [("Base", "no"), ("Handheld", "yes")] {
+    for owner, call in world.calls {
+      world.rigs.push(Rig {
+        owner,
+        call,
+        name,
+        sends: "144-148",
+        hears: "",
+        modes: "",
+        tones: "",
+        needs: "",
+        battery,
+      })
+    }
+  }
+
+  for a in 0..people {
+    for b in a + 1..people {
+      if rng.below(5) < 2 { continue }
+      radio = one_of(edit rng, ["Base", "Handheld", "Handheld"])
+      ends = [a, b].map(person => "{world.calls[person]},{radio}")
+      for (from, to) in [(ends[0], ends[1]), (ends[1], ends[0])] {
+        world.trials.push(Trial { day: "", from, to, frequency: "146.000", mode: "", heard: "yes" })
+      }
+    }
+  }
+
+  world.off = world.rigs.map(rig => rig.title())
+  rng.shuffle(edit world.off)
+  world.off.truncate(rng.below(3))
+  world
+}
+
 pub fn World.as_usual(self) -> World { World { ..self, off: [] } }
 
 // What's off the air, as the program knows it.
