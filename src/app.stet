@@ -9,7 +9,7 @@ import ./network { Network, Person, Station, Volunteer }
 import ./reach { can_raise }
 import ./roll { Roll, are_rows_for }
 import ./strand { are_stranded }
-import ./survey { Standing, Survey, is_right }
+import ./survey { Standing, Survey, is_blackout_of, is_right }
 import ./tally { Tally, are_tallies_of, reach_count, tallies }
 import ./words
 
@@ -50,6 +50,7 @@ pub type App {
   pub readonly cursor: Size,          // a position in `listed`
 }
   claim @now.survey.air.net == @facts.normal.survey.air.net
+  claim is_blackout_of(@blackout.survey, @now.survey)
   claim is_current(@now.survey.air.net, @now.survey.conditions, @place, @standings.value)
   claim is_list_for(@now.survey.air.net, @place, @listed)
 
@@ -110,6 +111,7 @@ fn App.at(
   keep: Size?,
 ) -> App {
   proved require now.survey.air.net == facts.normal.survey.air.net
+  proved require is_blackout_of(blackout.survey, now.survey)
   proved require if place.screen is :stations(roll, _) {
     are_rows_for(now.survey.air.net, now.survey.conditions, roll.rows.value)
   }
@@ -393,6 +395,10 @@ fn App.change_to(edit self, take now: Frozen<Outlook>) {
 
 // What a blackout would leave of `next`. It's worked out only if it isn't already at hand.
 fn App.blackout_of(self, next: Frozen<Outlook>) -> Frozen<Outlook> {
+  proved require next.survey.air.net == @net()
+
+  claim is_blackout_of(result.survey, next.survey)
+
   Conditions { power, off } = next.survey.conditions
   if power is :blackout { return next }
   if off == @conditions().off { @blackout } else { @facts.outlook(:blackout, off) }

@@ -45,6 +45,17 @@ pub fn relayed(air: Coverage, conditions: Conditions, chain: [Person]) -> List<L
       and b == chain[settings.calls.size + 1]
   }
 
+  // On mains power, it's said to work in a blackout unless one would break a step.
+  claim power_line.calls.size == Int(conditions.power is :normal)
+  claim before power_line(is_said_to_last) {
+    is_said_to_last != has_weak_step(air.net, conditions, chain)
+  }
+
+  // The harm to rule out is handing that chain out with settings that die with the power.
+  claim before settings(net, _, a, b, link) {
+    has_weak_step(net, conditions, chain) or is_contact(net, conditions.in_blackout(), a, b, link)
+  }
+
   does_last = lasts(air, conditions, chain)
   tuned_for = if does_last { conditions.in_blackout() } else { conditions }
   var lines: List<Line> = [Line { text: words.calls(air.net, chain) }]
@@ -59,8 +70,16 @@ pub fn relayed(air: Coverage, conditions: Conditions, chain: [Person]) -> List<L
   lines
 }
 
+spec fn has_weak_step(net: Network, conditions: Conditions, chain: [Person]) -> Bool {
+  any step in 1..chain.size {
+    not can_talk(net, conditions.in_blackout(), chain[step - 1], chain[step])
+  }
+}
+
 // Whether each step would still be a contact in a blackout.
 fn lasts(air: Coverage, conditions: Conditions, chain: [Person]) -> Bool {
+  claim result != has_weak_step(air.net, conditions, chain)
+
   blackout = conditions.in_blackout()
   for step in 1..chain.size {
     if not has_link(air, blackout, chain[step - 1], chain[step]) { return false }

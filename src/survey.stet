@@ -44,14 +44,46 @@ pub spec fn is_right(
 ) -> Bool {
   (standing is :off_air(_)) == is_off_air(net, conditions, end) and match standing {
     :off_air(is_usually_reached) => is_usually_reached == can_raise(net, as_usual, start, end)
-    :reached(chain) => can_relay(net, conditions, start, end, chain) and every other: Route {
-      if can_relay(net, conditions, start, end, other.people) { chain.size <= other.people.size }
-    }
+    :reached(chain) => is_preferred(net, conditions, start, end, chain)
     :cut_off(usual) =>
-      can_relay(net, as_usual, start, end, usual) and not can_raise(net, conditions, start, end)
+      is_preferred(net, as_usual, start, end, usual) and not can_raise(net, conditions, start, end)
     :out_of_reach =>
       not can_raise(net, conditions, start, end) and not can_raise(net, as_usual, start, end)
   }
+}
+
+// No chain has fewer people, and it lasts unless all those that do have more.
+spec fn is_preferred(
+  net: Network,
+  conditions: Conditions,
+  start: Int,
+  end: Int,
+  chain: [Person],
+) -> Bool {
+  blackout = conditions.in_blackout()
+  can_relay(net, conditions, start, end, chain)
+    and (every other: Route {
+      if can_relay(net, conditions, start, end, other.people) { chain.size <= other.people.size }
+    })
+    and (can_relay(net, blackout, start, end, chain) or every other: Route {
+      if can_relay(net, blackout, start, end, other.people) { chain.size < other.people.size }
+    })
+}
+
+pub spec fn are_preferred(
+  net: Network,
+  conditions: Conditions,
+  start: Int,
+  chains: [Chain],
+) -> Bool {
+  chains.size == net.volunteers.size and every end, chain in chains {
+    chain.is_empty() == not can_raise(net, conditions, start, end)
+      and (chain.is_empty() or is_preferred(net, conditions, start, end, chain))
+  }
+}
+
+pub spec fn is_blackout_of(blackout: Survey, now: Survey) -> Bool {
+  blackout.air.net == now.air.net and blackout.conditions == now.conditions.in_blackout()
 }
 
 pub fn Survey.new(air: Frozen<Coverage>, conditions: Conditions) -> Survey {
@@ -120,6 +152,8 @@ pub fn Survey.is_off_air(self, person: Person) -> Bool {
 // Returns everyone's standing with `start`, by their place in the roster. `usual` has the chains
 // that are preferred in the usual conditions.
 pub fn Survey.standings(self, blackout: Survey, usual: [Chain], start: Person) -> List<Standing> {
+  proved require is_blackout_of(blackout, self) and are_preferred(@air.net, as_usual, start, usual)
+
   claim result.size == @air.net.volunteers.size
   claim every end in 0..result.size { is_right(@air.net, @conditions, start, end, result[end]) }
 
@@ -134,13 +168,17 @@ pub fn Survey.standings(self, blackout: Survey, usual: [Chain], start: Person) -
 // Like `chains`, but one that lasts is chosen if it's as short. `blackout` has the same stations
 // off the air.
 pub fn Survey.preferred_chains(self, blackout: Survey, start: Person) -> List<Chain> {
-  var chains = @chains(start)
-  if @conditions.power is :blackout { return chains }
-  for end, lasting in take blackout.chains(start) {
-    if lasting.size == chains[end].size { chains[end] = lasting }
-  }
+  proved require is_blackout_of(blackout, self)
 
-  chains
+  claim are_preferred(@air.net, @conditions, start, result)
+
+  shortest = @chains(start)
+  if @conditions.power is :blackout { return shortest }
+  lasting = blackout.chains(start)
+  proof compare_chains(@air.net, @conditions, blackout.conditions, start)
+  List.filled_by(shortest.size, end => {
+    if lasting[end].size == shortest[end].size { lasting[end] } else { shortest[end] }
+  })
 }
 
 // Returns a shortest chain from `start` to each person, which is empty if there's none.

@@ -1,4 +1,5 @@
-// Why a survey with more stations off needs to ask about only some of the contacts again.
+// Why a survey with more stations off needs to ask about only some of the contacts again, and why a
+// blackout's chains can be used before it.
 part of survey
 
 spec fn could_use(net: Network, person: Int, stations: Set<Station>) -> Bool {
@@ -59,5 +60,35 @@ proof fn compare_contacts(
         and not could_use(net, far, stations) {
       can_talk(net, after, near, far)
     }
+  }
+}
+
+// `blackout` may list what's off the air in another order.
+proof fn compare_chains(net: Network, now: Conditions, blackout: Conditions, start: Int) {
+  require blackout == now.in_blackout()
+  claim every end: Int, route: Route {
+    can_relay(net, blackout, start, end, route.people)
+      == can_relay(net, now.in_blackout(), start, end, route.people)
+  }
+
+  claim every end: Int, route: Route {
+    if can_relay(net, blackout, start, end, route.people) {
+      can_relay(net, now, start, end, route.people)
+    }
+  }
+
+  prove every near: Int, far: Int {
+    if can_talk(net, blackout, near, far) {
+      can_talk(net, now, near, far) and can_talk(net, now.in_blackout(), near, far)
+    }
+  } by {
+    contact.outage_adds_no_contact(net, blackout, now, near, far)
+    contact.outage_adds_no_contact(net, blackout, now.in_blackout(), near, far)
+  }
+
+  prove every near: Int, far: Int {
+    if can_talk(net, now.in_blackout(), near, far) { can_talk(net, blackout, near, far) }
+  } by {
+    contact.outage_adds_no_contact(net, now.in_blackout(), blackout, near, far)
   }
 }
