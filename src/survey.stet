@@ -220,10 +220,7 @@ pub proof fn standing_tells_the_usual_reach(
   claim standing.is_usually_reached() == can_raise(net, as_usual, start, end)
 
   match standing {
-    :reached(chain) => {
-      chain_raises(net, conditions, start, end, chain)
-      reach.outage_adds_nobody(net, conditions, as_usual, start, end)
-    }
+    :reached(chain) => reach.outage_adds_nobody(net, conditions, as_usual, start, end)
     :cut_off(usual) => chain_raises(net, as_usual, start, end, usual)
     :out_of_reach | :off_air(_) => {}
   }

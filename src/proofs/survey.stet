@@ -49,8 +49,10 @@ proof fn compare_contacts(
       can_talk(net, after, far, near) and can_talk(net, before, near, far)
     }
   } by {
-    // These are why a pair is asked about once, and only if they could talk before.
+    // This is why a pair is asked about once.
     contact.contact_is_mutual(net, after, near, far)
+
+    // And this is why they're asked about only if they could talk before.
     contact.outage_adds_no_contact(net, after, before, near, far)
   }
 
@@ -81,9 +83,6 @@ proof fn compare_chains(net: Network, now: Conditions, blackout: Conditions, sta
     if can_talk(net, blackout, near, far) {
       can_talk(net, now, near, far) and can_talk(net, now.in_blackout(), near, far)
     }
-  } by {
-    contact.outage_adds_no_contact(net, blackout, now, near, far)
-    contact.outage_adds_no_contact(net, blackout, now.in_blackout(), near, far)
   }
 
   prove every near: Int, far: Int {
