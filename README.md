@@ -29,6 +29,16 @@ Press Enter on Ada, then `b`, and open Fay. Without the Bald Knob repeater, Ada 
 
 On the roster, a *group* is everyone who can pass a message to each other. Losses are measured against the usual network, with mains power and everything on the air. *CUT OFF* there means that someone has lost all their contacts, and *loses 4* that they can no longer raise four people who are on the air. In a picked volunteer's list, *CUT OFF* marks each person that they lose. Someone whose radios are all off comes last, as *OFF AIR*, and counts in nobody's losses.
 
+## Chains that last
+A chain *lasts* if each of its steps would still be a contact in a blackout, with whatever is off the air still off. On mains power, the line under a chain's call signs says whether it does:
+
+    KX1ADA → KX1BEN → KX1ELI
+    This chain would work in a blackout.
+
+Such a chain has the relays and the settings that you'd see after `b`, even if a step takes two channels, so nobody has to retune. Any other says `This chain needs mains power.`
+
+A chain always has the fewest people possible, and of those that do, one that lasts is preferred. So if a chain needs mains power, press `b`: there may be a longer one that doesn't. Someone who's cut off is explained by the chain that you'd be shown on mains power with everything on the air.
+
 ## Weak points
 `s` lists each repeater, each volunteer, and each radio of those who have several, with the people that it would *strand* if it went off the air:
 
@@ -75,13 +85,14 @@ The roster warns of a test, passed or failed, that its radios couldn't have made
 For any network that has been loaded, on either power and whatever is off the air:
 - **Contacts.** A contact's settings work both ways. Each radio covers its frequencies and mode, every tone that a repeater or a receiver needs in FM is sent, and each path has a passed test in its own direction that's later than any failure. If any settings would work both ways, in one mode and with one radio at each end, on equipment that has power and is on the air, the two people are found to be in contact. In AM, USB and LSB the settings have no tone, and no tone that a radio needs or can't send costs it a contact.
 - **Chains.** Every step of a relay chain is a contact, and no chain has fewer people. Someone is out of reach only if there's no chain at all. If you can raise me, I can raise you.
+- **Chains that last.** If any of the shortest chains to someone lasts, so does the one that's chosen, and the same goes for the usual chain to someone who's cut off. A relay chain gets one verdict on mains power, and none in a blackout. The verdict is that it needs mains power just if a blackout would break one of its steps. Otherwise, each step's settings work both ways in a blackout.
 - **Outages.** Those settings use nothing that's off the air, and in a blackout only radios and repeaters that have batteries. Neither kind of outage adds a contact. The people that a picked volunteer loses are exactly those on the air who usually have a chain and now have none. Someone counts as off the air just if all their radios are.
 - **Weak points.** Each row of the page of stations holds exactly the people that its stations would strand as things are now, and their number. They're the ones who are stranded once Enter has taken that row off. Switching some stations changes no others, putting everything back leaves nothing off, and changing the power leaves the same stations off.
 - **The roster.** The Direct, Relayed and *loses* counts are exact. Two people share a group just if they can raise each other. Someone is CUT OFF just if they're on the air, usually have a contact, and now have none.
 - **Lists.** After any actions, the roster has everyone, and a volunteer's list has everyone that they can usually raise, unless a search narrows it. What the list holds about each of them is for that volunteer, and for the power and the stations that are chosen.
 - **Settings.** Each table of settings, and each channel in the Through column, comes from a contact between those two people as things are now. A chain has a table for each step, in order. A table's cells hold each direction's frequencies, tone and mode, and its radio.
 
-These proofs stop at the numbers, lists and cells. Spelling out a frequency, a tone, a mode or a channel, and drawing it all on the screen, is only tested.
+These proofs stop at the numbers, lists and cells. Spelling out a frequency, a tone, a mode, a channel or a verdict, and drawing it all on the screen, is only tested.
 
 For the files, from the rows that the CSV library finds:
 - If the files load, there's one radio, repeater or range test for each row that isn't blank.
@@ -94,12 +105,12 @@ The last three are about the step that adds one row. That each row is given to t
 
 ## What's only tested
 - The rest of reading the files: finding each cell by its heading, what the other cells mean, the list of names, who owns each radio, which of someone's radios a test names, that a test with a repeater gets its frequency and FM, dates in the future, stray quotes, and the file and line of each mistake. Random networks are written in untidy layouts, and with mistakes in each column that can have one.
-- Which way to talk comes first, that every way is shown, which of two equal chains is used, the order of lists, the groups' numbers and the totals above each list.
+- Which way to talk comes first, that every way is shown, which of two equally good chains is used, that one that lasts has the very relays and settings that `b` shows, that a list names the same relays as its page, the order of lists, the groups' numbers and the totals above each list.
 - Which rows the page of stations has, their names and order, which stations each stands for, and that Enter puts back the row under the cursor.
 - Which radio, mode or frequency a warning blames, its words, and the page of warnings.
 - The explanations, including the page of someone who's cut off, and the notices and marks of what's off the air.
 - The keys, the search and the terminal.
 
-The roster, every list and every page are read off the screen on 200 random networks, on mains power and in a blackout, with and without stations off the air, and compared with a plain model that starts from the files' cells. That includes the reason that each channel doesn't work, and every warning. The page of stations is read on each network too, on one power, before and after Enter. Indexes are checked as the program runs.
+The roster, every list and every page are read off the screen on 200 random networks, on mains power and in a blackout, with and without stations off the air, and compared with a plain model that starts from the files' cells. That includes the reason that each channel doesn't work, and every warning. The page of stations is read on each network too, on one power, before and after Enter. The roster, the lists and their pages are also read on 200 more networks, which are made to have a choice of chains. Indexes are checked as the program runs.
 
 A thousand volunteers load in under a second, even if they have two radios each and share three repeaters. That time grows with the square of the number of radios, and with the channels that they share. With 200 such volunteers, each key on the page of stations takes a quarter of a second at most. Opening it, switching a row and changing the power there grow with the cube of their number, so with a thousand they take from one to about ten seconds.
