@@ -82,26 +82,29 @@ Give it a folder of three CSV files in UTF-8, like those in example/. Every colu
 The roster warns of a test, passed or failed, that its radios couldn't have made: one of them lacks its mode, the sender can't transmit its frequency, or the listener can't receive it. With a repeater, that's FM and the repeater's input or output. Tones and batteries play no part. The row still counts as it's written, so until you mend a mistyped failure, its contact may stay listed. A date after tomorrow gets a warning too.
 
 ## What's proved
-For any network that has been loaded, on either power and whatever is off the air:
-- **Contacts.** A contact's settings work both ways. Each radio covers its frequencies and mode, every tone that a repeater or a receiver needs in FM is sent, and each path has a passed test in its own direction that's later than any failure. If any settings would work both ways, in one mode and with one radio at each end, on equipment that has power and is on the air, the two people are found to be in contact. In AM, USB and LSB the settings have no tone, and no tone that a radio needs or can't send costs it a contact.
+These hold for any network once it's loaded, on either power and whatever is off the air:
+- **Contacts.** A contact's settings work both ways. Each radio covers its frequencies and mode, and every tone that's needed in FM is sent. Each direction has passed its own range test, later than any failure between the same stations on that frequency and mode.
+- **No contact is missed.** Two people are in contact if any settings would work both ways, in one mode and with one radio at each end. In AM, USB and LSB the settings have no tone, and tones never cost a contact.
 - **Chains.** Every step of a relay chain is a contact, and no chain has fewer people. Someone is out of reach only if there's no chain at all. If you can raise me, I can raise you.
-- **Chains that last.** If any of the shortest chains to someone lasts, so does the one that's chosen, and the same goes for the usual chain to someone who's cut off. A relay chain gets one verdict on mains power, and none in a blackout. The verdict is that it needs mains power just if a blackout would break one of its steps. Otherwise, each step's settings work both ways in a blackout.
-- **Outages.** Those settings use nothing that's off the air, and in a blackout only radios and repeaters that have batteries. Neither kind of outage adds a contact. The people that a picked volunteer loses are exactly those on the air who usually have a chain and now have none. Someone counts as off the air just if all their radios are.
-- **Weak points.** Each row of the page of stations holds exactly the people that its stations would strand as things are now, and their number. They're the ones who are stranded once Enter has taken that row off. Switching some stations changes no others, putting everything back leaves nothing off, and changing the power leaves the same stations off.
-- **The roster.** The Direct, Relayed and *loses* counts are exact. Two people share a group just if they can raise each other. Someone is CUT OFF just if they're on the air, usually have a contact, and now have none.
-- **Lists.** After any actions, the roster has everyone, and a volunteer's list has everyone that they can usually raise, unless a search narrows it. What the list holds about each of them is for that volunteer, and for the power and the stations that are chosen.
-- **Settings.** Each table of settings, and each channel in the Through column, comes from a contact between those two people as things are now. A chain has a table for each step, in order. A table's cells hold each direction's frequencies, tone and mode, and its radio.
+- **Chains that last.** If any of the shortest chains to someone lasts, so does the one that's chosen. That goes for the usual chain to someone who's cut off, too.
+- **What's said of a chain.** On mains power, a relay chain is said either to work in a blackout or to need mains power. If it's said to work, it does, on the settings that it's given. If it's said to need mains power, a blackout would break one of its steps. In a blackout, neither is said.
+- **Outages.** No contact or chain that's given as working uses anything that's off the air, or in a blackout anything without a battery. An outage never adds a contact. The people that a picked volunteer loses are exactly those on the air who usually have a chain and now have none. Someone counts as off the air exactly when all their radios are.
+- **Weak points.** Each row of the page of stations has exactly the people that it would strand as things are now, and their number. They're the ones who are stranded once you take that row off. Taking stations off or putting them back changes no others, and putting everything back leaves nothing off. Changing the power leaves the same stations off.
+- **The roster.** The Direct, Relayed and *loses* counts are exact. Two people share a group exactly when they can raise each other. Someone is CUT OFF exactly when they're on the air, usually have a contact, and now have none.
+- **Lists.** Unless you're searching, the roster has everyone, and a volunteer's list has everyone that they can usually raise. A list is never left over from another volunteer, or from before you changed the power or the stations.
+- **Settings.** Each table of settings, and each channel in the Through column, comes from a contact between those two people as things are now. A chain has a table for each step, in order. A table holds each direction's frequencies, tone, mode and radio.
 
-These proofs stop at the numbers, lists and cells. Spelling out a frequency, a tone, a mode, a channel or a verdict, and drawing it all on the screen, is only tested.
+These proofs stop short of the screen. Putting the answers into words, such as a frequency, a tone or the line under a chain, and drawing them, is only tested.
 
-For the files, from the rows that the CSV library finds:
-- If the files load, there's one radio, repeater or range test for each row that isn't blank.
+Less is proved of reading the files:
+- If they load, there's one radio, repeater or range test for each row that isn't blank.
 - There are as many warnings of an impossible test as there are tests that their radios couldn't have made, and the screens are handed every warning.
-- A range test gets one such warning, with its row's line, if its radios couldn't have made it, and otherwise none. It removes no earlier warning.
-- A row is added only if its `battery` or `heard` says yes or no, and it's added as it says. A `needs tone` or a `sends tone` counts as no tone only if it's blank.
-- A range test is added in the direction of its `from` and `to`, going by the loader's list of names. Adding a row changes no earlier radio, repeater or test.
+- When one row is added:
+  - Its `battery` or `heard` says yes or no, and is taken as it says. Its `needs tone` or `sends tone` counts as no tone only if it's blank.
+  - A range test goes in the direction of its `from` and `to`. It gets one warning that it's impossible, with its line, if its radios couldn't have made it, and otherwise none.
+  - No earlier radio, repeater, test or warning is changed.
 
-The last three are about the step that adds one row. That each row is given to that step, and that nothing else changes the result, is only tested. None of these says that a good file is accepted, or where a mistake is reported. No proof says that the program can't panic.
+Splitting a file into rows, and adding each of them in turn, is only tested. Two stray quotes, such as ditto marks, can still hide a row that also lacks a comma, with no warning (see REVIEWS.md). No proof says that a good file is accepted, that a mistake is reported at the right line, or that the program can't crash.
 
 ## What's only tested
 - The rest of reading the files: finding each cell by its heading, what the other cells mean, the list of names, who owns each radio, which of someone's radios a test names, that a test with a repeater gets its frequency and FM, dates in the future, stray quotes, and the file and line of each mistake. Random networks are written in untidy layouts, and with mistakes in each column that can have one.
@@ -113,4 +116,4 @@ The last three are about the step that adds one row. That each row is given to t
 
 The roster, every list and every page are read off the screen on 200 random networks, on mains power and in a blackout, with and without stations off the air, and compared with a plain model that starts from the files' cells. That includes the reason that each channel doesn't work, and every warning. The page of stations is read on each network too, on one power, before and after Enter. The roster, the lists and their pages are also read on 200 more networks, which are made to have a choice of chains. Indexes are checked as the program runs.
 
-A thousand volunteers load in under a second, even if they have two radios each and share three repeaters. That time grows with the square of the number of radios, and with the channels that they share. With 200 such volunteers, each key on the page of stations takes a quarter of a second at most. Opening it, switching a row and changing the power there grow with the cube of their number, so with a thousand they take from one to about ten seconds.
+A thousand volunteers load in under a second, even if they have two radios each and share three repeaters. That time grows with the square of the number of radios, and with the channels that they share. With 200 such volunteers, each key on the page of stations takes a quarter of a second at most. Opening it, switching a row and changing the power there grow with the cube of their number, so with a thousand they take from one to about twenty seconds. They're slowest when most people have no contacts, as in a blackout that stops the repeaters.
