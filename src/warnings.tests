@@ -143,3 +143,40 @@ test "the page has just the warnings that the model finds, in order" {
 test "on a small terminal, a warning that wraps leaves room for the roster" {
   expect screen_after(sideband(in_khz.repeat(40)), ["/"], (60, 9)).selected.contains("KA")
 }
+
+const hill = "Hill,146.340,146.940,,,no"
+const as_simplex = "but this test counts as simplex"
+
+test "a test between two people on a repeater's frequency is warned of, and counts as written" {
+  files = files_from(
+    "KA,,HT,144-148,,,,,yes\nKB,,HT,144-148,,,,,yes",
+    hill,
+    ",KA,,KB,,146.940,,yes\n,KB,,KA,,146.940,,yes",
+  )
+  warning = "146.940 is Hill's output, but this test counts as simplex"
+  expect text_after(files, "").contains("tests.csv line 2: {warning} (and 1 more)")
+  expect page(files) == ["2: {warning}", "3: {warning}"]
+  expect text_after(files, each("\r", "b\r")).contains("KB direct 146.940 FM simplex")
+}
+
+test "that warning names the first repeater, comes last, and is only for FM between people" {
+  tests = """
+    ,KA,,KB,,146.340,FM,no
+    ,KA,,KB,,147.540,,yes
+    2099-01-01,KA,,KB,,146.940,,yes
+    ,KA,,KB,,146.945,,yes
+    ,KA,,KB,,146.940,USB,yes
+    ,KA,,Hill,,,,yes
+    """
+  files = files_from(
+    "KA,,HT,144-148,,FM USB,,,yes\nKB,,HT,144-148,,FM USB,,,yes",
+    "{hill}\nDale,146.940,147.540,,,no",
+    tests,
+  )
+  expect page(files) == [
+    "2: 146.340 is Hill's input, {as_simplex}",
+    "3: 147.540 is Dale's output, {as_simplex}",
+    "4: {in_future}",
+    "4: 146.940 is Hill's output, {as_simplex}",
+  ]
+}
