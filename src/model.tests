@@ -219,6 +219,20 @@ pub fn lacks(world: World, trial: Trial) -> List<Text> {
   found
 }
 
+// Every input and output that an FM test between two people is on, in the order of the list.
+pub fn repeater_channels(world: World, trial: Trial) -> List<Text> {
+  is_between_people =
+    [trial.from, trial.to].all(end => world.rigs.any(rig => rig.cells() == end))
+  if not is_between_people or or_else(trial.mode, "FM") != "FM" { return [] }
+  var found = List<Text>()
+  for hill in world.hills {
+    if hill.output == trial.frequency { found.push("{hill.name}'s output") }
+    if hill.input == trial.frequency { found.push("{hill.name}'s input") }
+  }
+
+  found
+}
+
 // Each warning about tests.csv, from its line's number on.
 pub fn warnings(world: World) -> List<Text> {
   var found = List<Text>()
@@ -228,6 +242,9 @@ pub fn warnings(world: World) -> List<Text> {
     }
 
     if lacks(world, trial).first() is some(lack) { found.push("{at + 2}: {lack}") }
+    if repeater_channels(world, trial).first() is some(channel) {
+      found.push("{at + 2}: {trial.frequency} is {channel}, but this test counts as simplex")
+    }
   }
 
   found

@@ -6,7 +6,7 @@ import ./fixtures { example_files, files_from }
 import ./load { Files }
 import ./model
 import ./view
-import ./world { random_world }
+import ./world { Trial, random_world }
 
 const end = "\x1b[F"
 const escape = "\x1b"
@@ -134,9 +134,25 @@ test "each copy of an impossible row is warned of" {
 
 test "the page has just the warnings that the model finds, in order" {
   for seed in 0..200 {
-    world = random_world(u64(seed))
+    world = random_world(u64(seed)).with_directory(u64(seed))
     expected = model.warnings(world)
     expect page(world.files(), size: (100, expected.size + 10)) == expected
+  }
+}
+
+test "those worlds have tests on the frequencies of several repeaters, passed and failed" {
+  var found = List<(Trial, List<Text>)>()
+  for seed in 0..200 {
+    world = random_world(u64(seed)).with_directory(u64(seed))
+    found += world.trials.map(trial => (trial, model.repeater_channels(world, trial)))
+  }
+
+  for channel in ["Knob's input", "Knob's output", "Far1's input", "Far1's output"] {
+    for heard in ["yes", "no"] {
+      expect found.count(((trial, all)) => {
+        trial.heard == heard and all is [first, _, ..] and first == channel
+      }) >= 10
+    }
   }
 }
 

@@ -101,6 +101,26 @@ pub fn world_with_outage(seed: u64) -> World {
   world
 }
 
+// Lists up to three more repeaters among the world's own. No test names them, but some are on the
+// frequencies that people use, and some are just beside those.
+pub fn World.with_directory(self, seed: u64) -> World {
+  var rng = random.new(seed + 2000), world = copy self
+  for number in 0..rng.below(4) {
+    var channels = frequencies.map(each => Text(each)) + ["146.000001", "146.506"]
+    rng.shuffle(edit channels)
+    world.hills.insert(rng.below(world.hills.size + 1), Hill {
+      name: "Far{number}",
+      input: channels[0],
+      output: channels[1],
+      needs: maybe(edit rng, 50, tones),
+      sends: "",
+      battery: one_of(edit rng, ["yes", "no"]),
+    })
+  }
+
+  world
+}
+
 // A world of plain radios, where there are often several chains and only some of them last. Each
 // contact is between two people's Bases, which have no battery, or their Handhelds, which do.
 pub fn world_with_choices(seed: u64) -> World {
