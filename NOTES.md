@@ -1,7 +1,7 @@
 # Notes
 
 ## Open questions about the spec
-- Should a longer chain that lasts beat a shorter one that needs mains power? SPEC.md and rule 4 say that chains use the fewest people, so for now it doesn't. I'm shown the shorter one, marked as needing mains power, and `b` shows the longer one.
+None.
 
 ## Rules that must always hold
 1. If I'm shown a contact, each end can transmit what the other receives, with any tone that's needed in FM. A tone never costs me a contact in another mode.
@@ -15,6 +15,7 @@
 9. A row's stranded people are exactly those who are stranded when I take it off.
 10. A chain that's said to work in a blackout does work in one, on the very settings shown.
 11. A chain that's said to need mains power has a step that a blackout would break.
+12. Every FM test between two people on a listed repeater's frequency is warned of as that, and no other test is.
 
 ## Other rules that a user would notice
 - A contact uses one radio at each end, and one mode, so a scanner never makes one. Its two directions may be on different frequencies or repeaters. Someone who relays may use a different radio for each step.
@@ -32,6 +33,7 @@
 - Someone who's cut off is explained by the usual chain, which is the one that mains power shows with everything on the air. It gets no line on whether it lasts.
 - The reasons for no direct contact cover each channel that was tested between the two radios, and each repeater that both were tested with, in either direction.
 - An impossible test gets one warning, for the first of these that's lacking: the sender's mode, the sender's frequency, the listener's mode, the listener's frequency. A warning of its date comes before that.
+- A test on a repeater's frequency gets one warning of that, after its others. It names the first such repeater in repeaters.csv.
 - The roster shows the first warning, and counts the rest. On the page of warnings `b` does nothing, so that Esc finds the roster as it was left.
 - Call signs and the names of radios and repeaters match in any case. A repeater can't share its name with a call sign, and a call sign can't have two names.
 - A frequency or a CTCSS tone has just digits and a point. A sign or an exponent is a mistake, so a repeater's input can't be given as `+0.6`.

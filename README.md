@@ -81,6 +81,8 @@ Give it a folder of three CSV files in UTF-8, like those in example/. Every colu
 
 The roster warns of a test, passed or failed, that its radios couldn't have made: one of them lacks its mode, the sender can't transmit its frequency, or the listener can't receive it. With a repeater, that's FM and the repeater's input or output. Tones and batteries play no part. The row still counts as it's written, so until you mend a mistyped failure, its contact may stay listed. A date after tomorrow gets a warning too.
 
+So does each FM test between two people, passed or failed, that's on exactly a listed repeater's output or input: `146.940 is Hill's output, but this test counts as simplex`. The program can't tell whether it went through the repeater, so it counts as it's written. Until you enter it as a row to the repeater and a row from it, a pass may show a simplex contact that nobody tried, even in a blackout, and a failure doesn't count against the repeater. A test that really was simplex keeps its warning. There's none for a repeater that isn't listed, or for a frequency that's slightly off.
+
 ## What's proved
 These hold for any network once it's loaded, on either power and whatever is off the air:
 - **Contacts.** A contact's settings work both ways. Each radio covers its frequencies and mode, and every tone that's needed in FM is sent. Each direction has passed its own range test, later than any failure between the same stations on that frequency and mode.
@@ -98,10 +100,10 @@ These proofs stop short of the screen. Putting the answers into words, such as a
 
 Less is proved of reading the files:
 - If they load, there's one radio, repeater or range test for each row that isn't blank.
-- There are as many warnings of an impossible test as there are tests that their radios couldn't have made, and the screens are handed every warning.
+- There are as many warnings of an impossible test as there are tests that their radios couldn't have made. The same goes for FM tests between two people on a repeater's frequency. The screens are handed every warning.
 - When one row is added:
   - Its `battery` or `heard` says yes or no, and is taken as it says. Its `needs tone` or `sends tone` counts as no tone only if it's blank.
-  - A range test goes in the direction of its `from` and `to`. It gets one warning that it's impossible, with its line, if its radios couldn't have made it, and otherwise none.
+  - A range test goes in the direction of its `from` and `to`. It gets one warning that it's impossible, with its line, if its radios couldn't have made it, and otherwise none. Likewise, it gets one just if it's in FM, between two people and on a listed repeater's frequency.
   - No earlier radio, repeater, test or warning is changed.
 
 Splitting a file into rows, and adding each of them in turn, is only tested. Two stray quotes, such as ditto marks, can still hide a row that also lacks a comma, with no warning (see REVIEWS.md). No proof says that a good file is accepted, that a mistake is reported at the right line, or that the program can't crash.
@@ -110,7 +112,7 @@ Splitting a file into rows, and adding each of them in turn, is only tested. Two
 - The rest of reading the files: finding each cell by its heading, what the other cells mean, the list of names, who owns each radio, which of someone's radios a test names, that a test with a repeater gets its frequency and FM, dates in the future, stray quotes, and the file and line of each mistake. Random networks are written in untidy layouts, and with mistakes in each column that can have one.
 - Which way to talk comes first, that every way is shown, which of two equally good chains is used, that one that lasts has the very relays and settings that `b` shows, that a list names the same relays as its page, the order of lists, the groups' numbers and the totals above each list.
 - Which rows the page of stations has, their names and order, which stations each stands for, and that Enter puts back the row under the cursor.
-- Which radio, mode or frequency a warning blames, its words, and the page of warnings.
+- Which radio, mode, frequency or repeater a warning names, its words, its place among the row's others, and the page of warnings.
 - The explanations, including the page of someone who's cut off, and the notices and marks of what's off the air.
 - The keys, the search and the terminal.
 

@@ -1,15 +1,17 @@
 // Range tests that are loaded, but that the coordinator should look at again.
 import time { Date }
-import ./network { Network, Path, Radio, RadioId }
+import ./network { Network, Path, Radio, RadioId, Repeater, RepeaterId }
 import ./signal { Mhz, Mode }
 
 // `line` is in tests.csv.
 pub data Warning { line: Int, doubt: Doubt }
 
-pub type Doubt = in_future(Date) | impossible(Lack)
+pub type Doubt = in_future(Date) | impossible(Lack) | on_repeater(RepeaterChannel)
 
 // Something that a radio can't do.
 pub type Lack = mode(RadioId, Mode) | transmit(RadioId, Mhz) | receive(RadioId, Mhz)
+
+pub type RepeaterChannel = output(RepeaterId) | input(RepeaterId)
 
 // Tones and batteries play no part. A repeater's end needs no check, since a test takes its
 // frequency and mode from the repeater.
@@ -41,6 +43,26 @@ pub fn first_lack(net: Network, path: Path) -> Lack? {
     listener = net.radios[id]
     if not listener.modes.has(mode) { return :mode(id, mode) }
     if not listener.receives.any(band => band.covers(frequency)) { return :receive(id, frequency) }
+  }
+
+  none
+}
+
+// Such a test may have gone through the repeater, though it's written from person to person.
+pub spec fn is_simplex_on_repeater(repeaters: [Repeater], path: Path) -> Bool {
+  path.from is :radio(_) and path.to is :radio(_) and path.mode is :fm and any each in repeaters {
+    each.output == path.frequency or each.input == path.frequency
+  }
+}
+
+// The first repeater's channel that an FM test between two people is on, if there is one.
+pub fn repeater_channel(net: Network, path: Path) -> RepeaterChannel? {
+  claim (result is not none) == is_simplex_on_repeater(net.repeaters, path)
+
+  Path { from: :radio(_), to: :radio(_), frequency, mode: :fm } = path else return none
+  for at, repeater in net.repeaters {
+    if repeater.output == frequency { return :output(RepeaterId.at(net.repeaters, at)) }
+    if repeater.input == frequency { return :input(RepeaterId.at(net.repeaters, at)) }
   }
 
   none

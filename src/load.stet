@@ -1,7 +1,7 @@
 // Turns the coordinator's files into a Network.
 import time { Date }
 import unicode { name_key }
-import ./doubt { Warning, could_be_tested, first_lack }
+import ./doubt { Warning, could_be_tested, first_lack, is_simplex_on_repeater, repeater_channel }
 import ./network {
   Network, Path, Person, Radio, RadioId, RangeTest, Repeater, RepeaterId, Station, Volunteer,
 }
@@ -58,7 +58,7 @@ pub fn read(files: Files, today: Date) -> Loaded {
       and has_rows(files.tests, result.network.tests.size)
   }
 
-  claim if succeeds { warns_of_the_impossible(result.network, result.warnings) }
+  claim if succeeds { warns_of_the_doubtful(result.network, result.warnings) }
 
   var loader = Loader {}
   var problems = loader.add_file(:radios, files.radios, today)
@@ -70,10 +70,13 @@ pub fn read(files: Files, today: Date) -> Loaded {
   Loaded { network: loader.network, warnings: loader.warnings }
 }
 
-// There's one such warning for each test that couldn't have been made, and none for any other.
-spec fn warns_of_the_impossible(net: Network, warnings: [Warning]) -> Bool {
+// There's one warning for each test that couldn't have been made, and one for each that may have
+// gone through a repeater. No other test has either.
+spec fn warns_of_the_doubtful(net: Network, warnings: [Warning]) -> Bool {
   warnings.count(warning => warning.doubt is :impossible(_))
-    == net.tests.count(tried => not could_be_tested(net.radios, tried.path))
+      == net.tests.count(tried => not could_be_tested(net.radios, tried.path))
+    and warnings.count(warning => warning.doubt is :on_repeater(_))
+      == net.tests.count(tried => is_simplex_on_repeater(net.repeaters, tried.path))
 }
 
 spec fn rows_from(net: Network, file: File) -> Int {
@@ -98,8 +101,8 @@ fn Loader.add_file(edit self, file: File, text: Str, today: Date) -> List<Proble
     has_rows(text, count) and has_gained(old @network, @network, file, count)
   }
 
-  claim if file is :tests and warns_of_the_impossible(old @network, old @warnings) {
-    warns_of_the_impossible(@network, @warnings)
+  claim if file is :tests and warns_of_the_doubtful(old @network, old @warnings) {
+    warns_of_the_doubtful(@network, @warnings)
   }
 
   claim if file is not :tests { @warnings == old @warnings }
@@ -108,8 +111,8 @@ fn Loader.add_file(edit self, file: File, text: Str, today: Date) -> List<Proble
   var problems = List<Problem>()
   for at, record in contents.records {
     invariant if problems.is_empty() { has_gained(old @network, @network, file, at) }
-    invariant if file is :tests and warns_of_the_impossible(old @network, old @warnings) {
-      warns_of_the_impossible(@network, @warnings)
+    invariant if file is :tests and warns_of_the_doubtful(old @network, old @warnings) {
+      warns_of_the_doubtful(@network, @warnings)
     }
 
     invariant if file is not :tests { @warnings == old @warnings }
@@ -125,6 +128,10 @@ fn Loader.add_file(edit self, file: File, text: Str, today: Date) -> List<Proble
 
 fn Loader.add_row(edit self, file: File, row: Row, today: Date) {
   claim if succeeds { has_gained(old @network, @network, file, 1) }
+
+  claim if file is :tests and warns_of_the_doubtful(old @network, old @warnings) {
+    warns_of_the_doubtful(@network, @warnings)
+  }
 
   // No row rewrites an earlier one, so a later pass can't erase a failure.
   claim every at, each in old @network.radios { @network.radios.get(at) == each }
@@ -243,13 +250,16 @@ fn Loader.add_test(edit self, row: Row, today: Date) {
       and @is_station_of(row.text("to"), added.path.to)
   }
 
-  // The row gets one warning that it's impossible if it is, and otherwise none.
+  // The row gets one warning that it's impossible if it is, and otherwise none. The same goes for
+  // being on a repeater's frequency.
   claim if succeeds {
     @network.tests.last() is some(added)
       and @warnings.starts_with(old @warnings)
       and (every warning in @warnings[(old @warnings).size..] { warning.line == row.line })
       and @warnings[(old @warnings).size..].count(warning => warning.doubt is :impossible(_))
         == Int(not could_be_tested(@network.radios, added.path))
+      and @warnings[(old @warnings).size..].count(warning => warning.doubt is :on_repeater(_))
+        == Int(is_simplex_on_repeater(@network.repeaters, added.path))
   }
 
   path = @read_path(row)
@@ -266,6 +276,11 @@ fn Loader.add_test(edit self, row: Row, today: Date) {
   // This is probably a typo, but there's no telling what was meant, so the row counts as written.
   if first_lack(@network, path) is some(lack) {
     @warnings.push(Warning { line: row.line, doubt: :impossible(lack) })
+  }
+
+  // People do use simplex on a repeater's frequency, so this row counts as written too.
+  if repeater_channel(@network, path) is some(channel) {
+    @warnings.push(Warning { line: row.line, doubt: :on_repeater(channel) })
   }
 
   @network.tests.push(RangeTest { path, was_heard, date })

@@ -221,8 +221,7 @@ pub fn lacks(world: World, trial: Trial) -> List<Text> {
 
 // Every input and output that an FM test between two people is on, in the order of the list.
 pub fn repeater_channels(world: World, trial: Trial) -> List<Text> {
-  is_between_people =
-    [trial.from, trial.to].all(end => world.rigs.any(rig => rig.cells() == end))
+  is_between_people = [trial.from, trial.to].all(end => world.rigs.any(rig => rig.cells() == end))
   if not is_between_people or or_else(trial.mode, "FM") != "FM" { return [] }
   var found = List<Text>()
   for hill in world.hills {

@@ -1,9 +1,9 @@
 // Short descriptions that several screens share.
 import ./contact { Link }
 import ./coverage { Conditions, Leg }
-import ./doubt { Lack, Warning }
+import ./doubt { Lack, RepeaterChannel, Warning }
 import ./load { tests_file }
-import ./network { Network, Person, Radio, Station, Volunteer }
+import ./network { Network, Person, Radio, Repeater, Station, Volunteer }
 import ./sheet { Problem }
 import ./signal { frequency_text }
 
@@ -70,10 +70,20 @@ pub fn lack(net: Network, missing: Lack) -> Text {
   }
 }
 
+fn whose_frequency(net: Network, which: RepeaterChannel) -> Text {
+  (:output(id) | :input(id)) = which
+  Repeater { name, input, output, .. } = net.repeaters[id]
+  match which {
+    :output(_) => "{frequency_text(output)} is {name}'s output"
+    :input(_) => "{frequency_text(input)} is {name}'s input"
+  }
+}
+
 pub fn warning(net: Network, which: Warning) -> Text {
   message = match which.doubt {
     :in_future(day) => "{day} is in the future, so the test counts as undated"
     :impossible(missing) => lack(net, missing)
+    :on_repeater(shared) => "{whose_frequency(net, shared)}, but this test counts as simplex"
   }
 
   Problem { file: tests_file, line: which.line, message }.text()
