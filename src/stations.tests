@@ -178,6 +178,21 @@ test "Enter in a search switches the row under the cursor, and ends the search" 
     and lines_after("s\r/c")[0].contains("OFF THE AIR")
 }
 
+fn off_after(keys: Str) -> List<Text> {
+  stations_after(keys).filter_map(row => row.strip_suffix(" OFF AIR").map(name => Text(name)))
+}
+
+test "searching for a volunteer takes off all their radios, though one of those is listed first" {
+  name = each("kx1fay", "KX1FAY", "fay")
+  expect off_after("s{enter(name)}") == ["KX1FAY's Mobile", "KX1FAY", "KX1FAY's Field kit"]
+  expect people_after("{take_off(name)}{enter("gus")}").has("KX1FAY Fay Lindqvist OFF AIR")
+  expect off_after("bs{enter("KX1ADA")}") == ["KX1ADA's Handheld", "KX1ADA", "KX1ADA's Base"]
+}
+
+test "searching for a radio takes off just that" {
+  expect off_after("s{enter("KX1FAY's m")}") == ["KX1FAY's Mobile"]
+}
+
 test "s is only a key of the roster, and c of the page" {
   expect lines_after("").last() == "enter pick / find s stations b blackout q quit"
   expect lines_after("/s").has("Find: s") and lines_after("\rs") == lines_after("\r")

@@ -224,6 +224,17 @@ test "Enter acts on the match, and Esc leaves the cursor on it" {
   expect selected_after("/eli\x1b{down}") == "KX1FAY"
 }
 
+test "a whole call sign gets the cursor, though it's part of one that's listed first" {
+  radios = ["AK1A", "K1A", "KB"].map(call => "{call},,HT,144-148,,,,,yes")
+  tests = ["AK1A", "K1A"].map(call => ",{call},,KB,,146.520,,yes\n,KB,,{call},,146.520,,yes")
+  net = fixtures.network_from(radios.join("\n"), "", tests.join("\n"))
+  start = App.new(Loaded { network: net, warnings: [] })
+  expect lines_after("/k1a", start).filter(line => line.ends_with(" 1 1 1"))
+    == ["AK1A 1 1 1", "K1A 1 1 1"]
+  expect lines_after("/k1a\r", start).has("Who can K1A raise?")
+  expect lines_after("/kb\r/k1a\r", start).has("KB to K1A")
+}
+
 test "an empty roster says what to do" {
   start = App.new(Loaded { network: network.Network {}, warnings: [] })
   expect lines_after("jk\rb\r", start).has("Nobody. Add a row to radios.csv for each radio.")
