@@ -16,6 +16,7 @@ None.
 10. A chain that's said to work in a blackout does work in one, on the very settings shown.
 11. A chain that's said to need mains power has a step that a blackout would break.
 12. Every FM test between two people on a listed repeater's frequency is warned of as that, and no other test is.
+13. Typing a row's whole call sign or station name and pressing Enter acts on that row.
 
 ## Other rules that a user would notice
 - A contact uses one radio at each end, and one mode, so a scanner never makes one. Its two directions may be on different frequencies or repeaters. Someone who relays may use a different radio for each step.
@@ -49,6 +50,7 @@ None.
 - A row of the page of stations strands, in each group as it is now, everyone outside the largest group that would remain of it, or all of them if none would. Of two as large, the one with the member who's earliest in radios.csv remains. Nobody who'd be off the air is stranded.
 - Those rows go by most stranded and then by name, in any case, with those that are off last. They move only when the page opens or the power changes.
 - A search of that page matches a row's own name or its volunteer's, and not those that it strands. Only Enter switches a row, and → doesn't. Leaving the page finds the roster's cursor on the same person.
+- As I type a search, the cursor goes to the row with just that call sign or station name. Failing that, it stays on its row if that still matches, or else goes to the first, and then takes a volunteer's row in place of their radio's if both match. It doesn't move while the search is empty.
 - What's off the air lasts until I quit, and changes no file and no warning.
 - With 200 volunteers, who have two radios each and share three repeaters, each key answers within a second.
 - The lists need a terminal of 60 by 9. The radios below the roster get up to eight lines, and give way to it on a short terminal. So does a long warning above it, which is whole on the page of warnings.

@@ -22,7 +22,7 @@ Press Enter on Ada, then `b`, and open Fay. Without the Bald Knob repeater, Ada 
 | `b` | Switch between mains power and a blackout, in which only what has a battery works |
 | `o` | Also list those who are out of reach. Each opens into the test or equipment that's missing |
 | `p` | Pick the contact under the cursor, to see their own contacts |
-| `/` | Find a call sign or a name |
+| `/` | Find a call sign or a name. The cursor goes to a whole call sign or station name, and otherwise prefers a volunteer to their radios |
 | `s` | On the roster, open the page of stations. There Enter takes a row off the air or puts it back, and `c` puts everything back |
 | `w` | On the roster, read all the warnings, if there are any. Their page only scrolls, goes back or quits |
 | `q` | Quit |

@@ -413,6 +413,30 @@ pub fn App.search(edit self, take query: Text?) {
   claim identical(@now, old @now)
 
   @go_to(Place { ..@place, query }, @current())
+  if @place.query is some(typed) and @best_match(typed) is some(row) { @move_to(row) }
+}
+
+// The position of the row that has just this name. Failing that, a volunteer is likelier to be
+// meant than the radio of theirs that's under the cursor.
+fn App.best_match(self, typed: Str) -> Size? {
+  if typed.is_empty() { return none }
+  if @listed.find_where(each => is_just(@name_of(each), typed)) is some(named) { return named }
+
+  :stations(roll, _) = @place.screen else return none
+  rows = roll.rows.value
+  owner = try rows[try @current()].owner
+  @listed.find_where(at => rows[at].owner == owner and rows[at].name == @volunteer(owner).call)
+}
+
+// The call sign or the station's name of something that's listed.
+fn App.name_of(self, listed: Size) -> Text {
+  :stations(roll, _) = @place.screen else return @volunteer(listed).call
+  roll.rows.value[listed].name
+}
+
+// A name's key ignores spaces at its ends, but in a search they count.
+fn is_just(name: Str, typed: Str) -> Bool {
+  typed == unicode.trim(typed) and name_key(typed) == name_key(name)
 }
 
 fn App.go_to(edit self, take place: Place, keep: Size?) {

@@ -172,7 +172,8 @@ test "the cursor stays on its row, and on the roster's person" {
 
 test "Enter in a search switches the row under the cursor, and ends the search" {
   rows = stations_after("s/fay\x1b[B\r")
-  expect rows.size == 18 and rows.filter(row => row.contains("OFF AIR")).size == 3
+  expect rows.size == 18
+    and rows.filter(row => row.contains("OFF AIR")) == ["KX1FAY's Field kit OFF AIR"]
   expect lines_after("s/zz\r").has("Nobody here matches.")
   expect lines_after("s\r/cbqs").has("Find: cbqs")
     and lines_after("s\r/c")[0].contains("OFF THE AIR")
