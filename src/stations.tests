@@ -101,6 +101,26 @@ test "a repeater that's off splits the example in three, on mains power" {
   expect not body.contains("batter") and not body.contains("blackout")
 }
 
+// What a volunteer's list blames for someone who's cut off, on a screen that's wide enough for it.
+fn blamed(keys: Str, picked: Str, lost: Str) -> Text {
+  frame = frame_after("{keys}{enter(picked)}/{lost}", size: (120, 24))
+  row = ui.highlighted_text(frame)
+  Text((row.cut_text("CUT OFF").1 else panic("they aren't cut off: {row}")).trim())
+}
+
+test "a list doesn't blame an outage that there's a way around" {
+  lost = each("KX1CHO", "KX1IDA")
+  keys = take_off("KX1BEN") + take_off("Water Tower")
+  expect blamed(keys, "KX1ELI", lost) == "off the air: Water Tower"
+  expect blamed(keys + take_off("Bald Knob"), "KX1ELI", lost) == "off the air: KX1BEN's Mobile"
+}
+
+test "nor does it blame a blackout for a step that there's a way around" {
+  keys = "{take_off("Water Tower")}b"
+  expect blamed(keys, "KX1FAY", "KX1CHO") == "off the air: Water Tower"
+  expect blamed(keys, "KX1FAY", "KX1HAL") == "no battery: Bald Knob, KX1DEV's Base"
+}
+
 test "a volunteer who's off comes last, and has a total of their own" {
   keys = take_off("KX1KIT")
   expect lines_after(keys)
