@@ -23,6 +23,13 @@ pub spec fn can_raise(net: Network, conditions: Conditions, start: Int, end: Int
   any route: Route { can_relay(net, conditions, start, end, route.people) }
 }
 
+// Whether a step is broken, and leads from someone whom `start` can raise to someone they can't.
+pub spec fn cuts_off(net: Network, conditions: Conditions, start: Int, near: Int, far: Int) -> Bool {
+  not can_talk(net, conditions, near, far)
+    and can_raise(net, conditions, start, near)
+    and not can_raise(net, conditions, start, far)
+}
+
 pub proof fn chain_raises(
   net: Network,
   conditions: Conditions,

@@ -333,14 +333,18 @@ fn Expected.check_roster(self, screen: [Text]) {
   expect screen[1] == "{people} volunteers, {@groups().size.with_noun("group", "groups")},{rest}"
 }
 
+// The position on a chain of the last person whom its first can still raise.
+fn Expected.last_raised(self, chain: [Int]) -> Int {
+  chain.find_last_where(each => @steps[chain[0]][each] < far) else 0
+}
+
 // The Contact and Through columns. There are several answers if two ways to talk tie.
 fn Expected.contact_cells(self, a: Int, b: Int) -> List<Text> {
   if is_off(@world, b) { return ["OFF AIR"] }
   if @usual[a][b] == far { return ["out of reach open to see why"] }
   if @is_lost(a, b) {
     chain = @usual_chain(a, b)
-    step = everyone().find_where(at => @steps[chain[at]][chain[at + 1]] > 1)
-      else panic("a step is broken")
+    step = @last_raised(chain)
     return @dead_equipment(chain[step], chain[step + 1]).map(names => "CUT OFF {names}")
   }
 
@@ -429,6 +433,25 @@ test "in those worlds, a chain that lasts often wins a tie, and often loses by b
   }
 
   expect changed >= 10 and usual_changed >= 10 and too_long >= 10
+}
+
+test "in the worlds with outages, there's often a way around the usual chain's first break" {
+  var ways_around = 0
+  for seed in 0..200 {
+    for world in [world_with_outage(u64(seed)), world_with_choices(u64(seed))] {
+      for power in Power.all {
+        expected = Expected(world, power)
+        for a in 0..people {
+          ways_around += everyone().filter(b => expected.is_lost(a, b)).count(b => {
+            chain = expected.usual_chain(a, b)
+            not works_throughout(expected.steps, chain[..=expected.last_raised(chain)])
+          })
+        }
+      }
+    }
+  }
+
+  expect ways_around >= 10
 }
 
 fn Expected.is_row_off(self, row: StationRow) -> Bool {

@@ -3,7 +3,9 @@ import extra/term_ui as ui
 import extra/tui { Style }
 import ./app { App }
 import ./contact { is_contact }
+import ./coverage { as_usual }
 import ./network { Person }
+import ./reach { cuts_off }
 import ./report
 import ./roll { Roll, Row }
 import ./why
@@ -226,6 +228,16 @@ fn contacts_summary(state: App, picked: Person) -> Text {
 fn contact_cell(state: App, picked: Person, person: Person, column: Size) {
   claim before words.route(_, link) {
     is_contact(state.net(), state.conditions(), picked, person, link)
+  }
+
+  // The harm to rule out is sending someone to mend a step that there's a way around.
+  claim before words.outage(_, _, link) {
+    if state.place.screen is :contacts(start) {
+      any near: Person, far: Person {
+        is_contact(state.net(), as_usual, near, far, link)
+          and cuts_off(state.net(), state.conditions(), start, near, far)
+      }
+    }
   }
 
   match column {
