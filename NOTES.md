@@ -17,6 +17,7 @@ None.
 11. A chain that's said to need mains power has a step that a blackout would break.
 12. Every FM test between two people on a listed repeater's frequency is warned of as that, and no other test is.
 13. Typing a row's whole call sign or station name and pressing Enter acts on that row.
+14. A CUT OFF row blames a broken step from me, or from someone I can raise, to someone I can't.
 
 ## Other rules that a user would notice
 - A contact uses one radio at each end, and one mode, so a scanner never makes one. Its two directions may be on different frequencies or repeaters. Someone who relays may use a different radio for each step.

@@ -39,6 +39,8 @@ Such a chain has the relays and the settings that you'd see after `b`, even if a
 
 A chain always has the fewest people possible, and of those that do, one that lasts is preferred. So if a chain needs mains power, press `b`: there may be a longer one that doesn't. Someone who's cut off is explained by the chain that you'd be shown on mains power with everything on the air.
 
+Their row in your list blames the step that leads on from the last person on that usual chain whom you can still raise, or from you if there's none. That's just one step of one chain. A later step may be broken too, so mending the one that's blamed may not be enough, and mending something on another chain may do as well. Their page has every step of the usual chain.
+
 ## Weak points
 `s` lists each repeater, each volunteer, and each radio of those who have several, with the people that it would *strand* if it went off the air:
 
@@ -91,6 +93,7 @@ These hold for any network once it's loaded, on either power and whatever is off
 - **Chains that last.** If any of the shortest chains to someone lasts, so does the one that's chosen. That goes for the usual chain to someone who's cut off, too.
 - **What's said of a chain.** On mains power, a relay chain is said either to work in a blackout or to need mains power. If it's said to work, it does, on the settings that it's given. If it's said to need mains power, a blackout would break one of its steps. In a blackout, neither is said.
 - **Outages.** No contact or chain that's given as working uses anything that's off the air, or in a blackout anything without a battery. An outage never adds a contact. The people that a picked volunteer loses are exactly those on the air who usually have a chain and now have none. Someone counts as off the air exactly when all their radios are.
+- **What's blamed.** What a CUT OFF row blames is a usual contact that's now broken, from the picked volunteer or someone that they can raise, to someone that they can't.
 - **Weak points.** Each row of the page of stations has exactly the people that it would strand as things are now, and their number. They're the ones who are stranded once you take that row off. Taking stations off or putting them back changes no others, and putting everything back leaves nothing off. Changing the power leaves the same stations off.
 - **The roster.** The Direct, Relayed and *loses* counts are exact. Two people share a group exactly when they can raise each other. Someone is CUT OFF exactly when they're on the air, usually have a contact, and now have none.
 - **Lists.** Unless you're searching, the roster has everyone, and a volunteer's list has everyone that they can usually raise. A list is never left over from another volunteer, or from before you changed the power or the stations.
@@ -113,7 +116,7 @@ Splitting a file into rows, and adding each of them in turn, is only tested. Two
 - Which way to talk comes first, that every way is shown, which of two equally good chains is used, that one that lasts has the very relays and settings that `b` shows, that a list names the same relays as its page, the order of lists, the groups' numbers and the totals above each list.
 - Which rows the page of stations has, their names and order, which stations each stands for, and that Enter puts back the row under the cursor.
 - Which radio, mode, frequency or repeater a warning names, its words, its place among the row's others, and the page of warnings.
-- The explanations, including the page of someone who's cut off, and the notices and marks of what's off the air.
+- The explanations, including the page of someone who's cut off, that their row blames the last such step of the usual chain, which of its stations are named, and the notices and marks of what's off the air.
 - The keys, the search and the terminal.
 
 The roster, every list and every page are read off the screen on 200 random networks, on mains power and in a blackout, with and without stations off the air, and compared with a plain model that starts from the files' cells. That includes the reason that each channel doesn't work, and every warning. The page of stations is read on each network too, on one power, before and after Enter. The roster, the lists and their pages are also read on 200 more networks, which are made to have a choice of chains. Indexes are checked as the program runs.

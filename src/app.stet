@@ -6,7 +6,7 @@ import ./coverage { Conditions, Coverage, Power, as_usual, is_off_air }
 import ./doubt { Warning }
 import ./load { Loaded }
 import ./network { Network, Person, Station, Volunteer }
-import ./reach { can_raise }
+import ./reach { can_raise, cuts_off }
 import ./roll { Roll, are_rows_for }
 import ./strand { are_stranded }
 import ./survey { Standing, Survey, is_blackout_of, is_right }
@@ -272,6 +272,28 @@ pub fn App.standing(self, person: Person) -> read Standing {
   }
 
   @standings.value[person]
+}
+
+// The step that leads on from the last person whom the picked volunteer can still raise, on their
+// usual chain to someone who's cut off. There's a way around any break before that.
+pub fn App.step_to_blame(self, usual: [Person]) -> (Person, Person) {
+  claim if @place.screen is :contacts(picked) and usual.first() == picked {
+    cuts_off(@net(), @conditions(), picked, result.0, result.1)
+  }
+
+  standings = @standings.value
+  last = usual.find_last_where(each => standings[each] is :reached(_) or each == usual[0])
+    else panic("a chain has a first person")
+  (near, far) = (usual[last], usual[last + 1])
+  prove if @place.screen is :contacts(picked) and usual[0] == picked {
+    cuts_off(@net(), @conditions(), picked, near, far)
+  } by {
+    survey.standing_tells_the_reach(@net(), @conditions(), usual[0], near, standings[near])
+    survey.standing_tells_the_reach(@net(), @conditions(), usual[0], far, standings[far])
+    reach.last_step_is_broken(@net(), @conditions(), usual[0], near, far)
+  }
+
+  (near, far)
 }
 
 pub fn App.links(self, near: Person, far: Person) -> List<Link> {

@@ -24,7 +24,13 @@ pub spec fn can_raise(net: Network, conditions: Conditions, start: Int, end: Int
 }
 
 // Whether a step is broken, and leads from someone whom `start` can raise to someone they can't.
-pub spec fn cuts_off(net: Network, conditions: Conditions, start: Int, near: Int, far: Int) -> Bool {
+pub spec fn cuts_off(
+  net: Network,
+  conditions: Conditions,
+  start: Int,
+  near: Int,
+  far: Int,
+) -> Bool {
   not can_talk(net, conditions, near, far)
     and can_raise(net, conditions, start, near)
     and not can_raise(net, conditions, start, far)
@@ -89,6 +95,23 @@ pub proof fn raising_carries_on(
     }
   } by {
     chain_raises(net, conditions, start, end, first.people + second.people[1..])
+  }
+}
+
+// If that step worked, the one whom I can raise would pass my message on.
+pub proof fn last_step_is_broken(
+  net: Network,
+  conditions: Conditions,
+  start: Int,
+  near: Person,
+  far: Person,
+) {
+  require can_raise(net, conditions, start, near), not can_raise(net, conditions, start, far)
+  claim not can_talk(net, conditions, near, far)
+
+  if can_talk(net, conditions, near, far) {
+    chain_raises(net, conditions, near, far, [near, far])
+    raising_carries_on(net, conditions, start, near, far)
   }
 }
 

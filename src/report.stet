@@ -125,15 +125,10 @@ table verdict(power: Power, is_anything_off: Bool) -> Str {
   :blackout | true  => "Cut off. No chain works on batteries with what's left on the air."
 }
 
-// One line on where the conditions first break the chain that's usually used.
-pub fn first_break(air: Coverage, conditions: Conditions, usual: [Person]) -> Text {
-  for step in 1..usual.size {
-    if broken_link(air, conditions, usual[step - 1], usual[step]) is some(link) {
-      return words.outage(air.net, conditions, link)
-    }
-  }
-
-  panic("a chain that's cut off has a step that's broken")
+// One line on what breaks a step that usually works.
+pub fn broken_step(air: Coverage, conditions: Conditions, near: Person, far: Person) -> Text {
+  link = broken_link(air, conditions, near, far) else panic("the step is broken")
+  words.outage(air.net, conditions, link)
 }
 
 // If two usual contacts can't talk now, returns their link that's closest to working.

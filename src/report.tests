@@ -19,6 +19,7 @@ test "on mains power, only what's off the air is blamed" {
 }
 
 test "in a blackout, what's off the air isn't also blamed for having no battery" {
-  expect first_break(Coverage.new(fixtures.example()), without_bald_knob(:blackout), ada_to_kit)
+  air = Coverage.new(fixtures.example())
+  expect broken_step(air, without_bald_knob(:blackout), ada_to_kit[0], ada_to_kit[1])
     == "off the air: Bald Knob; no battery: KX1ADA's Base"
 }

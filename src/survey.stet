@@ -225,3 +225,22 @@ pub proof fn standing_tells_the_usual_reach(
     :out_of_reach | :off_air(_) => {}
   }
 }
+
+// Someone who's off the air can still raise themselves, though their standing doesn't say so.
+pub proof fn standing_tells_the_reach(
+  net: Network,
+  conditions: Conditions,
+  start: Person,
+  end: Int,
+  standing: Standing,
+) {
+  require is_right(net, conditions, start, end, standing)
+  claim (end == start or standing is :reached(_)) == can_raise(net, conditions, start, end)
+
+  reach.raises_self(net, conditions, start)
+  match standing {
+    :reached(chain) => chain_raises(net, conditions, start, end, chain)
+    :off_air(_) if end != start => reach.off_air_is_not_raised(net, conditions, start, end)
+    else => {}
+  }
+}

@@ -253,7 +253,10 @@ fn contact_cell(state: App, picked: Person, person: Person, column: Size) {
     else => match state.standing(person) {
       :reached([_, _]) => ui.label(words.route(state.net(), state.links(picked, person)[0]))
       :reached(chain) => ui.label(words.relays(state.net(), chain))
-      :cut_off(usual) => ui.label(report.first_break(state.air(), state.conditions(), usual))
+      :cut_off(usual) => {
+        (near, far) = state.step_to_blame(usual)
+        ui.label(report.broken_step(state.air(), state.conditions(), near, far))
+      }
       :out_of_reach => ui.label("open to see why", style: faint)
       :off_air(_) => ui.label("")
     }
