@@ -177,6 +177,31 @@ test "two stray quotes can't hide a failed test, beside a comma or from the head
     == ["tests.csv line 1: a quote here and one on line 2 join those lines into one row"]
 }
 
+const ka_and_kb = "KA,,HT,144-148,,,,,yes\nKB,,HT,144-148,,,,,yes"
+
+// KA and KB have passed both ways, and `note` is what follows the second of those tests.
+fn with_note(note: Str) -> Files {
+  passes = "2026-10-01,KA,,KB,,146.520,,yes,windy\n2026-10-01,KB,,KA,,146.520,,yes,"
+  Files { ..files(ka_and_kb), tests: "{test_columns.join(",")},notes\n{passes}{note}\n" }
+}
+
+test "ditto marks can't hide a failed test that's a comma short" {
+  expect mistakes(with_note("\"{each("", " ")}\n2026-11-01,KA,,KB,,146.520,no,\""))
+    == ["tests.csv line 3: a quote here and one on line 4 join those lines into one row"]
+  expect network_of(with_note("\"windy, wet\nSpringfield, MA\"")).tests.size == 2
+}
+
+test "ditto marks can't hide a radio that's short of commas" {
+  radios = """
+    notes,call,name,radio,transmits,receives,modes,sends tones,needs tone,battery
+    new,KA,,HT,144-148,,,CTCSS,,yes
+    ",KC,,HT,144-148,,CTCSS,yes
+    ",KB,,HT,144-148,,,CTCSS,,yes
+    """
+  expect mistakes(Files { ..files(), radios })
+    == ["radios.csv line 3: a quote here and one on line 4 join those lines into one row"]
+}
+
 test "a repeater's offset isn't taken for its input" {
   expect mistakes(files(repeaters: "Knob,+0.6,147.06,,,no"))
     == ["repeaters.csv line 2: \"input\" should be {a_frequency}, not \"+0.6\""]
