@@ -4,6 +4,7 @@ import random
 import ./doubt { Warning }
 import ./fixtures { today }
 import ./load { Files }
+import ./sheet { Problem }
 import ./world { random_world }
 
 type File = radios | repeaters | tests
@@ -23,6 +24,8 @@ const notes: [Str] = [
   "fine",
   "\"one, \"\"two\"\"\nthree\"",
   "\"red, old, heavy\nwet, cold, far\"",
+  "\" calm,\n\n, then wet\n\"",
+  "\", on one line\"",
 ]
 
 // Writes a file as a spreadsheet or a person might, and returns the line that each row starts on.
@@ -91,13 +94,14 @@ fn mistakes_for(heading: Str) -> List<Text> {
   }
 }
 
+fn problems_in(texts: [Text]) -> List<Problem> {
+  _ = load.read(to_files(texts), today) catch e { return e.all }
+  []
+}
+
 // Returns the file and the line of each mistake that's reported.
 fn reported(texts: [Text]) -> List<(Text, Int)> {
-  _ = load.read(to_files(texts), today) catch e {
-    return e.all.map(problem => (problem.file, problem.line))
-  }
-
-  []
+  problems_in(texts).map(problem => (problem.file, problem.line))
 }
 
 // Puts each mistake into a random row, and expects to hear of that row alone.
@@ -180,5 +184,45 @@ test "a quote that's closed in a later row is reported on the line that opens it
     var texts = grids.map(each => untidy(edit rng, each).0)
     texts[Int(file)] = with_stray_quotes(edit rng, grid, opening, closing)
     expect reported(texts) == [("{file.name}.csv", opening + 1)]
+  }
+}
+
+// Puts ditto marks in any column of two nearby rows, of which the first may be the headings. Those
+// rows and the ones between may each have lost any of their other cells. Returns the text, and the
+// lines of the two marks.
+fn with_dittos(edit rng: random.Rng, grid: Grid) -> (Text, Int, Int) {
+  opening = rng.below(grid.size - 1)
+  closing = opening + 1 + rng.below(min(3, grid.size - 1 - opening))
+  width = grid[0].size
+  column = [0, rng.below(width + 1), width][rng.below(3)]
+  ditto = ["\"", "\" ", "\"   "][rng.below(3)]
+  var lines = List<Text>()
+  for at, row in grid {
+    var before = copy row[..column], after = copy row[column..]
+    if opening <= at <= closing {
+      for _ in 0..[0, 1, 1, 2, width][rng.below(5)] {
+        edit side = if rng.below(2) == 0 { before } else { after }
+        if not side.is_empty() { _ = side.remove(rng.below(side.size)) }
+      }
+    }
+
+    mark = if at == opening { ditto } else if at == closing { "\"" } else { "" }
+    lines.push((before + [Text(mark)] + after).join(","))
+  }
+
+  (lines.join(["\n", "\r\n"][rng.below(2)]), opening + 1, closing + 1)
+}
+
+test "ditto marks are reported with both their lines, however many cells their rows have lost" {
+  for seed in 0..200 {
+    var rng = random.new(u64(seed))
+    grids = grids_of(u64(seed))
+    for file in File.all {
+      var texts = grids.map(each => untidy(edit rng, each).0)
+      (text, first, last) = with_dittos(edit rng, grids[Int(file)])
+      texts[Int(file)] = text
+      message = "a quote here and one on line {last} join those lines into one row"
+      expect problems_in(texts) == [Problem { file: "{file.name}.csv", line: first, message }]
+    }
   }
 }

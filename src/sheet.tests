@@ -51,6 +51,11 @@ test "ditto marks can't hide a row inside another's cell" {
     == ["x.csv line 2: a quote here and one on line 4 join those lines into one row"]
 }
 
+test "ditto marks are a mistake even if their rows have nothing else" {
+  expect read("call,battery,notes\n{each("", ",,")}\"\n\"\nK3C,no,\n")
+    == ["K3C=false", "x.csv line 2: a quote here and one on line 3 join those lines into one row"]
+}
+
 test "a note may have several lines, and too few commas for a row" {
   expect read("call,battery,notes\nK1A,yes,\"red, old, heavy\nwet, cold\"\n") == ["K1A=true"]
 }
