@@ -39,7 +39,7 @@ None.
 - The roster shows the first warning, and counts the rest. On the page of warnings `b` does nothing, so that Esc finds the roster as it was left.
 - Call signs and the names of radios and repeaters match in any case. A repeater can't share its name with a call sign, and a call sign can't have two names.
 - A frequency or a CTCSS tone has just digits and a point. A sign or an exponent is a mistake, so a repeater's input can't be given as `+0.6`.
-- A cell or a heading may have several lines. But if its first line has enough commas to end a row, and a later one enough to start another, it's a mistake, since two stray quotes such as ditto marks may have joined rows into it.
+- A cell or a heading may have several lines. But it's a mistake if it begins, apart from spaces, with a comma or a line break, or if its first line has enough commas to end a row and a later one enough to start another, since two stray quotes such as ditto marks may have joined rows into it. The first kind is reported even in a row that's otherwise blank, and in place of a wrong number of cells or a missing heading.
 - If a file isn't UTF-8, its bad lines are reported before any other mistake. Reading a file stops where it isn't CSV, as at a quote that isn't closed.
 - Mistakes in tests.csv are reported once the other two files have none.
 - Groups are numbered from the largest. Of two that are as large, the first has the member who's earliest in radios.csv.

@@ -56,6 +56,8 @@ Whatever you take off carries nothing on any screen, until you put it back or qu
 ## The files
 Give it a folder of three CSV files in UTF-8, like those in example/. Every column below has to be there, in any order, and other columns are ignored. Frequencies are in MHz. A tone is a standard CTCSS tone such as `100.0`, a DCS code such as `D023`, or `1750` for a burst. If a row has a mistake, the program prints its file and line, and doesn't start.
 
+Don't use `"` as a ditto mark, since CSV joins everything between two quotes into one cell. A cell or a heading of several lines is refused if it begins, apart from spaces, with a comma or a line break, even if it was meant as a note. It's also refused if it has enough commas to end one row and start another. But a stray quote that has text after it, as in `"weak`, can still hide the rows down to the next quote with no warning, if they're also short of commas. A ditto mark that a spreadsheet saves hides no row, and is read as the text `"`, even as a call sign.
+
 **radios.csv** has a row for each radio.
 
 | Column | Holds |
@@ -109,7 +111,7 @@ Less is proved of reading the files:
   - A range test goes in the direction of its `from` and `to`. It gets one warning that it's impossible, with its line, if its radios couldn't have made it, and otherwise none. Likewise, it gets one just if it's in FM, between two people and on a listed repeater's frequency.
   - No earlier radio, repeater, test or warning is changed.
 
-Splitting a file into rows, and adding each of them in turn, is only tested. Two stray quotes, such as ditto marks, can still hide a row that also lacks a comma, with no warning (see REVIEWS.md). No proof says that a good file is accepted, that a mistake is reported at the right line, or that the program can't crash.
+Splitting a file into rows, and adding each of them in turn, is only tested. No proof says that a good file is accepted, that a mistake is reported at the right line, or that the program can't crash.
 
 ## What's only tested
 - The rest of reading the files: finding each cell by its heading, what the other cells mean, the list of names, who owns each radio, which of someone's radios a test names, that a test with a repeater gets its frequency and FM, dates in the future, stray quotes, and the file and line of each mistake. Random networks are written in untidy layouts, and with mistakes in each column that can have one.

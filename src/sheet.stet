@@ -116,7 +116,9 @@ pub spec fn has_rows(text: Str, count: Int) -> Bool {
   (all, error) = parse_csv(text)
   error is none
     and not all.is_empty()
-    and count == all[1..].count(record => any cell in record.cells { not cell.is_blank() })
+    and count == all[1..].count(record => {
+      any cell in record.cells { not cell.is_blank() or cell.has('\n') }
+    })
 }
 
 // Every one of `columns` has to be there, even if its cells may be blank, so that a misspelled
@@ -131,11 +133,15 @@ pub fn Sheet.new(file: Str, text: Str, columns: [Str]) -> Sheet {
   first = all.first() else Record { line: 1, cells: [] }
   headings = first.cells.map(cell => unicode.name_key(cell))
   is_needed = headings.map(heading => columns.any(column => column == heading))
-  if (heading_mistake(headings, columns) else joined_rows(first, is_needed)) is some(message) {
+  flaw =
+    ditto_marks(first) else heading_mistake(headings, columns) else joined_rows(first, is_needed)
+  if flaw is some(message) {
     return Sheet { mistake: Problem { file, line: first.line, message } }
   }
 
-  records = all[1..].filter(record => not record.cells.all(cell => cell.is_blank()))
+  // A cell that has only a line break is a pair of ditto marks, and not a blank.
+  records =
+    all[1..].filter(record => record.cells.any(cell => not cell.is_blank() or cell.has('\n')))
   Sheet { headings, is_needed, records, mistake }
 }
 
@@ -164,6 +170,7 @@ fn heading_mistake(headings: [Text], columns: [Str]) -> Text? {
 
 pub fn Sheet.row(self, record: Record) -> Row {
   Record { line, cells } = record
+  if ditto_marks(record) is some(message) { fail BadRow { message } }
   if cells.size != @headings.size {
     fail BadRow { message: "expected {@headings.size} cells, but found {cells.size}" }
   }
@@ -175,9 +182,20 @@ pub fn Sheet.row(self, record: Record) -> Row {
   row
 }
 
-// Two stray quotes in one column, such as ditto marks, are valid CSV for a cell that holds all the
-// rows between them. Such a cell has enough commas for the rest of one row, and then for the start
-// of another. Only the needed columns count, since a row that's typed by hand may leave out others.
+// Two ditto marks are valid CSV for a cell that holds all the rows between them. The first mark was
+// a whole cell, so a comma or its line's end comes next, whatever else is wrong with those rows.
+fn ditto_marks(record: Record) -> Text? {
+  column = try record.cells.find_where(cell => {
+    (first_line, some(_)) = cell.cut('\n') else return false
+    unicode.trim(first_line.cut(',').0).is_empty()
+  })
+
+  joined_at(record, column)
+}
+
+// Other stray quotes join rows too. Such a cell has enough commas for the rest of one row, and then
+// for the start of another. Only the needed columns count, since a row that's typed by hand may
+// leave out others.
 fn joined_rows(record: Record, is_needed: [Bool]) -> Text? {
   for column, cell in record.cells {
     if not cell.has('\n') { continue }
@@ -185,10 +203,14 @@ fn joined_rows(record: Record, is_needed: [Bool]) -> Text? {
     to_left = is_needed[..column].count(needed => needed)
     to_right = is_needed[column + 1..].count(needed => needed)
     if commas[0] >= to_right and commas[1..].any(count => count >= to_left) {
-      last_line = record.line + commas.size - 1
-      return "a quote here and one on line {last_line} join those lines into one row"
+      return joined_at(record, column)
     }
   }
 
   none
+}
+
+fn joined_at(record: Record, column: Size) -> Text {
+  last_line = record.line + record.cells[column].count("\n")
+  "a quote here and one on line {last_line} join those lines into one row"
 }
