@@ -56,6 +56,13 @@ test "ditto marks are a mistake even if their rows have nothing else" {
     == ["K3C=false", "x.csv line 2: a quote here and one on line 3 join those lines into one row"]
 }
 
+test "the closing quote's line counts the lines of every earlier cell in its row" {
+  (earlier, lines) = each(("one\ntwo", 2), ("one\r\ntwo\r\n", 3))
+  stray = each("", "up 20 ft")
+  expect read("call,site,battery,notes\nK1A,\"{earlier}\",yes,\"{stray}\nK2B,,no,\"\n")
+    == ["x.csv line 2: a quote here and one on line {2 + lines} join those lines into one row"]
+}
+
 test "a note may have several lines, and too few commas for a row" {
   expect read("call,battery,notes\nK1A,yes,\"red, old, heavy\nwet, cold\"\n") == ["K1A=true"]
 }
