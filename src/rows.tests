@@ -188,15 +188,15 @@ test "a quote that's closed in a later row is reported on the line that opens it
 }
 
 // Puts ditto marks in any column of two nearby rows, of which the first may be the headings. Those
-// rows and the ones between may each have lost any of their other cells. Returns the text, and the
-// lines of the two marks.
+// rows and the ones between may each have lost any of their other cells, and a cell before the
+// first mark may have several lines. Returns the text, the first row's line and the second mark's.
 fn with_dittos(edit rng: random.Rng, grid: Grid) -> (Text, Int, Int) {
   opening = rng.below(grid.size - 1)
   closing = opening + 1 + rng.below(min(3, grid.size - 1 - opening))
   width = grid[0].size
   column = [0, rng.below(width + 1), width][rng.below(3)]
   ditto = ["\"", "\" ", "\"   "][rng.below(3)]
-  var lines = List<Text>()
+  var lines = List<Text>(), extra_lines = 0
   for at, row in grid {
     var before = copy row[..column], after = copy row[column..]
     if opening <= at <= closing {
@@ -206,11 +206,16 @@ fn with_dittos(edit rng: random.Rng, grid: Grid) -> (Text, Int, Int) {
       }
     }
 
+    if at == opening and not before.is_empty() {
+      extra_lines = rng.below(3)
+      before[rng.below(before.size)] = "\"one{"\nmore".repeat(extra_lines)}\""
+    }
+
     mark = if at == opening { ditto } else if at == closing { "\"" } else { "" }
     lines.push((before + [Text(mark)] + after).join(","))
   }
 
-  (lines.join(["\n", "\r\n"][rng.below(2)]), opening + 1, closing + 1)
+  (lines.join(["\n", "\r\n"][rng.below(2)]), opening + 1, closing + 1 + extra_lines)
 }
 
 test "ditto marks are reported with both their lines, however many cells their rows have lost" {
