@@ -211,6 +211,6 @@ fn joined_rows(record: Record, is_needed: [Bool]) -> Text? {
 }
 
 fn joined_at(record: Record, column: Size) -> Text {
-  last_line = record.line + record.cells[column].count("\n")
+  last_line = record.line + record.cells[..=column].sum(cell => cell.count("\n"))
   "a quote here and one on line {last_line} join those lines into one row"
 }
