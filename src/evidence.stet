@@ -1,6 +1,6 @@
 // Decides what the range tests prove.
 import time { Date }
-import ./network { Path, RangeTest }
+import ./network { Path, RangeTest, Station }
 
 // A path is proven by a pass of that very path, which is known to be later than all its failures.
 pub spec fn is_proven(tests: [RangeTest], path: Path) -> Bool {
@@ -15,6 +15,12 @@ spec fn is_after_failures(tests: [RangeTest], path: Path, date: Date?) -> Bool {
       date is some(passed) and failure.date is some(failed) and failed < passed
     }
   }
+}
+
+// Whether a station has both been heard and heard another, as each one in a contact has.
+pub spec fn has_passed_both_ways(tests: [RangeTest], station: Station) -> Bool {
+  (any pass in tests { pass.was_heard and pass.path.from == station })
+    and (any pass in tests { pass.was_heard and pass.path.to == station })
 }
 
 pub fn proven_paths(tests: [RangeTest]) -> Set<Path> {

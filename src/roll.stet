@@ -2,6 +2,7 @@
 import text_search
 import unicode { name_key }
 import ./coverage { Conditions }
+import ./evidence { has_passed_both_ways }
 import ./network { Network, Person, RepeaterId, Station }
 import ./strand { are_stranded }
 import ./survey { Survey }
@@ -26,6 +27,11 @@ pub fn Roll.new(now: Survey, counted: [Tally]) -> Roll {
   proved require are_tallies_of(now.air.net, now.conditions, counted)
 
   claim are_rows_for(now.air.net, now.conditions, result.rows.value)
+
+  // A survey goes over every pair of people, so none is spent on a row that can carry nothing.
+  claim before Survey.without(_, stations) {
+    any station in stations { has_passed_both_ways(now.air.net.tests, station) }
+  }
 
   net = now.air.net
   rows = blank_rows(net).map(row => {

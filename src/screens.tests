@@ -502,6 +502,6 @@ test "the page of stations shows what the model finds, before and after Enter" {
   set_time_limit(240s)
   for seed in 0..200 {
     world = if seed % 4 < 2 { random_world(u64(seed)) } else { world_with_outage(u64(seed)) }
-    check_stations(world, Power.all[seed % 2], seed / 4)
+    check_stations(world.with_directory(u64(seed)), Power.all[seed % 2], seed / 4)
   }
 }
