@@ -53,6 +53,6 @@ None.
 - A search of that page matches a row's own name or its volunteer's, and not those that it strands. Only Enter switches a row, and → doesn't. Leaving the page finds the roster's cursor on the same person.
 - As I type a search, the cursor goes to the row with just that call sign or station name. Failing that, it stays on its row if that still matches, or else goes to the first, and then takes a volunteer's row in place of their radio's if both match. It doesn't move while the search is empty.
 - What's off the air lasts until I quit, and changes no file and no warning.
-- With 200 volunteers, who have two radios each and share three repeaters, each key answers within a second.
+- With 200 volunteers, who have two radios each and share three repeaters, each key answers within a second. Repeaters that no test names make little difference to that, and are still listed and switched like any other.
 - The lists need a terminal of 60 by 9. The radios below the roster get up to eight lines, and give way to it on a short terminal. So does a long warning above it, which is whole on the page of warnings.
 - It exits with 0 after `q`, 130 after Ctrl-C, 1 for a bad file or no terminal, and 2 for a bad command line.

@@ -123,4 +123,4 @@ Splitting a file into rows, and adding each of them in turn, is only tested. No 
 
 The roster, every list and every page are read off the screen on 200 random networks, on mains power and in a blackout, with and without stations off the air, and compared with a plain model that starts from the files' cells. That includes the reason that each channel doesn't work, and every warning. The page of stations is read on each network too, on one power, before and after Enter. The roster, the lists and their pages are also read on 200 more networks, which are made to have a choice of chains. Indexes are checked as the program runs.
 
-A thousand volunteers load in under a second, even if they have two radios each and share three repeaters. That time grows with the square of the number of radios, and with the channels that they share. With 200 such volunteers, each key on the page of stations takes a quarter of a second at most. Opening it, switching a row and changing the power there grow with the cube of their number, so with a thousand they take from one to about twenty seconds. They're slowest when most people have no contacts, as in a blackout that stops the repeaters.
+A thousand volunteers load in under a second, even if they have two radios each and share three repeaters. That time grows with the square of the number of radios, and with the channels that they share. With 200 such volunteers, each key on the page of stations takes a quarter of a second at most. Opening it, switching a row and changing the power there grow with the cube of their number, so with a thousand they take from one to about twenty seconds. They're slowest when most people have no contacts, as in a blackout that stops the repeaters. Another 500 repeaters that no test names add next to nothing.

@@ -1,5 +1,5 @@
 // Decides whether one radio can be heard by another, and with which settings.
-import ./evidence { is_proven, proven_paths }
+import ./evidence { has_passed_both_ways, is_proven, proven_paths, two_way_stations }
 import ./network { Network, Path, Radio, RadioId, Repeater, RepeaterId, Station }
 import ./signal { Mhz, Mode, Tone }
 
@@ -118,9 +118,13 @@ spec fn opens(needed: Tone?, sent: Tone?) -> Bool { needed is none or sent == ne
 // other channel can be proven, so they're the only ones worth trying.
 pub type Coverage {
   pub readonly net: Network,
+  pub readonly two_way: Set<Station>,  // No other can carry a contact.
   proven: Set<Path>,
   channels: Map<RadioId, List<Channel>>,
 }
+  claim every station: Station {
+    @two_way.has(station) == has_passed_both_ways(@net.tests, station)
+  }
   claim every path: Path { @proven.has(path) == is_proven(@net.tests, path) }
   claim every tried in @net.tests { is_listed(@channels, tried.path) }
 
@@ -145,7 +149,7 @@ pub fn Coverage.new(take net: Network) -> Coverage {
     }
   }
 
-  Coverage { proven: proven_paths(net.tests), channels, net }
+  Coverage { two_way: two_way_stations(net.tests), proven: proven_paths(net.tests), channels, net }
 }
 
 // Every way for `sender` to be heard by `receiver`.

@@ -23,6 +23,13 @@ pub spec fn has_passed_both_ways(tests: [RangeTest], station: Station) -> Bool {
     and (any pass in tests { pass.was_heard and pass.path.to == station })
 }
 
+pub fn two_way_stations(tests: [RangeTest]) -> Set<Station> {
+  claim every station: Station { result.has(station) == has_passed_both_ways(tests, station) }
+
+  passes = tests.filter(tried => tried.was_heard)
+  Set.of(passes.map(pass => pass.path.from)).intersection(Set.of(passes.map(pass => pass.path.to)))
+}
+
 pub fn proven_paths(tests: [RangeTest]) -> Set<Path> {
   claim every path: Path { result.has(path) == is_proven(tests, path) }
 

@@ -49,7 +49,15 @@ spec fn outranks(net: Network, after: Conditions, a: Int, b: Int) -> Bool {
 pub fn stranded(now: Survey, before: [Tally], stations: Set<Station>) -> List<Person> {
   proved require are_tallies_of(now.air.net, now.conditions, before)
 
-  claim are_stranded(now.air.net, now.conditions, now.conditions.without(stations), result)
+  claim if now.conditions.without(stations) returns after {
+    are_stranded(now.air.net, now.conditions, after, result)
+  }
+
+  // A pasted directory may have hundreds of such rows, and a survey for each would be slow.
+  if not now.air.two_way.has_any(stations) {
+    proof idle_stations_strand_nobody(now.air.net, now.conditions, stations)
+    return []
+  }
 
   stranded_between(now, before, now.without(stations))
 }

@@ -1,6 +1,9 @@
-// Why what remains of a group can be found from one of its members.
+// Why what remains of a group can be found from one of its members, and why some stations
+// needn't be tried at all.
 part of strand
 
+import ../contact { can_talk }
+import ../evidence { has_passed_both_ways }
 import ../reach
 
 spec fn is_anchor(before: [Tally], after: [Tally], group: Int, best: Int) -> Bool {
@@ -50,5 +53,27 @@ proof fn remains_with_anchor(
     }
 
     prove not outranks(net, later, person, best)
+  }
+}
+
+// No contact uses such stations, so everyone can raise just whom they could before.
+proof fn idle_stations_strand_nobody(net: Network, now: Conditions, stations: Set<Station>) {
+  require every station in stations { not has_passed_both_ways(net.tests, station) }
+  claim if now.without(stations) returns after { are_stranded(net, now, after, []) }
+
+  if now.without(stations) returns after {
+    prove every near: Int, far: Int {
+      if can_talk(net, now, near, far) { can_talk(net, after, near, far) }
+    }
+
+    prove every start: Int, end: Int {
+      can_raise(net, now, start, end) == can_raise(net, after, start, end)
+    } by {
+      if can_raise(net, after, start, end) { reach.outage_adds_nobody(net, after, now, start, end) }
+    }
+
+    prove every person in 0..net.volunteers.size { not is_stranded(net, now, after, person) } by {
+      unfold is_stranded(net, now, after, person)
+    }
   }
 }
