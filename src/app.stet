@@ -288,6 +288,7 @@ pub fn App.step_to_blame(self, usual: [Person]) -> (Person, Person) {
   prove if @place.screen is :contacts(picked) and usual[0] == picked {
     cuts_off(@net(), @conditions(), picked, near, far)
   } by {
+    // The step's near end can be raised, and its far end can't.
     survey.standing_tells_the_reach(@net(), @conditions(), usual[0], near, standings[near])
     survey.standing_tells_the_reach(@net(), @conditions(), usual[0], far, standings[far])
     reach.last_step_is_broken(@net(), @conditions(), usual[0], near, far)

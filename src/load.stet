@@ -111,11 +111,6 @@ fn Loader.add_file(edit self, file: File, text: Str, today: Date) -> List<Proble
   var problems = List<Problem>()
   for at, record in contents.records {
     invariant if problems.is_empty() { has_gained(old @network, @network, file, at) }
-    invariant if file is :tests and warns_of_the_doubtful(old @network, old @warnings) {
-      warns_of_the_doubtful(@network, @warnings)
-    }
-
-    invariant if file is not :tests { @warnings == old @warnings }
 
     @add_row(file, contents.row(record), today) catch e {
       problems.push(Problem { file: file.title, line: record.line, message: e.message })

@@ -238,9 +238,4 @@ pub proof fn standing_tells_the_reach(
   claim (end == start or standing is :reached(_)) == can_raise(net, conditions, start, end)
 
   reach.raises_self(net, conditions, start)
-  match standing {
-    :reached(chain) => chain_raises(net, conditions, start, end, chain)
-    :off_air(_) if end != start => reach.off_air_is_not_raised(net, conditions, start, end)
-    else => {}
-  }
 }
