@@ -119,7 +119,7 @@ Splitting a file into rows, and adding each of them in turn, is only tested. No 
 - Which rows the page of stations has, their names and order, which stations each stands for, and that Enter puts back the row under the cursor.
 - Which radio, mode, frequency or repeater a warning names, its words, its place among the row's others, and the page of warnings.
 - The explanations, including the page of someone who's cut off, that their row blames the last such step of the usual chain, which of its stations are named, and the notices and marks of what's off the air.
-- The keys, the search and the terminal.
+- The keys, the search and the terminal. The cursor is read after every key of random searches in each list, among names that are parts of each other.
 
 The roster, every list and every page are read off the screen on 200 random networks, on mains power and in a blackout, with and without stations off the air, and compared with a plain model that starts from the files' cells. That includes the reason that each channel doesn't work, and every warning. The page of stations is read on each network too, on one power, before and after Enter. The roster, the lists and their pages are also read on 200 more networks, which are made to have a choice of chains. Indexes are checked as the program runs.
 

@@ -235,6 +235,13 @@ test "a whole call sign gets the cursor, though it's part of one that's listed f
   expect lines_after("/kb\r/k1a\r", start).has("KB to K1A")
 }
 
+test "a long list scrolls to the call sign that's typed" {
+  calls = List.filled_by(60, at => "A{at}K1A") + ["K1A"]
+  net = fixtures.network_from(calls.map(call => "{call},,HT,144-148,,,,,yes").join("\n"), "", "")
+  frame = frame_after("/k1a", App.new(Loaded { network: net, warnings: [] }))
+  expect ui.highlighted_text(frame).words().has("K1A")
+}
+
 test "an empty roster says what to do" {
   start = App.new(Loaded { network: network.Network {}, warnings: [] })
   expect lines_after("jk\rb\r", start).has("Nobody. Add a row to radios.csv for each radio.")
