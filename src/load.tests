@@ -1,16 +1,5 @@
+import ./fixtures { files_from, loaded_from, network_from, today }
 import ./words
-
-const today = Date { year: 2027, month: 1, day: 9 }
-
-fn files(radios: Str = "", repeaters: Str = "", tests: Str = "") -> Files {
-  Files {
-    radios: "{radio_columns.join(",")}\n{radios}",
-    repeaters: "{repeater_columns.join(",")}\n{repeaters}",
-    tests: "{test_columns.join(",")}\n{tests}",
-  }
-}
-
-fn network_of(given: Files) -> Network { read(given, today).network }
 
 fn mistakes(given: Files) -> List<Text> {
   _ = read(given, today) catch e { return e.all.map(problem => problem.text()) }
@@ -18,11 +7,11 @@ fn mistakes(given: Files) -> List<Text> {
 }
 
 test "each row is a radio, and a call sign in any case is one volunteer" {
-  loaded = network_of(files("""
+  loaded = network_from("""
     K1A,,Handheld,"144-148, 430-450",136-174,,CTCSS 1750,,yes
     K2B,Bo,Scanner,,118-174,fm am,,D023,no
     k1a,Ann,Base,3.5-4,,LSB,,,no
-    """))
+    """)
 
   expect loaded.volunteers.map(each => "{each.call} {each.name} {each.radios.size}")
     == ["K1A Ann 2", "K2B Bo 1"]
@@ -43,7 +32,7 @@ test "each row is a radio, and a call sign in any case is one volunteer" {
 }
 
 test "a repeater has two frequencies, and may have two tones" {
-  expect network_of(files(repeaters: "Knob,146.34,146.94,100,88.5,no")).repeaters == [
+  expect network_from(repeaters: "Knob,146.34,146.94,100,88.5,no").repeaters == [
     Repeater {
       name: "Knob",
       input: 146.34,
@@ -70,7 +59,7 @@ test "every mistake in the equipment is reported at once" {
     Knob,146.94,146.940,,,no
     Knob,146.34,146.94,101,,no
     """
-  expect mistakes(files(radios, repeaters)) == [
+  expect mistakes(files_from(radios, repeaters)) == [
     `radios.csv line 3: K1A already has a radio called "HANDHELD"`,
     "radios.csv line 4: K1A is Ann on an earlier line, not Bo",
     `radios.csv line 5: "transmits" and "receives" are both blank`,
@@ -96,7 +85,7 @@ test "a range test keeps its direction and its radios, and a repeater supplies i
     ,K2B,,knob,,,,no
     ,Knob,,K1A,Handheld,146.940,FM,yes
     """
-  loaded = network_of(files(two_volunteers, two_repeaters, tests))
+  loaded = network_from(two_volunteers, two_repeaters, tests)
   radios = [0, 1, 2].map(at => Station.radio(RadioId.at(loaded.radios, at)))
   knob = Station.repeater(RepeaterId.at(loaded.repeaters, 0))
   expect loaded.tests.map(each => each.path) == [
@@ -110,7 +99,7 @@ test "a range test keeps its direction and its radios, and a repeater supplies i
 
 test "a test that's dated after tomorrow counts as undated, with a warning" {
   tests = "2027-01-10,K2B,,Knob,,,,yes\n2027-01-11,K2B,,Knob,,,,yes"
-  loaded = read(files(two_volunteers, two_repeaters, tests), today)
+  loaded = read(files_from(two_volunteers, two_repeaters, tests), today)
   expect loaded.network.tests.map(each => each.date) == [Date.of(2027, 1, 10), none]
   expect loaded.warnings.map(warning => words.warning(loaded.network, warning))
     == ["tests.csv line 3: 2027-01-11 is in the future, so the test counts as undated"]
@@ -130,7 +119,7 @@ test "a range test that's unclear is refused" {
     ,K2B,,Knob,,,,
     1/2/27,K2B,,Knob,,,,yes
     """
-  expect mistakes(files(two_volunteers, two_repeaters, tests)) == [
+  expect mistakes(files_from(two_volunteers, two_repeaters, tests)) == [
     `tests.csv line 2: no volunteer or repeater is called "K9Z"`,
     `tests.csv line 3: "from radio" should be one of K1A's radios: Handheld, Base`,
     `tests.csv line 4: "to radio" should be one of K2B's radios: Mobile`,
@@ -151,7 +140,7 @@ test "a file that stops being CSV partway is refused, with the mistakes before t
     ,K2B,,Knob,,,,maybe
     ,K2B,,"Knob,,,,no
     """
-  expect mistakes(files(two_volunteers, two_repeaters, tests)) == [
+  expect mistakes(files_from(two_volunteers, two_repeaters, tests)) == [
     `tests.csv line 3: "heard" should be yes or no, not "maybe"`,
     "tests.csv line 4: a quote isn't closed",
   ]
@@ -159,14 +148,14 @@ test "a file that stops being CSV partway is refused, with the mistakes before t
 
 test "a misspelled heading is refused, and isn't taken for a column of blanks" {
   repeaters = "repeater,input,output,need tone,sends tone,battery\nKnob,146.34,146.94,100.0,,no"
-  expect mistakes(Files { ..files(), repeaters })
+  expect mistakes(Files { ..files_from(), repeaters })
     == ["repeaters.csv line 1: these headings are missing: needs tone"]
 }
 
 test "two stray quotes can't hide a failed test, beside a comma or from the headings" {
   headings = test_columns.join(",")
   failure = `2026-06-01,K2B,,Knob,,,,no,whip is 19"`
-  given = files(two_volunteers, two_repeaters)
+  given = files_from(two_volunteers, two_repeaters)
 
   comma = "{headings},notes\n2026-01-01,K2B,,Knob,,,,yes,\"weak, but there\n{failure}"
   expect mistakes(Files { ..given, tests: comma })
@@ -182,13 +171,13 @@ const ka_and_kb = "KA,,HT,144-148,,,,,yes\nKB,,HT,144-148,,,,,yes"
 // KA and KB have passed both ways, and `note` is what follows the second of those tests.
 fn with_note(note: Str) -> Files {
   passes = "2026-10-01,KA,,KB,,146.520,,yes,windy\n2026-10-01,KB,,KA,,146.520,,yes,"
-  Files { ..files(ka_and_kb), tests: "{test_columns.join(",")},notes\n{passes}{note}\n" }
+  Files { ..files_from(ka_and_kb), tests: "{test_columns.join(",")},notes\n{passes}{note}\n" }
 }
 
 test "ditto marks can't hide a failed test that's a comma short" {
   expect mistakes(with_note("\"{each("", " ")}\n2026-11-01,KA,,KB,,146.520,no,\""))
     == ["tests.csv line 3: a quote here and one on line 4 join those lines into one row"]
-  expect network_of(with_note("\"windy, wet\nSpringfield, MA\"")).tests.size == 2
+  expect loaded_from(with_note("\"windy, wet\nSpringfield, MA\"")).network.tests.size == 2
 }
 
 test "ditto marks can't hide a radio that's short of commas" {
@@ -198,11 +187,11 @@ test "ditto marks can't hide a radio that's short of commas" {
     ",KC,,HT,144-148,,CTCSS,yes
     ",KB,,HT,144-148,,,CTCSS,,yes
     """
-  expect mistakes(Files { ..files(), radios })
+  expect mistakes(Files { ..files_from(), radios })
     == ["radios.csv line 3: a quote here and one on line 4 join those lines into one row"]
 }
 
 test "a repeater's offset isn't taken for its input" {
-  expect mistakes(files(repeaters: "Knob,+0.6,147.06,,,no"))
+  expect mistakes(files_from(repeaters: "Knob,+0.6,147.06,,,no"))
     == ["repeaters.csv line 2: \"input\" should be {a_frequency}, not \"+0.6\""]
 }

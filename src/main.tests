@@ -3,6 +3,7 @@ import sockets { FakeSignals }
 import system { FakeDisk, FakeEnv, FakeLog, FakeStdin, FakeStdout }
 import unix { FakeStderr, FakeTerminal }
 import extra/tui
+import ./browser { down, escape, left }
 import ./fixtures
 
 fn example_disk() -> FakeDisk {
@@ -35,13 +36,13 @@ test "q quits, and the terminal is put back" {
 test "Esc and a key that follows it at once are two keys" {
   run_as_written()
   Stdin.after(1s, "\r")
-  Stdin.after(2s, "\x1bq")
+  Stdin.after(2s, "{escape}q")
   Stdin.after(3s, "\x03")
   expect main() == 0
 }
 
 // Types the keys with `gap` between them, and returns the screen as it was before Ctrl-C.
-fn screen_after(keys: [Str], gap: Duration) -> Text {
+fn terminal_after(keys: [Str], gap: Duration) -> Text {
   start = Stdout.out.size
   for at, key in keys { Stdin.after(1s + gap * at, key) }
   Stdin.after(1h, "\x03")
@@ -55,18 +56,18 @@ fn screen_after(keys: [Str], gap: Duration) -> Text {
 
 test "any two keys do the same however quickly they're typed" {
   run_as_written()
-  all: [Str] = ["\r", "\x1b", "\x1b[B", "\x1b[D", "j", "k", "b", "o", "p", "/"]
+  all: [Str] = ["\r", escape, down, left, "j", "k", "b", "o", "p", "/"]
   keys = ["\r", all[each(0..all.size)], all[each(0..all.size)]]
-  slowly = screen_after(keys, 1s)
-  expect slowly.contains("╭") and screen_after(keys, 1ms) == slowly
+  slowly = terminal_after(keys, 1s)
+  expect slowly.contains("╭") and terminal_after(keys, 1ms) == slowly
 }
 
 test "the same goes for two keys on the page of stations" {
   run_as_written()
-  all: [Str] = ["\r", "\x1b", "\x1b[B", "j", "b", "c", "s", "/"]
+  all: [Str] = ["\r", escape, down, "j", "b", "c", "s", "/"]
   keys = ["s", all[each(0..all.size)], all[each(0..all.size)]]
-  slowly = screen_after(keys, 1s)
-  expect slowly.contains("╭") and screen_after(keys, 1ms) == slowly
+  slowly = terminal_after(keys, 1s)
+  expect slowly.contains("╭") and terminal_after(keys, 1ms) == slowly
 }
 
 test "q quits from the page of stations, and no file has changed" {
@@ -85,7 +86,7 @@ test "the clock decides which tests are in the future" {
     "{tomorrow},KX1JO,,Bald Knob,,,,yes\n",
     "{day_after},KX1JO,,Bald Knob,,,,yes\n",
   ])
-  expect screen_after([], 1s).contains("tests.csv line 3: {day_after} is in the future")
+  expect terminal_after([], 1s).contains("tests.csv line 3: {day_after} is in the future")
 }
 
 test "q quits from the page of warnings" {

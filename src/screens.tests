@@ -1,28 +1,14 @@
 // Presses keys on random networks, and compares what's on each screen with the plain model.
-import extra/term_ui as ui
-import ./app { App }
+import ./browser { Browser, enter, escape, take_off }
 import ./coverage { Power }
 import ./model {
   Hop, StationRow, Way, every_hop, everyone, far, faults, fewest_steps, hops, is_off, is_tried,
   tone_text, ways,
 }
-import ./view
 import ./world { World, people, random_world, world_with_choices, world_with_outage }
 
-// A screen that's large enough for nothing to wrap or scroll.
-type Browser { state: App, session: ui.Session = ui.Session.new((120, 90)) }
-
-// Returns the lines that aren't blank, without borders, and with one space between words.
-fn Browser.press(edit self, keys: Str) -> List<Text> {
-  @session.send_keys(keys, uses_alt: false)
-  edit state = @state
-  frame = @session.render((edit provider) => with ui.View = edit provider { view.show(edit state) })
-  frame.text()
-    .lines()
-    .filter(line => not line.contains("─"))
-    .map(line => line.replace("│", " ").words().list().join(" "))
-    .filter(line => not line.is_empty())
-}
+// This is large enough for nothing to wrap or scroll.
+const large_screen = (120, 90)
 
 // What the model says of one network, on one kind of power.
 data Expected {
@@ -46,17 +32,17 @@ fn Expected.new(world: World, power: Power) -> Expected {
 }
 
 fn Expected.browser(self) -> Browser {
-  var browser = Browser { state: App.new(@world.loaded()) }
-  for name in @world.off { _ = browser.press("s{@keys_to_switch(name)}\x1b") }
+  var browser = Browser(@world.loaded(), large_screen)
+  for name in @world.off { _ = browser.press(take_off(@row_name(name))) }
   _ = browser.press(if @power is :blackout { "b" } else { "" })
   browser
 }
 
 // A rig's row has its owner's name if they have no other.
-fn Expected.keys_to_switch(self, station: Str) -> Text {
+fn Expected.row_name(self, station: Str) -> Text {
   row = model.station_rows(@world).first_where(each => each.stations == [Text(station)])
     else panic("every station has a row")
-  "/{row.name}\r"
+  row.name
 }
 
 fn Expected.call(self, person: Int) -> Str { @world.calls[person] }
@@ -377,21 +363,21 @@ fn Expected.check_contacts(self, a: Int, screen: [Text]) {
 fn check_screens(world: World, power: Power) {
   expected = Expected(world, power)
   var browser = expected.browser()
-  expected.check_roster(browser.press(""))
+  expected.check_roster(browser.press("").lines())
   for a in 0..people {
-    in_reach = table_rows(browser.press("/{expected.call(a)}\r"))
-    whole_list = browser.press("o")
+    in_reach = table_rows(browser.press(enter(expected.call(a))).lines())
+    whole_list = browser.press("o").lines()
     expected.check_contacts(a, whole_list)
     usual_calls = everyone().filter(b => expected.usual[a][b] < far).map(b => "{expected.call(b)} ")
     expect in_reach
       == table_rows(whole_list).filter(row => usual_calls.any(call => row.starts_with(call)))
 
     for b in everyone().filter(each => each != a) {
-      expected.check_page(a, b, browser.press("/{expected.call(b)}\r"))
-      _ = browser.press("\x1b")
+      expected.check_page(a, b, browser.press(enter(expected.call(b))).lines())
+      _ = browser.press(escape)
     }
 
-    _ = browser.press("o\x1b")
+    _ = browser.press("o{escape}")
   }
 }
 
@@ -486,16 +472,16 @@ fn check_stations(world: World, power: Power, choice: Int) {
     .map(((row, _)) => row)
 
   var browser = before.browser()
-  page = browser.press("s")
+  page = browser.press("s").lines()
   before.check_notices(page)
   expect page[2..page.size - 1] == rows.map(row => before.station_line(row))
 
   at = choice % rows.size
   after = before.after_enter(rows[at])
-  switched = browser.press("{"j".repeat(at)}\r")
+  switched = browser.press("{"j".repeat(at)}\r").lines()
   after.check_notices(switched)
   expect switched[2..switched.size - 1] == rows.map(row => after.station_line(row))
-  after.check_roster(browser.press("\x1b"))
+  after.check_roster(browser.press(escape).lines())
 }
 
 test "the page of stations shows what the model finds, before and after Enter" {

@@ -1,11 +1,9 @@
 // Types searches into each list, on networks whose names are parts of each other, and reads the
 // rows and the cursor off the screen after every key.
 import random
-import extra/term_ui as ui
-import ./app { App }
-import ./fixtures
+import ./browser { Browser, backspace, down, up }
+import ./fixtures { loaded_from }
 import ./load { Files }
-import ./view
 import ./world { world_with_choices }
 
 const volunteers: [(Str, Str)] = [
@@ -55,22 +53,16 @@ fn entry_on(line: Str) -> Entry? {
     .max_by(entry => entry.name.size)
 }
 
-data Screen { title: Text, rows: List<Entry>, cursor: Entry?, is_cursor_off_air: Bool }
+data ShownList { title: Text, rows: List<Entry>, cursor: Entry?, is_cursor_off_air: Bool }
 
-type Browser { state: App, session: ui.Session = ui.Session.new((80, 30)) }
+fn browser_for(seed: u64) -> Browser { Browser(loaded_from(files_for(seed)), (80, 30)) }
 
-fn Browser.new(seed: u64) -> Browser {
-  Browser { state: App.new(load.read(files_for(seed), fixtures.today)) }
-}
-
-fn Browser.press(edit self, keys: Str) -> Screen {
-  @session.send_keys(keys, uses_alt: false)
-  edit state = @state
-  frame = @session.render((edit provider) => with ui.View = edit provider { view.show(edit state) })
-  lines = frame.text().replace("│", " ").lines().map(line => Text(line))
-  selected = ui.highlighted_text(frame).lines().first_where(line => entry_on(line) is not none)
-  Screen {
-    title: lines[0].trim(),
+fn Browser.list_after(edit self, keys: Str) -> ShownList {
+  screen = @press(keys)
+  lines = screen.lines()
+  selected = screen.highlighted.lines().first_where(line => entry_on(line) is not none)
+  ShownList {
+    title: lines[0],
     rows: lines[1..].filter_map(line => entry_on(line)),
     cursor: entry_on(selected else ""),
     is_cursor_off_air: (selected else "").contains("OFF AIR"),
@@ -85,21 +77,17 @@ fn cursor_for(typed: Str, rows: [Entry], before: Entry?) -> Entry? {
   rows.first_where(row => row.name == nearest.owner) else nearest
 }
 
-const backspace = "\x7f"
-const up = "\x1b[A"
-const down = "\x1b[B"
-
 // Types `text` in any case, with slips that are rubbed out, and with moves between its letters.
-fn Browser.search(edit self, edit rng: random.Rng, text: Str) -> Screen {
-  whole = @press("")
-  var screen = @press("/"), typed = ""
+fn Browser.search(edit self, edit rng: random.Rng, text: Str) -> ShownList {
+  whole = @list_after("")
+  var screen = @list_after("/"), typed = ""
   expect screen == whole
   while typed.size < text.size {
     if rng.below(3) == 0 {
       at = screen.rows.find_where(row => row == screen.cursor) else panic("the text matches a row")
       (key, to) = if rng.below(2) == 0 { (up, at - 1) } else { (down, at + 1) }
       expected = screen.rows.get(to) else screen.rows[at]
-      screen = @press(key)
+      screen = @list_after(key)
       expect screen.cursor == expected
     }
 
@@ -112,7 +100,7 @@ fn Browser.search(edit self, edit rng: random.Rng, text: Str) -> Screen {
     for key in keys {
       if key == backspace { _ = typed.pop() } else { typed += key }
       before = screen.cursor
-      screen = @press(key)
+      screen = @list_after(key)
       expect screen.rows == whole.rows.filter(row => row.matches(typed))
       expect screen.cursor == cursor_for(typed, screen.rows, before)
     }
@@ -129,7 +117,7 @@ table Page | keys: Str {
 
 // Opens a list on either power, and leaves the cursor on any of its rows.
 fn Browser.open(edit self, edit rng: random.Rng, page: Page) -> List<Entry> {
-  rows = @press("{["", "b"][rng.below(2)]}{page.keys}").rows
+  rows = @list_after("{["", "b"][rng.below(2)]}{page.keys}").rows
   _ = @press("j".repeat(rng.below(rows.size)))
   rows
 }
@@ -137,11 +125,11 @@ fn Browser.open(edit self, edit rng: random.Rng, page: Page) -> List<Entry> {
 test "typing any row's whole name and pressing Enter acts on that row" {
   page = each(Page.all)
   for seed in 0..100 {
-    var rng = random.new(u64(seed)), browser = Browser(u64(seed))
+    var rng = random.new(u64(seed)), browser = browser_for(u64(seed))
     rows = browser.open(edit rng, page)
     wanted = rows[rng.below(rows.size)]
     _ = browser.search(edit rng, wanted.name)
-    after = browser.press("\r")
+    after = browser.list_after("\r")
     match page {
       :roster => expect after.title.starts_with("Who can {wanted.person} raise?")
       :contacts => expect after.title.contains(" to {wanted.person}")
@@ -153,7 +141,7 @@ test "typing any row's whole name and pressing Enter acts on that row" {
 test "the cursor follows the same rule for any part of a row's name or its volunteer's" {
   page = each(Page.all)
   for seed in 0..100 {
-    var rng = random.new(u64(seed)), browser = Browser(u64(seed))
+    var rng = random.new(u64(seed)), browser = browser_for(u64(seed))
     rows = browser.open(edit rng, page)
     row = rows[rng.below(rows.size)]
     text = if row.person.is_empty() or rng.below(2) == 0 { row.name } else { row.person }

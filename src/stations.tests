@@ -1,54 +1,8 @@
 // Works the page of stations by its keys, as the coordinator would.
-import extra/term_ui as ui
-import extra/tui
-import ./app { App }
+import ./browser {
+  down, enter, escape, left, lines_after, people_after, screen_after, stations_after, take_off,
+}
 import ./fixtures { example_files, files_from }
-import ./load { Files }
-import ./view
-
-const escape = "\x1b"
-
-fn frame_after(
-  keys: Str,
-  files: Files = example_files(),
-  size: (Size, Size) = (80, 24),
-) -> tui.Frame {
-  var state = App.new(load.read(files, fixtures.today)), session = ui.Session.new(size)
-  session.send_keys(keys, uses_alt: false)
-  session.render((edit provider) => with ui.View = edit provider { view.show(edit state) })
-}
-
-// Returns the lines that aren't blank, without borders, and with one space between words.
-fn lines_after(keys: Str, files: Files = example_files()) -> List<Text> {
-  frame_after(keys, files)
-    .text()
-    .lines()
-    .filter(line => not line.contains("─"))
-    .map(line => line.replace("│", " ").replace("┃", " ").words().list().join(" "))
-    .filter(line => not line.is_empty())
-}
-
-// The rows of the page of stations, which lie between its headings and its keys.
-fn stations_after(keys: Str, files: Files = example_files()) -> List<Text> {
-  lines = lines_after(keys, files)
-  headings = lines.find("Station Strands Who") else panic("the page isn't open: {lines}")
-  copy lines[headings + 1..lines.size - 1]
-}
-
-// The rows of the roster, or of a volunteer's list.
-fn people_after(keys: Str) -> List<Text> {
-  lines_after(keys).filter(line => line.starts_with("KX1"))
-}
-
-fn selected_after(keys: Str) -> Text {
-  ui.highlighted_text(frame_after(keys)).words().list().join(" ")
-}
-
-// The keys that find a row and press Enter on it.
-fn enter(name: Str) -> Text { "/{name}\r" }
-
-// The keys that take a row off from the roster, and go back there.
-fn take_off(name: Str) -> Text { "s{enter(name)}{escape}" }
 
 test "s lists the example's weak points first" {
   rows = stations_after("s")
@@ -103,8 +57,7 @@ test "a repeater that's off splits the example in three, on mains power" {
 
 // What a volunteer's list blames for someone who's cut off, on a screen that's wide enough for it.
 fn blamed(keys: Str, picked: Str, lost: Str) -> Text {
-  frame = frame_after("{keys}{enter(picked)}/{lost}", size: (120, 24))
-  row = ui.highlighted_text(frame)
+  row = screen_after("{keys}{enter(picked)}/{lost}", size: (120, 24)).highlighted
   Text((row.cut_text("CUT OFF").1 else panic("they aren't cut off: {row}")).trim())
 }
 
@@ -148,7 +101,7 @@ test "one radio can go off alone, and Enter on its owner switches them all" {
 
   expect stations_after("{keys}s{enter("KX1ADA")}").filter(row => row.contains("OFF AIR"))
     == ["KX1ADA OFF AIR", "KX1ADA's Handheld OFF AIR", "KX1ADA's Base OFF AIR"]
-  expect frame_after("{keys}s{enter("KX1ADA")}\r{escape}").text() == frame_after("").text()
+  expect screen_after("{keys}s{enter("KX1ADA")}\r{escape}").text == screen_after("").text
 }
 
 test "a blackout adds to what's off, and c leaves just the blackout" {
@@ -163,7 +116,7 @@ test "a blackout adds to what's off, and c leaves just the blackout" {
     "KX1LOU Lou Ferreira 1 0 3 loses 8",
     "KX1ADA Ada Okafor 2 0 1 loses 7",
   ]
-  expect frame_after("{keys}sc{escape}").text() == frame_after("b").text()
+  expect screen_after("{keys}sc{escape}").text == screen_after("b").text
 }
 
 test "someone whose only contact is off is cut off, though they count nobody as lost" {
@@ -184,14 +137,14 @@ test "the rows move only when the page opens or the power changes" {
 }
 
 test "the cursor stays on its row, and on the roster's person" {
-  expect selected_after("jjs").starts_with("Bald Knob")
-  expect selected_after("sj{each("\r", "\rc", "b", "/{escape}")}").contains("KX1ADA ")
-  expect selected_after("s{enter("KX1KIT")}").contains("KX1KIT OFF AIR")
-  expect selected_after("jjsjjjj\r{each(escape, "\x1b[D")}").contains("KX1CHO")
+  expect screen_after("jjs").selected().starts_with("Bald Knob")
+  expect screen_after("sj{each("\r", "\rc", "b", "/{escape}")}").selected().contains("KX1ADA ")
+  expect screen_after("s{enter("KX1KIT")}").selected().contains("KX1KIT OFF AIR")
+  expect screen_after("jjsjjjj\r{each(escape, left)}").selected().contains("KX1CHO")
 }
 
 test "Enter in a search switches the row under the cursor, and ends the search" {
-  rows = stations_after("s/fay\x1b[B\r")
+  rows = stations_after("s/fay{down}\r")
   expect rows.size == 18
     and rows.filter(row => row.contains("OFF AIR")) == ["KX1FAY's Field kit OFF AIR"]
   expect lines_after("s/zz\r").has("Nobody here matches.")
@@ -221,20 +174,19 @@ test "s is only a key of the roster, and c of the page" {
 }
 
 test "an empty network has no stations to switch" {
-  expect lines_after("sj\rcb", files_from("", "", ""))
-    .has("Nobody. Add a row to radios.csv for each radio.")
+  expect lines_after("sj\rcb", files_from()).has("Nobody. Add a row to radios.csv for each radio.")
 }
 
 test "what's off the air doesn't change the page of warnings" {
   var files = example_files()
   files.tests += "2026-12-01,KX1KIT,,KX1LOU,,146580,,no,\n"
   keys = "{take_off("KX1KIT")}w{each("", "s", "c")}"
-  expect frame_after(keys, files).text() == frame_after("w", files).text()
+  expect screen_after(keys, files).text == screen_after("w", files).text
 }
 
 test "at 60 by 9, the cursor's row and both notices are on the page" {
-  frame = frame_after("s\rb{each("", "/")}", size: (60, 9))
-  expect frame.text().contains("SOME OFF THE AIR")
-    and frame.text().contains("BLACKOUT: batteries only")
-  expect ui.highlighted_text(frame).contains("Bald Knob")
+  screen = screen_after("s\rb{each("", "/")}", size: (60, 9))
+  expect screen.text.contains("SOME OFF THE AIR")
+    and screen.text.contains("BLACKOUT: batteries only")
+  expect screen.highlighted.contains("Bald Knob")
 }

@@ -237,6 +237,4 @@ pub fn World.files(self) -> load.Files {
   fixtures.files_from(radios.join("\n"), hills.join("\n"), trials.join("\n"))
 }
 
-pub fn World.loaded(self) -> Loaded {
-  load.read(@files(), fixtures.today) catch e { panic("{e.all}") }
-}
+pub fn World.loaded(self) -> Loaded { fixtures.loaded_from(@files()) }
