@@ -142,3 +142,11 @@ test "a row that isn't UTF-8 is reported with its line" {
 
     """
 }
+
+test "a control character in a bad cell isn't sent to the terminal" {
+  files = fixtures.files_from("KA,,HT,144-148,,,,,{escape}[2Jyes")
+  Fs.files["net/radios.csv"] = copy files.radios.bytes
+  expect main() == 1 and Stdout.out.is_empty()
+  expect Stderr.bytes.utf8()
+    == "raise: radios.csv line 2: \"battery\" should be yes or no, not \"\u{fffd}[2Jyes\"\n"
+}

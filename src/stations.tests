@@ -1,6 +1,7 @@
 // Works the page of stations by its keys, as the coordinator would.
 import ./browser {
-  down, enter, escape, left, lines_after, people_after, screen_after, stations_after, take_off,
+  down, enter, escape, left, lines_after, open, people_after, right, screen_after, stations_after,
+  take_off,
 }
 import ./fixtures { example_files, files_from }
 
@@ -72,6 +73,17 @@ test "nor does it blame a blackout for a step that there's a way around" {
   keys = "{take_off("Water Tower")}b"
   expect blamed(keys, "KX1FAY", "KX1CHO") == "off the air: Water Tower"
   expect blamed(keys, "KX1FAY", "KX1HAL") == "no battery: Bald Knob, KX1DEV's Base"
+}
+
+test "the page of someone who's cut off has every step that fails, each with its own cause" {
+  expect lines_after("{take_off("Water Tower")}b{open("fay", "cho")}")[1..7] == [
+    "Cut off. No chain works on batteries with what's left on the air.",
+    "Usually: KX1FAY → KX1ADA → KX1CHO",
+    "✗ KX1FAY → KX1ADA fails",
+    "no battery: Bald Knob, KX1ADA's Base",
+    "✗ KX1ADA → KX1CHO fails",
+    "off the air: Water Tower",
+  ]
 }
 
 test "a volunteer who's off comes last, and has a total of their own" {
@@ -167,10 +179,32 @@ test "searching for a radio takes off just that" {
   expect off_after("s{enter("KX1FAY's m")}") == ["KX1FAY's Mobile"]
 }
 
+test "a name with accents matches in any case, in the files and in a search" {
+  files = files_from(
+    "KA,,HT,144-148,,,,,yes\nKB,,HT,144-148,,,,,yes",
+    "Côte Nord,146.34,146.94,,,yes\nCôte,146.37,146.97,,,yes",
+    ",KA,,CÔTE NORD,,,,yes\n,CÔTE NORD,,KA,,,,yes\n,KB,,côte nord,,,,yes\n,côte nord,,KB,,,,yes",
+  )
+  expect lines_after("", files)[1] == "2 volunteers, 1 group, 0 with no contacts"
+  expect stations_after("s/CÔTE", files) == ["Côte Nord 2 KA, KB", "Côte 0"]
+  expect stations_after("s{enter("CÔTE")}", files).filter(row => row.ends_with("OFF AIR"))
+    == ["Côte OFF AIR"]
+}
+
 test "s is only a key of the roster, and c of the page" {
   expect lines_after("").last() == "enter pick / find s stations b blackout q quit"
   expect lines_after("/s").has("Find: s") and lines_after("\rs") == lines_after("\r")
   expect lines_after("{take_off("knob")}c") == lines_after(take_off("knob"))
+}
+
+test "the right arrow doesn't switch a row" { expect screen_after("s{right}") == screen_after("s") }
+
+test "a repeater is listed and switched even if there are no volunteers" {
+  files = files_from(repeaters: "Hill,146.34,146.94,,,no")
+  expect stations_after("s", files) == ["Hill 0"]
+    and stations_after("s\r", files) == ["Hill OFF AIR"]
+  expect lines_after("s\r{escape}", files)[1]
+    == "0 volunteers, 0 groups, 0 cut off, 0 with no contacts anyway"
 }
 
 test "an empty network has no stations to switch" {

@@ -1,5 +1,7 @@
 // Works the roster, a volunteer's list and a contact's page by their keys.
-import ./browser { Browser, down, lines_after, people_after, screen_after, selected_call_after }
+import ./browser {
+  Browser, down, lines_after, people_after, right, screen_after, selected_call_after,
+}
 import ./doubt { Warning }
 import ./fixtures { example_files, files_from, loaded_from }
 import ./load { Files, Loaded }
@@ -68,6 +70,18 @@ test "p picks a contact in turn, and Esc goes back to their place in the roster"
 test "someone who can raise nobody has an empty list" {
   jo = "j".repeat(9)
   expect lines_after("{jo}\r{each("", "jp\r")}").any(line => line.starts_with("Nobody."))
+}
+
+test "the only volunteer is told that there's nobody else" {
+  files = files_from("KA,,HT,144-148,,,,,yes")
+  expect lines_after("\r", files).has("Nobody. Press o to list those out of reach, and see why.")
+  expect lines_after("\ro", files).has("Nobody else is on the roster.")
+}
+
+test "the right arrow picks a volunteer, and then opens a contact" {
+  expect lines_after(right)[0] == "Who can KX1ADA Ada Okafor raise?"
+  expect lines_after(right + right)[..2]
+    == ["KX1ADA Ada Okafor to KX1BEN Ben Ruiz", "Direct: 146.520 FM simplex"]
 }
 
 test "a direct contact opens into both ends' settings, for each way that works" {

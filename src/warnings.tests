@@ -1,5 +1,7 @@
 // Reads the warnings off the roster and off their own page, as the coordinator would.
-import ./browser { TerminalSize, down, end, escape, home, left, page_down, right, screen_after, up }
+import ./browser {
+  TerminalSize, down, end, escape, home, left, lines_after, page_down, right, screen_after, up,
+}
 import ./fixtures { example_files, files_from, loaded_from }
 import ./load { Files }
 import ./model
@@ -98,6 +100,17 @@ test "a date in the future keeps its own warning, which comes first" {
     "2099-01-01,KA,,KB,,446.000,FM,yes",
   )
   expect warnings_of(files) == ["2: {in_future}", "2: KB's HT can't receive 446.000"]
+}
+
+test "a warning blames a missing mode first, but the reason for a channel blames its frequency" {
+  files = files_from(
+    "KA,,HT,430-450,,FM,,,yes\nKB,,HT,144-148,,FM USB,,,yes",
+    "",
+    ",KA,,KB,,146.520,USB,yes",
+  )
+  expect lines_after("", files).has("tests.csv line 2: KA's HT has no USB")
+  expect screen_after("\ro\r", files).page()[1..4]
+    == ["KA → KB", "✗ HT to HT, 146.520 USB simplex", "KA's HT can't transmit on 146.520"]
 }
 
 test "each copy of an impossible row is warned of" {
