@@ -5,6 +5,9 @@ import settings
 import tasks
 import extra/tui
 
+pub const home = "\x1b[H"
+pub const end = "\x1b[F"
+
 // Opens the folder net. For each step, types its keys and waits for its text. Then quits.
 // `limit` is how long any keys may take to be answered.
 pub fn play(steps: [(Str, Str)], limit: Duration = 60s) {

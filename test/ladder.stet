@@ -1,33 +1,25 @@
 // Times the keys where every relay is a choice. A thousand volunteers stand in pairs, and each can
 // talk to both of the next pair. Only the second of each pair has a battery.
-import io
-import ./driver
+import ./driver { end }
+import ./folder { End, Folder }
 
 const pairs = 500
 
-fn call(pair: Int, side: Str) -> Text { "K{pair.zero_pad(3)}{side}" }
-
-fn both_ways(a: Str, b: Str) -> Text { ",{a},,{b},,146.52,,yes\n,{b},,{a},,146.52,,yes\n" }
+fn volunteer(pair: Int, side: Str) -> End { End { name: "K{pair.zero_pad(3)}{side}" } }
 
 fn main() {
-  var radios = "call,name,radio,transmits,receives,modes,sends tones,needs tone,battery\n"
-  var tests = "date,from,from radio,to,to radio,frequency,mode,heard\n"
+  var files = Folder()
   for pair in 1..=pairs {
     for (side, battery) in [("A", "no"), ("B", "yes")] {
-      radios += "{call(pair, side)},,Mobile,144-148,,FM,,,{battery}\n"
+      files.add_radio(volunteer(pair, side).name, "Mobile", battery)
       if pair == 1 { continue }
       for earlier in ["A", "B"] {
-        tests += both_ways(call(pair - 1, earlier), call(pair, side))
+        files.pass_both_ways(volunteer(pair - 1, earlier), volunteer(pair, side), "146.52")
       }
     }
   }
 
-  io.make_folders("net")
-  io.save("net/radios.csv", radios)
-  io.save("net/repeaters.csv", "repeater,input,output,needs tone,sends tone,battery\n")
-  io.save("net/tests.csv", tests)
-
-  end = "\x1b[F"
+  files.save()
   driver.play(
     steps: [
       ("", "volunteers, 1 group"),

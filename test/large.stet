@@ -1,39 +1,29 @@
 // Browses a network that's both as dense and as long as it can be. A thousand volunteers share one
 // repeater, and when that loses power they're left in a single line. Each also has a test that's
 // mistyped.
-import io
-import ./driver
+import ./driver { end }
+import ./folder { End, Folder }
 
 const volunteers = 1000
 
-fn call(number: Int) -> Text { "K{number.zero_pad(4)}" }
-
-fn both_ways(a: Str, b: Str, frequency: Str) -> Text {
-  ",{a},,{b},,{frequency},,yes\n,{b},,{a},,{frequency},,yes\n"
-}
+fn volunteer(number: Int) -> End { End { name: "K{number.zero_pad(4)}" } }
 
 fn main() {
-  var radios = "call,name,radio,transmits,receives,modes,sends tones,needs tone,battery\n"
-  var tests = "date,from,from radio,to,to radio,frequency,mode,heard\n"
+  var files = Folder()
+  files.add_repeater("Knob", "146.34", "146.94", tone: "100.0", battery: "no")
   for number in 1..=volunteers {
-    radios += "{call(number)},,Mobile,144-148,,FM,CTCSS,,yes\n"
-    tests += both_ways(call(number), "Knob", "")
-    if number > 1 { tests += both_ways(call(number - 1), call(number), "146.52") }
+    files.add_radio(volunteer(number).name, "Mobile", battery: "yes")
+    files.pass_both_ways(volunteer(number), End { name: "Knob" })
+    if number > 1 {
+      files.pass_both_ways(volunteer(number - 1), volunteer(number), "146.52")
+    }
   }
 
   for number in 1..=volunteers {
-    tests += ",{call(number)},,{call(number % volunteers + 1)},,146520,,no\n"
+    files.add_test(volunteer(number), volunteer(number % volunteers + 1), "146520", heard: "no")
   }
 
-  io.make_folders("net")
-  io.save("net/radios.csv", radios)
-  io.save("net/tests.csv", tests)
-  io.save(
-    "net/repeaters.csv",
-    "repeater,input,output,needs tone,sends tone,battery\nKnob,146.34,146.94,100.0,,no\n",
-  )
-
-  end = "\x1b[F"
+  files.save()
   driver.play([
     ("", "volunteers, 1 group"),
     ("w", "line 4001: K0002's Mobile can't transmit on 146520.000"),
