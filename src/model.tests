@@ -6,7 +6,8 @@ import ./world {
   Hill, Rig, Trial, World, frequencies, modes, people, random_world, world_with_outage,
 }
 
-pub const far = 99
+// The steps between two people who have no chain. It's more than any chain has.
+pub const no_chain = 99
 
 // One way for one radio to be heard by another.
 pub data Hop { from: Rig, to: Rig, hill: Hill?, transmit: Text, receive: Text, mode: Text }
@@ -258,10 +259,37 @@ pub fn ways(world: World, power: Power, a: Int, b: Int) -> List<Way> {
   })
 }
 
+pub fn channel(hop: Hop) -> Text {
+  if hop.hill is some(hill) { "{hill.name} repeater" } else { "{hop.transmit} {hop.mode} simplex" }
+}
+
+pub fn is_split(way: Way) -> Bool { channel(way.out) != channel(way.back) }
+
+// The radios and repeaters in a way to talk that have no battery.
+fn on_mains(way: Way) -> List<Text> {
+  var names = List<Text>()
+  for hop in [way.out, way.back] {
+    if hop.from.battery == "no" { names.push(hop.from.title()) }
+    if hop.hill is some(hill) and hill.battery == "no" { _ = names.push_unique(hill.name) }
+  }
+
+  names
+}
+
+// One channel comes first, then batteries, and then no repeater.
+fn inconvenience(way: Way) -> Int {
+  has_repeater = way.out.hill is not none or way.back.hill is not none
+  4 * Int(is_split(way)) + 2 * Int(not on_mains(way).is_empty()) + Int(has_repeater)
+}
+
+pub fn most_convenient(all: [Way]) -> List<Way> {
+  all.filter(way => all.all(other => inconvenience(way) <= inconvenience(other)))
+}
+
 // The fewest steps between each two people, by Floyd and Warshall's method.
 pub fn fewest_steps(world: World, power: Power) -> List<List<Int>> {
   var steps = List.filled_by(people, a => {
-    List.filled_by(people, b => if ways(world, power, a, b).is_empty() { far } else { 1 })
+    List.filled_by(people, b => if ways(world, power, a, b).is_empty() { no_chain } else { 1 })
   })
 
   for via in 0..people {
@@ -278,11 +306,39 @@ pub fn fewest_steps(world: World, power: Power) -> List<List<Int>> {
 
 pub fn everyone() -> List<Int> { List.filled_by(people, person => person) }
 
+// Of the shortest chains, the one whose last relay is earliest in radios.csv.
+pub fn chain_between(steps: [List<Int>], start: Int, end: Int) -> List<Int> {
+  if start == end { return [start] }
+  relay = everyone().find_where(each => {
+    steps[start][each] == steps[start][end] - 1 and steps[each][end] == 1
+  }) else panic("they have a chain")
+
+  chain_between(steps, start, relay) + [end]
+}
+
+pub fn works_throughout(steps: [List<Int>], chain: [Int]) -> Bool {
+  List.filled_by(chain.size - 1, at => steps[chain[at]][chain[at + 1]]).all(count => count == 1)
+}
+
+// Every chain with the fewest steps.
+fn all_chains(steps: [List<Int>], start: Int, end: Int) -> List<List<Int>> {
+  if start == end { return [[start]] }
+  everyone()
+    .filter(relay => steps[start][relay] == steps[start][end] - 1 and steps[relay][end] == 1)
+    .flat_map(relay => all_chains(steps, start, relay).map(chain => chain + [end]))
+}
+
+// If any of those chains lasts, it's the one that a blackout shows.
+fn preferred(steps: [List<Int>], in_blackout: [List<Int>], start: Int, end: Int) -> List<Int> {
+  does_any_last = all_chains(steps, start, end).any(chain => works_throughout(in_blackout, chain))
+  chain_between(if does_any_last { in_blackout } else { steps }, start, end)
+}
+
 // The largest comes first, and then the one whose first member is earliest in radios.csv.
 pub fn groups_in(steps: [List<Int>]) -> List<List<Int>> {
   var groups = List<List<Int>>()
   for a in everyone().filter(each => steps[each].has(1)) {
-    _ = groups.push_unique(everyone().filter(b => steps[a][b] < far))
+    _ = groups.push_unique(everyone().filter(b => steps[a][b] < no_chain))
   }
 
   groups.sorted_by(members => -members.size)
@@ -317,6 +373,96 @@ pub fn stranded(world: World, power: Power, steps: [List<Int>], stations: List<T
   found.sorted()
 }
 
+// What the model says of one network, on one kind of power.
+pub data Expected {
+  world: World,
+  power: Power,
+  steps: List<List<Int>>,
+  usual: List<List<Int>>,
+  in_blackout: List<List<Int>>,
+  usual_in_blackout: List<List<Int>>,
+}
+
+pub fn Expected.new(world: World, power: Power) -> Expected {
+  Expected {
+    steps: fewest_steps(world, power),
+    usual: fewest_steps(world.as_usual(), :normal),
+    in_blackout: fewest_steps(world, :blackout),
+    usual_in_blackout: fewest_steps(world.as_usual(), :blackout),
+    world,
+    power,
+  }
+}
+
+pub fn Expected.call(self, person: Int) -> Str { @world.calls[person] }
+
+pub fn Expected.chain(self, a: Int, b: Int) -> List<Int> { preferred(@steps, @in_blackout, a, b) }
+
+pub fn Expected.usual_chain(self, a: Int, b: Int) -> List<Int> {
+  preferred(@usual, @usual_in_blackout, a, b)
+}
+
+pub fn Expected.direct(self, person: Int) -> Int { @steps[person].count(n => n == 1) }
+
+pub fn Expected.relayed(self, person: Int) -> Int { @steps[person].count(n => 1 < n < no_chain) }
+
+pub fn Expected.is_lost(self, a: Int, b: Int) -> Bool {
+  @usual[a][b] < no_chain and @steps[a][b] == no_chain and not is_off(@world, b)
+}
+
+pub fn Expected.lost(self, a: Int) -> Int { everyone().count(b => @is_lost(a, b)) }
+
+pub fn Expected.is_cut_off(self, person: Int) -> Bool {
+  @direct(person) == 0 and @usual[person].has(1) and not is_off(@world, person)
+}
+
+pub fn Expected.groups(self) -> List<List<Int>> { groups_in(@steps) }
+
+// The position on a chain of the last person whom its first can still raise.
+pub fn Expected.last_raised(self, chain: [Int]) -> Int {
+  chain.find_last_where(each => @steps[chain[0]][each] < no_chain) else 0
+}
+
+// What's off the air in a way to talk, and what else a blackout has switched off.
+fn Expected.dead_in(self, way: Way) -> (List<Text>, List<Text>) {
+  var off = List<Text>()
+  for hop in [way.out, way.back] {
+    for name in hop.names()[..hop.names().size - 1] {
+      if @world.off.has(name) { _ = off.push_unique(name) }
+    }
+  }
+
+  (off, on_mains(way).filter(name => @power is :blackout and not off.has(name)))
+}
+
+// What stops the usual ways to talk that come closest to working.
+pub fn Expected.dead_equipment(self, a: Int, b: Int) -> List<Text> {
+  all = ways(@world.as_usual(), :normal, a, b).map(way => @dead_in(way))
+  fewest = all.map(((off, flat)) => off.size + flat.size).min()
+  all.filter(((off, flat)) => off.size + flat.size == fewest).map(((off, flat)) => {
+    if off.is_empty() { return "no battery: {flat.join(", ")}" }
+    if flat.is_empty() { return "off the air: {off.join(", ")}" }
+    "off the air: {off.join(", ")}; no battery: {flat.join(", ")}"
+  })
+}
+
+pub fn Expected.is_row_off(self, row: StationRow) -> Bool {
+  row.stations.all(name => @world.off.has(name))
+}
+
+pub fn Expected.stranded(self, row: StationRow) -> List<Text> {
+  stranded(@world, @power, @steps, row.stations).map(person => Text(@call(person))).sorted()
+}
+
+// What the model says after Enter on a row.
+pub fn Expected.after_enter(self, row: StationRow) -> Expected {
+  others = @world.off.filter(name => not row.stations.has(name))
+  Expected(
+    World { ..@world, off: if @is_row_off(row) { others } else { others + row.stations } },
+    @power,
+  )
+}
+
 fn check_world(world: World, power: Power) {
   (steps, usual) = (fewest_steps(world, power), fewest_steps(world.as_usual(), :normal))
   var state = App.new(world.loaded())
@@ -325,26 +471,29 @@ fn check_world(world: World, power: Power) {
   for a in 0..people {
     tally = state.tallies()[a]
     lost = List
-      .filled_by(people, b => steps[a][b] == far and usual[a][b] < far and not is_off(world, b))
+      .filled_by(
+        people,
+        b => steps[a][b] == no_chain and usual[a][b] < no_chain and not is_off(world, b),
+      )
       .count(is_lost => is_lost)
     expect tally.direct == steps[a].count(n => n == 1)
-    expect tally.relayed == steps[a].count(n => 1 < n < far)
+    expect tally.relayed == steps[a].count(n => 1 < n < no_chain)
     expect state.lost(a) == lost
       and state.is_cut_off(a) == (not is_off(world, a) and usual[a].has(1) and not steps[a].has(1))
 
     state.move_to(state.listed.find(a) else panic("everyone is on the roster"))
     state.pick()
     for b in 0..people {
-      expect state.listed.has(b) == (0 < usual[a][b] < far)
+      expect state.listed.has(b) == (0 < usual[a][b] < no_chain)
       expect (tally.group is not none and tally.group == state.tallies()[b].group)
-          == (steps[a][b] < far)
+          == (steps[a][b] < no_chain)
         or a == b
       expect (state.standing(b) is :off_air(_)) == is_off(world, b)
       match state.standing(b) {
         :reached(chain) => expect chain.size == steps[a][b] + 1
-        :cut_off(chain) => expect steps[a][b] == far and chain.size == usual[a][b] + 1
-        :out_of_reach => expect usual[a][b] == far
-        :off_air(is_usually_reached) => expect is_usually_reached == (usual[a][b] < far)
+        :cut_off(chain) => expect steps[a][b] == no_chain and chain.size == usual[a][b] + 1
+        :out_of_reach => expect usual[a][b] == no_chain
+        :off_air(is_usually_reached) => expect is_usually_reached == (usual[a][b] < no_chain)
       }
     }
 

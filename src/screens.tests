@@ -2,34 +2,13 @@
 import ./browser { Browser, enter, escape, take_off }
 import ./coverage { Power }
 import ./model {
-  Hop, StationRow, Way, every_hop, everyone, far, faults, fewest_steps, hops, is_off, is_tried,
-  tone_text, ways,
+  Expected, Hop, StationRow, Way, chain_between, channel, every_hop, everyone, no_chain, faults,
+  hops, is_off, is_split, is_tried, most_convenient, tone_text, ways, works_throughout,
 }
 import ./world { World, people, random_world, world_with_choices, world_with_outage }
 
 // This is large enough for nothing to wrap or scroll.
 const large_screen = (120, 90)
-
-// What the model says of one network, on one kind of power.
-data Expected {
-  world: World,
-  power: Power,
-  steps: List<List<Int>>,
-  usual: List<List<Int>>,
-  in_blackout: List<List<Int>>,
-  usual_in_blackout: List<List<Int>>,
-}
-
-fn Expected.new(world: World, power: Power) -> Expected {
-  Expected {
-    steps: fewest_steps(world, power),
-    usual: fewest_steps(world.as_usual(), :normal),
-    in_blackout: fewest_steps(world, :blackout),
-    usual_in_blackout: fewest_steps(world.as_usual(), :blackout),
-    world,
-    power,
-  }
-}
 
 fn Expected.browser(self) -> Browser {
   var browser = Browser(@world.loaded(), large_screen)
@@ -45,49 +24,7 @@ fn Expected.row_name(self, station: Str) -> Text {
   row.name
 }
 
-fn Expected.call(self, person: Int) -> Str { @world.calls[person] }
-
 fn Expected.calls(self, chain: [Int]) -> Text { chain.map(each => @call(each)).join(" → ") }
-
-// Of the shortest chains, the one whose last relay is earliest in radios.csv.
-fn chain_between(steps: [List<Int>], start: Int, end: Int) -> List<Int> {
-  if start == end { return [start] }
-  relay = everyone().find_where(each => {
-    steps[start][each] == steps[start][end] - 1 and steps[each][end] == 1
-  }) else panic("they have a chain")
-
-  chain_between(steps, start, relay) + [end]
-}
-
-fn works_throughout(steps: [List<Int>], chain: [Int]) -> Bool {
-  List.filled_by(chain.size - 1, at => steps[chain[at]][chain[at + 1]]).all(count => count == 1)
-}
-
-// Every chain with the fewest steps.
-fn all_chains(steps: [List<Int>], start: Int, end: Int) -> List<List<Int>> {
-  if start == end { return [[start]] }
-  everyone()
-    .filter(relay => steps[start][relay] == steps[start][end] - 1 and steps[relay][end] == 1)
-    .flat_map(relay => all_chains(steps, start, relay).map(chain => chain + [end]))
-}
-
-// If any of those chains lasts, it's the one that a blackout shows.
-fn preferred(steps: [List<Int>], in_blackout: [List<Int>], start: Int, end: Int) -> List<Int> {
-  does_any_last = all_chains(steps, start, end).any(chain => works_throughout(in_blackout, chain))
-  chain_between(if does_any_last { in_blackout } else { steps }, start, end)
-}
-
-fn Expected.chain(self, a: Int, b: Int) -> List<Int> { preferred(@steps, @in_blackout, a, b) }
-
-fn Expected.usual_chain(self, a: Int, b: Int) -> List<Int> {
-  preferred(@usual, @usual_in_blackout, a, b)
-}
-
-fn channel(hop: Hop) -> Text {
-  if hop.hill is some(hill) { "{hill.name} repeater" } else { "{hop.transmit} {hop.mode} simplex" }
-}
-
-fn is_split(way: Way) -> Bool { channel(way.out) != channel(way.back) }
 
 fn route(way: Way) -> Text {
   if is_split(way) {
@@ -95,27 +32,6 @@ fn route(way: Way) -> Text {
   } else {
     channel(way.out)
   }
-}
-
-// The radios and repeaters in a way to talk that have no battery.
-fn on_mains(way: Way) -> List<Text> {
-  var names = List<Text>()
-  for hop in [way.out, way.back] {
-    if hop.from.battery == "no" { names.push(hop.from.title()) }
-    if hop.hill is some(hill) and hill.battery == "no" { _ = names.push_unique(hill.name) }
-  }
-
-  names
-}
-
-// One channel comes first, then batteries, and then no repeater.
-fn inconvenience(way: Way) -> Int {
-  has_repeater = way.out.hill is not none or way.back.hill is not none
-  4 * Int(is_split(way)) + 2 * Int(not on_mains(way).is_empty()) + Int(has_repeater)
-}
-
-fn most_convenient(all: [Way]) -> List<Way> {
-  all.filter(way => all.all(other => inconvenience(way) <= inconvenience(other)))
 }
 
 fn settings_row(sent: Hop, heard: Hop) -> Text {
@@ -165,29 +81,6 @@ fn Expected.check_relayed(self, a: Int, b: Int, page: [Text]) {
     title = "Step {step} of {chain.size - 1}"
     expect best.map(way => settings(title, way)).has(copy tables[4 * step - 4..4 * step])
   }
-}
-
-// What's off the air in a way to talk, and what else a blackout has switched off.
-fn Expected.dead_in(self, way: Way) -> (List<Text>, List<Text>) {
-  var off = List<Text>()
-  for hop in [way.out, way.back] {
-    for name in hop.names()[..hop.names().size - 1] {
-      if @world.off.has(name) { _ = off.push_unique(name) }
-    }
-  }
-
-  (off, on_mains(way).filter(name => @power is :blackout and not off.has(name)))
-}
-
-// What stops the usual ways to talk that come closest to working.
-fn Expected.dead_equipment(self, a: Int, b: Int) -> List<Text> {
-  all = ways(@world.as_usual(), :normal, a, b).map(way => @dead_in(way))
-  fewest = all.map(((off, flat)) => off.size + flat.size).min()
-  all.filter(((off, flat)) => off.size + flat.size == fewest).map(((off, flat)) => {
-    if off.is_empty() { return "no battery: {flat.join(", ")}" }
-    if flat.is_empty() { return "off the air: {off.join(", ")}" }
-    "off the air: {off.join(", ")}; no battery: {flat.join(", ")}"
-  })
 }
 
 fn Expected.check_cut_off(self, a: Int, b: Int, page: [Text]) {
@@ -260,30 +153,14 @@ fn Expected.check_page(self, a: Int, b: Int, screen: [Text]) {
   @check_reasons(a, b, body[why + 1..])
   if is_off(@world, b) {
     expect body[..why] == ["{@call(b)} is off the air."]
-  } else if @steps[a][b] < far {
+  } else if @steps[a][b] < no_chain {
     @check_relayed(a, b, body[..why])
-  } else if @usual[a][b] < far {
+  } else if @usual[a][b] < no_chain {
     @check_cut_off(a, b, body[..why])
   } else {
     expect why == 0
   }
 }
-
-fn Expected.direct(self, person: Int) -> Int { @steps[person].count(n => n == 1) }
-
-fn Expected.relayed(self, person: Int) -> Int { @steps[person].count(n => 1 < n < far) }
-
-fn Expected.is_lost(self, a: Int, b: Int) -> Bool {
-  @usual[a][b] < far and @steps[a][b] == far and not is_off(@world, b)
-}
-
-fn Expected.lost(self, a: Int) -> Int { everyone().count(b => @is_lost(a, b)) }
-
-fn Expected.is_cut_off(self, person: Int) -> Bool {
-  @direct(person) == 0 and @usual[person].has(1) and not is_off(@world, person)
-}
-
-fn Expected.groups(self) -> List<List<Int>> { model.groups_in(@steps) }
 
 fn Expected.roster_row(self, person: Int) -> Text {
   counts = "{@call(person)} {@direct(person)} {@relayed(person)}"
@@ -319,15 +196,10 @@ fn Expected.check_roster(self, screen: [Text]) {
   expect screen[1] == "{people} volunteers, {@groups().size.with_noun("group", "groups")},{rest}"
 }
 
-// The position on a chain of the last person whom its first can still raise.
-fn Expected.last_raised(self, chain: [Int]) -> Int {
-  chain.find_last_where(each => @steps[chain[0]][each] < far) else 0
-}
-
 // The Contact and Through columns. There are several answers if two ways to talk tie.
 fn Expected.contact_cells(self, a: Int, b: Int) -> List<Text> {
   if is_off(@world, b) { return ["OFF AIR"] }
-  if @usual[a][b] == far { return ["out of reach open to see why"] }
+  if @usual[a][b] == no_chain { return ["out of reach open to see why"] }
   if @is_lost(a, b) {
     chain = @usual_chain(a, b)
     step = @last_raised(chain)
@@ -354,7 +226,7 @@ fn Expected.check_contacts(self, a: Int, screen: [Text]) {
     expect @contact_cells(a, b).map(cells => "{@call(b)} {cells}").has(rows[at])
   }
 
-  out_of_reach = others.count(b => @usual[a][b] == far and not is_off(@world, b))
+  out_of_reach = others.count(b => @usual[a][b] == no_chain and not is_off(@world, b))
   rest = "{@losses(@lost(a), others)} {out_of_reach} out of reach"
   expect screen[1] == "{@direct(a)} direct, {@relayed(a)} through relays,{rest}"
 }
@@ -368,7 +240,8 @@ fn check_screens(world: World, power: Power) {
     in_reach = table_rows(browser.press(enter(expected.call(a))).lines())
     whole_list = browser.press("o").lines()
     expected.check_contacts(a, whole_list)
-    usual_calls = everyone().filter(b => expected.usual[a][b] < far).map(b => "{expected.call(b)} ")
+    usual_calls =
+      everyone().filter(b => expected.usual[a][b] < no_chain).map(b => "{expected.call(b)} ")
     expect in_reach
       == table_rows(whole_list).filter(row => usual_calls.any(call => row.starts_with(call)))
 
@@ -410,9 +283,9 @@ test "in those worlds, a chain that lasts often wins a tie, and often loses by b
       for b in 0..people {
         if expected.is_lost(a, b) {
           usual_changed += Int(expected.usual_chain(a, b) != chain_between(expected.usual, a, b))
-        } else if 1 < expected.steps[a][b] < far {
+        } else if 1 < expected.steps[a][b] < no_chain {
           changed += Int(expected.chain(a, b) != chain_between(expected.steps, a, b))
-          too_long += Int(expected.steps[a][b] < expected.in_blackout[a][b] < far)
+          too_long += Int(expected.steps[a][b] < expected.in_blackout[a][b] < no_chain)
         }
       }
     }
@@ -440,27 +313,10 @@ test "in the worlds with outages, there's often a way around the usual chain's f
   expect ways_around >= 10
 }
 
-fn Expected.is_row_off(self, row: StationRow) -> Bool {
-  row.stations.all(name => @world.off.has(name))
-}
-
-fn Expected.stranded(self, row: StationRow) -> List<Text> {
-  model.stranded(@world, @power, @steps, row.stations).map(person => Text(@call(person))).sorted()
-}
-
 fn Expected.station_line(self, row: StationRow) -> Text {
   if @is_row_off(row) { return "{row.name} OFF AIR" }
   calls = @stranded(row)
   Text("{row.name} {calls.size} {calls.join(", ")}".trim())
-}
-
-// What the model says after Enter on a row.
-fn Expected.after_enter(self, row: StationRow) -> Expected {
-  others = @world.off.filter(name => not row.stations.has(name))
-  Expected(
-    World { ..@world, off: if @is_row_off(row) { others } else { others + row.stations } },
-    @power,
-  )
 }
 
 // Reads the page of stations, switches one row, and reads the page and the roster again.
