@@ -43,7 +43,7 @@ test "in the example, Ada's chain to Eli lasts, and the one to Hal doesn't" {
     == ["KX1ADA → KX1DEV → KX1HAL", needs_mains, ""]
 }
 
-test "in a blackout, a chain has neither line" {
+test "in a blackout, nothing is said of whether a chain lasts" {
   expect page_after(open("KA", "KD"), square(""))[..2] == ["KA → KB → KD", would_work]
   expect page_after("{open("KA", "KD")}b", square(""))[..3]
     == ["KA → KB → KD", "", "Step 1 of 2: 146.520 FM simplex"]
@@ -111,7 +111,7 @@ test "someone who's cut off is told of the chain that's usually preferred" {
   expect not page.has(would_work) and not page.has(needs_mains)
 }
 
-test "the choice follows what's off the air, on whichever power it was switched" {
+test "the choice of chain follows what's off the air, on whichever power it was switched" {
   files =
     files_from(radios("KA KB KC KD KE", "KB"), "", passes("KA-KB KA-KC KA-KD KB-KE KC-KE KD-KE"))
   off = each(take_off("KC"), "b{take_off("KC")}b", "{take_off("KC")}bb")

@@ -62,7 +62,7 @@ test "any two keys do the same however quickly they're typed" {
   expect slowly.contains("╭") and terminal_after(keys, 1ms) == slowly
 }
 
-test "the same goes for two keys on the page of stations" {
+test "on the page of stations, any two keys do the same however quickly they're typed" {
   run_as_written()
   all: [Str] = ["\r", escape, down, "j", "b", "c", "s", "/"]
   keys = ["s", all[each(0..all.size)], all[each(0..all.size)]]
@@ -111,7 +111,7 @@ test "the terminal is put back after SIGTERM" {
   expect Terminal.mode is :normal and Signals.exit_signal == :term
 }
 
-test "it says so if there's no terminal" {
+test "the program says so if there's no terminal" {
   Terminal.attached = false
   expect main() == 1 and Log.lines.any(line => line.contains("can't use the terminal"))
 }

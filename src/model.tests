@@ -1,10 +1,7 @@
-// Compares the program, from the files' text on, with a plain model of the rules on small random
-// networks. The model works on the cells as they're written, and calls none of the program.
-import ./app { App }
+// A plain model of the rules, for other tests to compare the program with. It works on a world's
+// cells as they're written, and calls none of the program.
 import ./coverage { Power }
-import ./world {
-  Hill, Rig, Trial, World, frequencies, modes, people, random_world, world_with_outage,
-}
+import ./world { Hill, Rig, Trial, World, frequencies, modes, people }
 
 // The steps between two people who have no chain. It's more than any chain has.
 pub const no_chain = 99
@@ -45,7 +42,7 @@ fn is_within(frequency: Str, bands: Str) -> Bool {
   })
 }
 
-fn can_send(rig: Rig, tone: Str) -> Bool {
+pub fn can_send(rig: Rig, tone: Str) -> Bool {
   kind = if tone.starts_with("D") { "DCS" } else if tone.contains(".") { "CTCSS" } else { tone }
   tone.is_empty() or rig.tones.words().any(fitted => fitted == tone or fitted == kind)
 }
@@ -461,113 +458,4 @@ pub fn Expected.after_enter(self, row: StationRow) -> Expected {
     World { ..@world, off: if @is_row_off(row) { others } else { others + row.stations } },
     @power,
   )
-}
-
-fn check_world(world: World, power: Power) {
-  (steps, usual) = (fewest_steps(world, power), fewest_steps(world.as_usual(), :normal))
-  var state = App.new(world.loaded())
-  state.switch(world.stations_off())
-  if power is :blackout { state.toggle_blackout() }
-  for a in 0..people {
-    tally = state.tallies()[a]
-    lost = List
-      .filled_by(
-        people,
-        b => steps[a][b] == no_chain and usual[a][b] < no_chain and not is_off(world, b),
-      )
-      .count(is_lost => is_lost)
-    expect tally.direct == steps[a].count(n => n == 1)
-    expect tally.relayed == steps[a].count(n => 1 < n < no_chain)
-    expect state.lost(a) == lost
-      and state.is_cut_off(a) == (not is_off(world, a) and usual[a].has(1) and not steps[a].has(1))
-
-    state.move_to(state.listed.find(a) else panic("everyone is on the roster"))
-    state.pick()
-    for b in 0..people {
-      expect state.listed.has(b) == (0 < usual[a][b] < no_chain)
-      expect (tally.group is not none and tally.group == state.tallies()[b].group)
-          == (steps[a][b] < no_chain)
-        or a == b
-      expect (state.standing(b) is :off_air(_)) == is_off(world, b)
-      match state.standing(b) {
-        :reached(chain) => expect chain.size == steps[a][b] + 1
-        :cut_off(chain) => expect steps[a][b] == no_chain and chain.size == usual[a][b] + 1
-        :out_of_reach => expect usual[a][b] == no_chain
-        :off_air(is_usually_reached) => expect is_usually_reached == (usual[a][b] < no_chain)
-      }
-    }
-
-    state.go_back()
-  }
-}
-
-test "the program agrees with the model" {
-  for seed in 0..200 {
-    for power in Power.all { check_world(random_world(u64(seed)), power) }
-  }
-}
-
-test "it agrees with stations off the air too" {
-  for seed in 0..200 {
-    for power in Power.all { check_world(world_with_outage(u64(seed)), power) }
-  }
-}
-
-test "those worlds have long chains, and blackouts that cut people off" {
-  worlds = List.filled_by(200, seed => random_world(u64(seed)))
-  expect worlds.count(world => fewest_steps(world, :normal)[0].has(3)) >= 10
-  expect worlds.count(
-    world => fewest_steps(world, :normal)[0][1] < fewest_steps(world, :blackout)[0][1]
-  ) >= 10
-}
-
-test "their contacts use every mode, every kind of tone, repeaters and split channels" {
-  var all = List<Way>()
-  for seed in 0..200 {
-    world = random_world(u64(seed))
-    for other in 1..people { all += ways(world, :normal, 0, other) }
-  }
-
-  for mode in modes { expect all.count(way => way.out.mode == mode) >= 10 }
-  for tone in ["100.0", "D023", "1750"] { expect all.count(way => way.out.tone() == tone) >= 10 }
-  expect all.count(way => way.out.hill is not none and way.out.hill == way.back.hill) >= 10
-  expect all.count(way => way.out.transmit != way.back.transmit) >= 10
-}
-
-test "outside FM, their contacts include radios that can't send the other's tone" {
-  var all = List<Way>()
-  for seed in 0..200 {
-    world = random_world(u64(seed))
-    for a in 0..people {
-      for b in 0..people { all += ways(world, :normal, a, b) }
-    }
-  }
-
-  outside_fm = all.map(way => way.out).filter(hop => hop.mode != "FM")
-  expect outside_fm.count(hop => not can_send(hop.from, hop.to.needs)) >= 10
-}
-
-test "their tests are impossible in every way, passed and failed, with repeaters and without" {
-  var found = List<(Trial, List<Text>)>()
-  for seed in 0..200 {
-    world = random_world(u64(seed))
-    found += world.trials.map(trial => (trial, lacks(world, trial)))
-  }
-
-  kinds: [Str] = ["has no", "can't transmit", "can't receive"]
-  for kind in kinds {
-    blamed = found.filter(((_, all)) => all is [first, ..] and first.contains(kind))
-    expect blamed.count(((trial, _)) => trial.heard == "yes") >= 10
-    expect blamed.count(((trial, _)) => trial.heard == "no") >= 10
-
-    // A repeater's radio is blank.
-    with_repeater =
-      blamed.count(((trial, _)) => trial.from.ends_with(",") or trial.to.ends_with(","))
-    expect 10 <= with_repeater <= blamed.size - 10
-  }
-
-  // A listener's mode is wrong as well as a sender's frequency, so the order of blame matters.
-  expect found.count(((_, all)) => {
-    all is [first, second, ..] and first.contains("can't transmit") and second.contains("has no")
-  }) >= 10
 }

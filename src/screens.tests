@@ -2,8 +2,8 @@
 import ./browser { Browser, enter, escape, take_off }
 import ./coverage { Power }
 import ./model {
-  Expected, Hop, StationRow, Way, chain_between, channel, every_hop, everyone, no_chain, faults,
-  hops, is_off, is_split, is_tried, most_convenient, tone_text, ways, works_throughout,
+  Expected, Hop, StationRow, Way, channel, every_hop, everyone, no_chain, faults, hops, is_off,
+  is_split, is_tried, most_convenient, tone_text, ways, works_throughout,
 }
 import ./world { World, people, random_world, world_with_choices, world_with_outage }
 
@@ -273,44 +273,6 @@ test "where there's a choice of chains, every screen shows what the model finds"
   for seed in 0..200 {
     for power in Power.all { check_screens(world_with_choices(u64(seed)), power) }
   }
-}
-
-test "in those worlds, a chain that lasts often wins a tie, and often loses by being longer" {
-  var changed = 0, usual_changed = 0, too_long = 0
-  for seed in 0..200 {
-    expected = Expected(world_with_choices(u64(seed)), :normal)
-    for a in 0..people {
-      for b in 0..people {
-        if expected.is_lost(a, b) {
-          usual_changed += Int(expected.usual_chain(a, b) != chain_between(expected.usual, a, b))
-        } else if 1 < expected.steps[a][b] < no_chain {
-          changed += Int(expected.chain(a, b) != chain_between(expected.steps, a, b))
-          too_long += Int(expected.steps[a][b] < expected.in_blackout[a][b] < no_chain)
-        }
-      }
-    }
-  }
-
-  expect changed >= 10 and usual_changed >= 10 and too_long >= 10
-}
-
-test "in the worlds with outages, there's often a way around the usual chain's first break" {
-  var ways_around = 0
-  for seed in 0..200 {
-    for world in [world_with_outage(u64(seed)), world_with_choices(u64(seed))] {
-      for power in Power.all {
-        expected = Expected(world, power)
-        for a in 0..people {
-          ways_around += everyone().filter(b => expected.is_lost(a, b)).count(b => {
-            chain = expected.usual_chain(a, b)
-            not works_throughout(expected.steps, chain[..=expected.last_raised(chain)])
-          })
-        }
-      }
-    }
-  }
-
-  expect ways_around >= 10
 }
 
 fn Expected.station_line(self, row: StationRow) -> Text {

@@ -138,7 +138,7 @@ test "typing any row's whole name and pressing Enter acts on that row" {
   }
 }
 
-test "the cursor follows the same rule for any part of a row's name or its volunteer's" {
+test "the cursor goes where the model says for any part of a row's name or its volunteer's" {
   page = each(Page.all)
   for seed in 0..100 {
     var rng = random.new(u64(seed)), browser = browser_for(u64(seed))

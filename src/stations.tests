@@ -69,7 +69,7 @@ test "a list doesn't blame an outage that there's a way around" {
   expect blamed(keys + take_off("Bald Knob"), "KX1ELI", lost) == "off the air: KX1BEN's Mobile"
 }
 
-test "nor does it blame a blackout for a step that there's a way around" {
+test "a list doesn't blame a blackout for a step that there's a way around" {
   keys = "{take_off("Water Tower")}b"
   expect blamed(keys, "KX1FAY", "KX1CHO") == "off the air: Water Tower"
   expect blamed(keys, "KX1FAY", "KX1HAL") == "no battery: Bald Knob, KX1DEV's Base"

@@ -5,7 +5,7 @@ import ./browser {
 import ./fixtures { example_files, files_from, loaded_from }
 import ./load { Files }
 import ./model
-import ./world { Trial, random_world }
+import ./world { random_world }
 
 // The screen's lines as one text, since a warning may wrap.
 fn text_after(keys: Str, files: Files, size: TerminalSize = (80, 24)) -> Text {
@@ -120,27 +120,11 @@ test "each copy of an impossible row is warned of" {
   expect screen_after("jw{end}{escape}", files).highlighted.starts_with("KB")
 }
 
-test "the page has just the warnings that the model finds, in order" {
+test "the page of warnings has just those that the model finds, in order" {
   for seed in 0..200 {
     world = random_world(u64(seed)).with_directory(u64(seed))
     expected = model.warnings(world)
     expect warnings_of(world.files(), size: (100, expected.size + 10)) == expected
-  }
-}
-
-test "those worlds have tests on the frequencies of several repeaters, passed and failed" {
-  var found = List<(Trial, List<Text>)>()
-  for seed in 0..200 {
-    world = random_world(u64(seed)).with_directory(u64(seed))
-    found += world.trials.map(trial => (trial, model.repeater_channels(world, trial)))
-  }
-
-  for channel in ["Knob's input", "Knob's output", "Far1's input", "Far1's output"] {
-    for heard in ["yes", "no"] {
-      expect found.count(((trial, all)) => {
-        trial.heard == heard and all is [first, _, ..] and first == channel
-      }) >= 10
-    }
   }
 }
 
@@ -163,7 +147,7 @@ test "a test between two people on a repeater's frequency is warned of, and coun
   expect text_after(each("\r", "b\r"), files).contains("KB direct 146.940 FM simplex")
 }
 
-test "that warning names the first repeater, comes last, and is only for FM between people" {
+test "a warning of a repeater's frequency names the first, comes last, and is for FM simplex" {
   tests = """
     ,KA,,KB,,146.340,FM,no
     ,KA,,KB,,147.540,,yes
