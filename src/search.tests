@@ -1,11 +1,83 @@
-// Types searches into each list, on networks whose names are parts of each other, and reads the
-// rows and the cursor off the screen after every key.
+// Searches each list, first in some examples and then at random.
 import random
-import ./browser { Browser, backspace, down, up }
-import ./fixtures { loaded_from }
+import ./browser {
+  Browser, backspace, down, enter, lines_after, people_after, screen_after, selected_call_after,
+  stations_after, take_off, up,
+}
+import ./fixtures { files_from, loaded_from }
 import ./load { Files }
 import ./world { world_with_choices }
 
+test "/ narrows the list by call or name, and its letters aren't commands" {
+  expect people_after("/lindq") == ["KX1FAY Fay Lindqvist 6 4 1"]
+  expect people_after("/kx1b") == ["KX1BEN Ben Ruiz 5 5 1"]
+  expect lines_after("/kx1b").has("Find: kx1b")
+  expect lines_after("/zz\r").has("Nobody here matches.")
+}
+
+test "in a search, Enter acts on the match, and Esc leaves the cursor on it" {
+  expect lines_after("/gus\r").has("Who can KX1GUS Gus Brandt raise?")
+  expect lines_after("/kx1{down}\r").has("Who can KX1BEN Ben Ruiz raise?")
+  expect lines_after("\r/eli\r").has("KX1ADA → KX1BEN → KX1ELI")
+  expect selected_call_after("\r/eli\x1b") == "KX1ELI"
+    and people_after("\r/eli\x1b") == people_after("\r")
+  expect selected_call_after("/eli\x1b{down}") == "KX1FAY"
+}
+
+test "a whole call sign gets the cursor, though it's part of one that's listed first" {
+  radios = ["AK1A", "K1A", "KB"].map(call => "{call},,HT,144-148,,,,,yes")
+  tests = ["AK1A", "K1A"].map(call => ",{call},,KB,,146.520,,yes\n,KB,,{call},,146.520,,yes")
+  files = files_from(radios.join("\n"), "", tests.join("\n"))
+  expect lines_after("/k1a", files).filter(line => line.ends_with(" 1 1 1"))
+    == ["AK1A 1 1 1", "K1A 1 1 1"]
+  expect lines_after("/k1a\r", files).has("Who can K1A raise?")
+  expect lines_after("/kb\r/k1a\r", files).has("KB to K1A")
+}
+
+test "a long list scrolls to the call sign that's typed" {
+  calls = List.filled_by(60, at => "A{at}K1A") + ["K1A"]
+  files = files_from(calls.map(call => "{call},,HT,144-148,,,,,yes").join("\n"))
+  expect screen_after("/k1a", files).highlighted.words().has("K1A")
+}
+
+test "Enter in a search switches the row under the cursor, and ends the search" {
+  rows = stations_after("s/fay{down}\r")
+  expect rows.size == 18
+    and rows.filter(row => row.contains("OFF AIR")) == ["KX1FAY's Field kit OFF AIR"]
+  expect lines_after("s/zz\r").has("Nobody here matches.")
+  expect lines_after("s\r/cbqs").has("Find: cbqs")
+    and lines_after("s\r/c")[0].contains("OFF THE AIR")
+}
+
+fn off_after(keys: Str) -> List<Text> {
+  stations_after(keys).filter_map(row => row.strip_suffix(" OFF AIR").map(name => Text(name)))
+}
+
+test "searching for a volunteer takes off all their radios, though one of those is listed first" {
+  name = each("kx1fay", "KX1FAY", "fay")
+  expect off_after("s{enter(name)}") == ["KX1FAY's Mobile", "KX1FAY", "KX1FAY's Field kit"]
+  expect people_after("{take_off(name)}{enter("gus")}").has("KX1FAY Fay Lindqvist OFF AIR")
+  expect off_after("bs{enter("KX1ADA")}") == ["KX1ADA's Handheld", "KX1ADA", "KX1ADA's Base"]
+}
+
+test "searching for a radio takes off just that" {
+  expect off_after("s{enter("KX1FAY's m")}") == ["KX1FAY's Mobile"]
+}
+
+test "a name with accents matches in any case, in the files and in a search" {
+  files = files_from(
+    "KA,,HT,144-148,,,,,yes\nKB,,HT,144-148,,,,,yes",
+    "Côte Nord,146.34,146.94,,,yes\nCôte,146.37,146.97,,,yes",
+    ",KA,,CÔTE NORD,,,,yes\n,CÔTE NORD,,KA,,,,yes\n,KB,,côte nord,,,,yes\n,côte nord,,KB,,,,yes",
+  )
+  expect lines_after("", files)[1] == "2 volunteers, 1 group, 0 with no contacts"
+  expect stations_after("s/CÔTE", files) == ["Côte Nord 2 KA, KB", "Côte 0"]
+  expect stations_after("s{enter("CÔTE")}", files).filter(row => row.ends_with("OFF AIR"))
+    == ["Côte OFF AIR"]
+}
+
+// The random searches are on networks whose names are parts of each other. They read the rows and
+// the cursor off the screen after every key, and compare them with `matches` and `cursor_for`.
 const volunteers: [(Str, Str)] = [
   ("K1A", "Bas"),
   ("AK1A", "Hanna"),

@@ -1,6 +1,6 @@
 // Works the page of stations by its keys, as the coordinator would.
 import ./browser {
-  down, enter, escape, left, lines_after, open, people_after, right, screen_after, stations_after,
+  enter, escape, left, lines_after, open, people_after, right, screen_after, stations_after,
   take_off,
 }
 import ./fixtures { example_files, files_from }
@@ -153,42 +153,6 @@ test "the cursor stays on its row, and on the roster's person" {
   expect screen_after("sj{each("\r", "\rc", "b", "/{escape}")}").selected().contains("KX1ADA ")
   expect screen_after("s{enter("KX1KIT")}").selected().contains("KX1KIT OFF AIR")
   expect screen_after("jjsjjjj\r{each(escape, left)}").selected().contains("KX1CHO")
-}
-
-test "Enter in a search switches the row under the cursor, and ends the search" {
-  rows = stations_after("s/fay{down}\r")
-  expect rows.size == 18
-    and rows.filter(row => row.contains("OFF AIR")) == ["KX1FAY's Field kit OFF AIR"]
-  expect lines_after("s/zz\r").has("Nobody here matches.")
-  expect lines_after("s\r/cbqs").has("Find: cbqs")
-    and lines_after("s\r/c")[0].contains("OFF THE AIR")
-}
-
-fn off_after(keys: Str) -> List<Text> {
-  stations_after(keys).filter_map(row => row.strip_suffix(" OFF AIR").map(name => Text(name)))
-}
-
-test "searching for a volunteer takes off all their radios, though one of those is listed first" {
-  name = each("kx1fay", "KX1FAY", "fay")
-  expect off_after("s{enter(name)}") == ["KX1FAY's Mobile", "KX1FAY", "KX1FAY's Field kit"]
-  expect people_after("{take_off(name)}{enter("gus")}").has("KX1FAY Fay Lindqvist OFF AIR")
-  expect off_after("bs{enter("KX1ADA")}") == ["KX1ADA's Handheld", "KX1ADA", "KX1ADA's Base"]
-}
-
-test "searching for a radio takes off just that" {
-  expect off_after("s{enter("KX1FAY's m")}") == ["KX1FAY's Mobile"]
-}
-
-test "a name with accents matches in any case, in the files and in a search" {
-  files = files_from(
-    "KA,,HT,144-148,,,,,yes\nKB,,HT,144-148,,,,,yes",
-    "Côte Nord,146.34,146.94,,,yes\nCôte,146.37,146.97,,,yes",
-    ",KA,,CÔTE NORD,,,,yes\n,CÔTE NORD,,KA,,,,yes\n,KB,,côte nord,,,,yes\n,côte nord,,KB,,,,yes",
-  )
-  expect lines_after("", files)[1] == "2 volunteers, 1 group, 0 with no contacts"
-  expect stations_after("s/CÔTE", files) == ["Côte Nord 2 KA, KB", "Côte 0"]
-  expect stations_after("s{enter("CÔTE")}", files).filter(row => row.ends_with("OFF AIR"))
-    == ["Côte OFF AIR"]
 }
 
 test "s is only a key of the roster, and c of the page" {

@@ -187,38 +187,6 @@ test "a page that's too long scrolls" {
   expect lines_after("{keys}{each("j", down).repeat(20)}").has("KX1GUS → KX1ADA")
 }
 
-test "/ narrows the list by call or name, and its letters aren't commands" {
-  expect people_after("/lindq") == ["KX1FAY Fay Lindqvist 6 4 1"]
-  expect people_after("/kx1b") == ["KX1BEN Ben Ruiz 5 5 1"]
-  expect lines_after("/kx1b").has("Find: kx1b")
-  expect lines_after("/zz\r").has("Nobody here matches.")
-}
-
-test "Enter acts on the match, and Esc leaves the cursor on it" {
-  expect lines_after("/gus\r").has("Who can KX1GUS Gus Brandt raise?")
-  expect lines_after("/kx1{down}\r").has("Who can KX1BEN Ben Ruiz raise?")
-  expect lines_after("\r/eli\r").has("KX1ADA → KX1BEN → KX1ELI")
-  expect selected_call_after("\r/eli\x1b") == "KX1ELI"
-    and people_after("\r/eli\x1b") == people_after("\r")
-  expect selected_call_after("/eli\x1b{down}") == "KX1FAY"
-}
-
-test "a whole call sign gets the cursor, though it's part of one that's listed first" {
-  radios = ["AK1A", "K1A", "KB"].map(call => "{call},,HT,144-148,,,,,yes")
-  tests = ["AK1A", "K1A"].map(call => ",{call},,KB,,146.520,,yes\n,KB,,{call},,146.520,,yes")
-  files = files_from(radios.join("\n"), "", tests.join("\n"))
-  expect lines_after("/k1a", files).filter(line => line.ends_with(" 1 1 1"))
-    == ["AK1A 1 1 1", "K1A 1 1 1"]
-  expect lines_after("/k1a\r", files).has("Who can K1A raise?")
-  expect lines_after("/kb\r/k1a\r", files).has("KB to K1A")
-}
-
-test "a long list scrolls to the call sign that's typed" {
-  calls = List.filled_by(60, at => "A{at}K1A") + ["K1A"]
-  files = files_from(calls.map(call => "{call},,HT,144-148,,,,,yes").join("\n"))
-  expect screen_after("/k1a", files).highlighted.words().has("K1A")
-}
-
 test "an empty roster says what to do" {
   expect lines_after("jk\rb\r", files_from()).has("Nobody. Add a row to radios.csv for each radio.")
 }
