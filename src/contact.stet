@@ -133,7 +133,7 @@ pub spec fn Link.uses(self, station: Station) -> Bool {
   }
 }
 
-// The radios and repeaters that a link uses.
+// The radios and repeaters that a link uses, in the order that a message and its answer pass them.
 fn Link.stations(self) -> List<Station> {
   claim every station: Station { result.has(station) == @uses(station) }
 
@@ -157,10 +157,7 @@ pub fn Link.dead_stations(self, net: Network, conditions: Conditions) -> List<St
 }
 
 fn Link.needs_mains(self, net: Network) -> Bool {
-  [@out, @back].any(leg => {
-    not net.radios[leg.sender].has_battery
-      or (leg.repeater is some(id) and not net.repeaters[id].has_battery)
-  })
+  @out.first_on_mains(net) is not none or @back.first_on_mains(net) is not none
 }
 
 // The harm to rule out in a blackout is being sent to equipment that's dead.

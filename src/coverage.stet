@@ -1,5 +1,6 @@
 // Decides whether one radio can be heard by another, and with which settings.
 import ./evidence { has_passed_both_ways, is_proven, proven_paths, two_way_stations }
+import ./lack { Lack, mode_lack, receive_lack, transmit_lack }
 import ./network { Network, Path, Radio, RadioId, Repeater, RepeaterId, Station }
 import ./signal { Mhz, Mode, Tone }
 
@@ -52,9 +53,7 @@ pub data Leg {
 pub type Obstacle =
   | off_air(Station)
   | no_battery(Station)
-  | lacks_mode(RadioId)
-  | cant_transmit
-  | cant_receive
+  | lacks(Lack)
   | cant_send_tone(Tone)
   | repeater_lacks_tone(Tone)
   | unproven(Path)
@@ -249,20 +248,26 @@ pub fn Coverage.obstacle(self, conditions: Conditions, leg: Leg) -> Obstacle? {
 }
 
 fn equipment_obstacle(net: Network, leg: Leg) -> Obstacle? {
+  if leg.first_lack(net) is some(missing) { return :lacks(missing) }
+
   sender = net.radios[leg.sender]
-  receiver = net.radios[leg.receiver]
-  if not sender.transmits.any(band => band.covers(leg.transmit)) { return :cant_transmit }
-  if not receiver.receives.any(band => band.covers(leg.receive)) { return :cant_receive }
-  if not sender.modes.has(leg.mode) { return :lacks_mode(leg.sender) }
-  if not receiver.modes.has(leg.mode) { return :lacks_mode(leg.receiver) }
   if leg.tone is some(tone) and not sender.sends_tones.any(range => range.includes(tone)) {
     return :cant_send_tone(tone)
   }
 
   // A repeater strips the sender's tone, so only its own can open the receiver.
   repeater = net.repeaters[try leg.repeater]
-  needed = try receiver.needs_tone
+  needed = try net.radios[leg.receiver].needs_tone
   if repeater.sends_tone == needed { none } else { :repeater_lacks_tone(needed) }
+}
+
+// Both frequencies come before either mode, since no mode helps a radio that's on the wrong band.
+// A warning has another order (`doubt.first_lack`).
+fn Leg.first_lack(self, net: Network) -> Lack? {
+  transmit_lack(net, @sender, @transmit)
+    else receive_lack(net, @receiver, @receive)
+    else mode_lack(net, @sender, @mode)
+    else mode_lack(net, @receiver, @mode)
 }
 
 fn Coverage.range_obstacle(self, leg: Leg) -> Obstacle? {
@@ -283,16 +288,23 @@ fn Leg.paths(self) -> (Path, Path?) {
 }
 
 fn off_air_obstacle(off: Set<Station>, leg: Leg) -> Obstacle? {
-  if off.has(:radio(leg.sender)) { return :off_air(:radio(leg.sender)) }
-  if off.has(:radio(leg.receiver)) { return :off_air(:radio(leg.receiver)) }
-  id = try leg.repeater
-  if off.has(:repeater(id)) { :off_air(:repeater(id)) } else { none }
+  :off_air(try leg.first_station(station => off.has(station)))
 }
 
 fn power_obstacle(net: Network, power: Power, leg: Leg) -> Obstacle? {
   if power is :normal { return none }
-  if not net.radios[leg.sender].has_battery { return :no_battery(:radio(leg.sender)) }
-  if not net.radios[leg.receiver].has_battery { return :no_battery(:radio(leg.receiver)) }
-  id = try leg.repeater
-  if net.repeaters[id].has_battery { none } else { :no_battery(:repeater(id)) }
+  :no_battery(try leg.first_on_mains(net))
+}
+
+pub fn Leg.first_on_mains(self, net: Network) -> Station? {
+  @first_station(station => not net.has_battery(station))
+}
+
+// Tries the sender, the receiver and then any repeater. It makes no list of them, since a survey
+// calls it for every pair of radios.
+fn Leg.first_station(self, is_wanted: fn(Station) -> Bool) -> Station? {
+  if is_wanted(:radio(@sender)) { return :radio(@sender) }
+  if is_wanted(:radio(@receiver)) { return :radio(@receiver) }
+  repeater = Station.repeater(try @repeater)
+  if is_wanted(repeater) { repeater } else { none }
 }

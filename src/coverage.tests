@@ -55,11 +55,13 @@ test "reaching a repeater doesn't prove hearing it, nor the reverse" {
 }
 
 test "a passed test isn't enough if the equipment can't do it" {
-  tests = each(direct, through_knob)
-  expect pair(tests, sender: "430-450,144-148,,ctcss,,yes").stops() == :cant_transmit
-  expect pair(tests, receiver: "144-148,430-450,,,,yes").stops() == :cant_receive
-  expect pair(tests, sender: "144-148,,usb,ctcss,,yes").stops() == :lacks_mode(a)
-  expect pair(tests, receiver: "144-148,,am,,,yes").stops() == :lacks_mode(b)
+  (tests, transmit, receive): (Str, Mhz, Mhz) =
+    each((direct, 146.52, 146.52), (through_knob, 146.34, 146.94))
+  expect pair(tests, sender: "430-450,144-148,,ctcss,,yes").stops()
+    == :lacks(:transmit(a, transmit))
+  expect pair(tests, receiver: "144-148,430-450,,,,yes").stops() == :lacks(:receive(b, receive))
+  expect pair(tests, sender: "144-148,,usb,ctcss,,yes").stops() == :lacks(:mode(a, :fm))
+  expect pair(tests, receiver: "144-148,,am,,,yes").stops() == :lacks(:mode(b, :fm))
 }
 
 test "every tone on the way has to be sent" {

@@ -1,15 +1,12 @@
 // Range tests that are loaded, but that the coordinator should look at again.
 import time { Date }
-import ./network { Network, Path, Radio, RadioId, Repeater, RepeaterId }
-import ./signal { Mhz, Mode }
+import ./lack { Lack, mode_lack, receive_lack, transmit_lack }
+import ./network { Network, Path, Radio, Repeater, RepeaterId }
 
 // `line` is in tests.csv.
 pub data Warning { line: Int, doubt: Doubt }
 
 pub type Doubt = in_future(Date) | impossible(Lack) | on_repeater(RepeaterChannel)
-
-// Something that a radio can't do.
-pub type Lack = mode(RadioId, Mode) | transmit(RadioId, Mhz) | receive(RadioId, Mhz)
 
 pub type RepeaterChannel = output(RepeaterId) | input(RepeaterId)
 
@@ -28,24 +25,20 @@ pub spec fn could_be_tested(radios: [Radio], path: Path) -> Bool {
     })
 }
 
-// Why the radios couldn't have tested a path, or none if they could.
+// Why the radios couldn't have tested a path, or none if they could. It takes one end at a time,
+// since either may be a repeater. The reason for a channel has another order (`Leg.first_lack`),
+// and the user sees both, so they can't be merged.
 pub fn first_lack(net: Network, path: Path) -> Lack? {
   claim (result is none) == could_be_tested(net.radios, path)
 
   Path { from, to, frequency, mode } = path
-  if from is :radio(id) {
-    sender = net.radios[id]
-    if not sender.modes.has(mode) { return :mode(id, mode) }
-    if not sender.transmits.any(band => band.covers(frequency)) { return :transmit(id, frequency) }
+  if from is :radio(sender) {
+    missing = mode_lack(net, sender, mode) else transmit_lack(net, sender, frequency)
+    if missing is not none { return missing }
   }
 
-  if to is :radio(id) {
-    listener = net.radios[id]
-    if not listener.modes.has(mode) { return :mode(id, mode) }
-    if not listener.receives.any(band => band.covers(frequency)) { return :receive(id, frequency) }
-  }
-
-  none
+  :radio(listener) = to else return none
+  mode_lack(net, listener, mode) else receive_lack(net, listener, frequency)
 }
 
 // Such a test may have gone through the repeater, though it's written from person to person.

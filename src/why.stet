@@ -97,9 +97,7 @@ fn reason(net: Network, leg: Leg, obstacle: Obstacle) -> Text {
   match obstacle {
     :off_air(which) => "{station(net, which)} is off the air"
     :no_battery(which) => "{station(net, which)} has no battery"
-    :lacks_mode(radio) => words.lack(net, :mode(radio, leg.mode))
-    :cant_transmit => words.lack(net, :transmit(leg.sender, leg.transmit))
-    :cant_receive => words.lack(net, :receive(leg.receiver, leg.receive))
+    :lacks(missing) => words.lack(net, missing)
     :cant_send_tone(tone) => "{sender} can't send the tone, {tone}"
     :repeater_lacks_tone(tone) => "{receiver} needs {tone}, which the repeater doesn't send"
     :unproven(path) => "{station(net, path.from)} to {station(net, path.to)} {verdict(net, path)}"

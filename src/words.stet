@@ -1,7 +1,8 @@
 // Short descriptions that several screens share.
 import ./contact { Link }
 import ./coverage { Conditions, Leg }
-import ./doubt { Lack, RepeaterChannel, Warning }
+import ./doubt { RepeaterChannel, Warning }
+import ./lack { Lack }
 import ./load { tests_file }
 import ./network { Network, Person, Radio, Repeater, Station, Volunteer }
 import ./sheet { Problem }
