@@ -133,9 +133,7 @@ pub fn Sheet.new(file: Str, text: Str, columns: [Str]) -> Sheet {
   first = all.first() else Record { line: 1, cells: [] }
   headings = first.cells.map(cell => unicode.name_key(cell))
   is_needed = headings.map(heading => columns.any(column => column == heading))
-  flaw =
-    ditto_marks(first) else heading_mistake(headings, columns) else joined_rows(first, is_needed)
-  if flaw is some(message) {
+  if first.mistake(is_needed, heading_mistake(headings, columns)) is some(message) {
     return Sheet { mistake: Problem { file, line: first.line, message } }
   }
 
@@ -170,47 +168,56 @@ fn heading_mistake(headings: [Text], columns: [Str]) -> Text? {
 
 pub fn Sheet.row(self, record: Record) -> Row {
   Record { line, cells } = record
-  if ditto_marks(record) is some(message) { fail BadRow { message } }
-  if cells.size != @headings.size {
-    fail BadRow { message: "expected {@headings.size} cells, but found {cells.size}" }
+  if record.mistake(@is_needed, width_mistake(@headings, cells)) is some(message) {
+    fail BadRow { message }
   }
-
-  if joined_rows(record, @is_needed) is some(message) { fail BadRow { message } }
 
   var row = Row { line, cells: Map() }
   for at, cell in cells { row.cells[@headings[at]] = unicode.trim(cell) }
   row
 }
 
-// Two ditto marks are valid CSV for a cell that holds all the rows between them. The first mark was
-// a whole cell, so a comma or its line's end comes next, whatever else is wrong with those rows.
-fn ditto_marks(record: Record) -> Text? {
-  column = try record.cells.find_where(cell => {
-    (first_line, some(_)) = cell.cut('\n') else return false
-    unicode.trim(first_line.cut(',').0).is_empty()
-  })
-
-  joined_at(record, column)
+fn width_mistake(headings: [Text], cells: [Text]) -> Text? {
+  if cells.size == headings.size { return none }
+  "expected {headings.size} cells, but found {cells.size}"
 }
 
-// Other stray quotes join rows too. Such a cell has enough commas for the rest of one row, and then
-// for the start of another. Only the needed columns count, since a row that's typed by hand may
-// leave out others.
-fn joined_rows(record: Record, is_needed: [Bool]) -> Text? {
-  for column, cell in record.cells {
-    if not cell.has('\n') { continue }
-    commas = cell.split('\n').map(line => line.count(","))
-    to_left = is_needed[..column].count(needed => needed)
-    to_right = is_needed[column + 1..].count(needed => needed)
-    if commas[0] >= to_right and commas[1..].any(count => count >= to_left) {
-      return joined_at(record, column)
+// What's wrong with the headings or with a row. `column_mistake` says why its cells don't fit the
+// file's columns, if they don't.
+//
+// Two stray quotes are valid CSV for a cell that holds all the rows between them, and there are two
+// signs of such a cell. The first holds whatever else is wrong, and is the likely cause of any
+// column mistake, so it comes before that. The second counts the columns on each side of the cell,
+// so it can only be read once they fit.
+fn Record.mistake(self, is_needed: [Bool], take column_mistake: Text?) -> Text? {
+  if @cells.find_where(cell => opens_with_ditto(cell)) is some(column) { return @joined_at(column) }
+  if column_mistake is not none { return column_mistake }
+  for column, cell in @cells {
+    if could_hold_rows(cell, is_needed[..column], is_needed[column + 1..]) {
+      return @joined_at(column)
     }
   }
 
   none
 }
 
-fn joined_at(record: Record, column: Size) -> Text {
-  last_line = record.line + record.cells[..=column].sum(cell => cell.count("\n"))
+// A ditto mark was a whole cell, so a comma or its line's end comes next.
+fn opens_with_ditto(cell: Str) -> Bool {
+  (first_line, some(_)) = cell.cut('\n') else return false
+  unicode.trim(first_line.cut(',').0).is_empty()
+}
+
+// Whether a cell has enough commas for the rest of one row, and then for the start of another. Only
+// the needed columns count, since a row that's typed by hand may leave out others.
+fn could_hold_rows(cell: Str, needed_before: [Bool], needed_after: [Bool]) -> Bool {
+  if not cell.has('\n') { return false }
+  commas = cell.split('\n').map(line => line.count(","))
+  to_left = needed_before.count(needed => needed)
+  to_right = needed_after.count(needed => needed)
+  commas[0] >= to_right and commas[1..].any(count => count >= to_left)
+}
+
+fn Record.joined_at(self, column: Size) -> Text {
+  last_line = @line + @cells[..=column].sum(cell => cell.count("\n"))
   "a quote here and one on line {last_line} join those lines into one row"
 }
