@@ -1,7 +1,7 @@
 // Turns the coordinator's files into a Network.
 import time { Date }
 import unicode { name_key }
-import ./doubt { Warning, could_be_tested, first_lack, is_simplex_on_repeater, repeater_channel }
+import ./doubt { Warning, warns_of_the_doubtful }
 import ./network {
   Network, Path, Person, Radio, RadioId, RangeTest, Repeater, RepeaterId, Station, Volunteer,
 }
@@ -47,7 +47,7 @@ type Named = volunteer(Person) | repeater(RepeaterId)
 type Loader {
   network: Network = Network {},
   names: Map<Text, Named> = Map(),
-  warnings: List<Warning> = [],
+  test_lines: List<Int> = [],  // the line of each of the network's tests
 }
 
 pub fn read(files: Files, today: Date) -> Loaded {
@@ -61,22 +61,16 @@ pub fn read(files: Files, today: Date) -> Loaded {
   claim if succeeds { warns_of_the_doubtful(result.network, result.warnings) }
 
   var loader = Loader {}
-  var problems = loader.add_file(:radios, files.radios, today)
-  problems += loader.add_file(:repeaters, files.repeaters, today)
+  var problems = loader.add_file(:radios, files.radios)
+  problems += loader.add_file(:repeaters, files.repeaters)
 
   // Tests name the equipment, so one bad radio would make every test of it look wrong too.
-  if problems.is_empty() { problems = loader.add_file(:tests, files.tests, today) }
+  if problems.is_empty() { problems = loader.add_file(:tests, files.tests) }
   if not problems.is_empty() { fail Problems { all: problems } }
-  Loaded { network: loader.network, warnings: loader.warnings }
-}
 
-// There's one warning for each test that couldn't have been made, and one for each that may have
-// gone through a repeater. No other test has either.
-spec fn warns_of_the_doubtful(net: Network, warnings: [Warning]) -> Bool {
-  warnings.count(warning => warning.doubt is :impossible(_))
-      == net.tests.count(tried => not could_be_tested(net.radios, tried.path))
-    and warnings.count(warning => warning.doubt is :on_repeater(_))
-      == net.tests.count(tried => is_simplex_on_repeater(net.repeaters, tried.path))
+  warnings = doubt.warnings(loader.network, loader.test_lines, today)
+  doubt.drop_future_dates(edit loader.network.tests, today)
+  Loaded { network: loader.network, warnings }
 }
 
 spec fn rows_from(net: Network, file: File) -> Int {
@@ -95,24 +89,18 @@ spec fn has_gained(before: Network, after: Network, file: File, count: Int) -> B
 }
 
 // Returns the file's mistakes.
-fn Loader.add_file(edit self, file: File, text: Str, today: Date) -> List<Problem> {
+fn Loader.add_file(edit self, file: File, text: Str) -> List<Problem> {
   claim if result.is_empty() {
     count = rows_from(@network, file) - rows_from(old @network, file)
     has_rows(text, count) and has_gained(old @network, @network, file, count)
   }
-
-  claim if file is :tests and warns_of_the_doubtful(old @network, old @warnings) {
-    warns_of_the_doubtful(@network, @warnings)
-  }
-
-  claim if file is not :tests { @warnings == old @warnings }
 
   contents = Sheet(file.title, text, file.columns)
   var problems = List<Problem>()
   for at, record in contents.records {
     invariant if problems.is_empty() { has_gained(old @network, @network, file, at) }
 
-    @add_row(file, contents.row(record), today) catch e {
+    @add_row(file, contents.row(record)) catch e {
       problems.push(Problem { file: file.title, line: record.line, message: e.message })
     }
   }
@@ -121,12 +109,12 @@ fn Loader.add_file(edit self, file: File, text: Str, today: Date) -> List<Proble
   problems
 }
 
-fn Loader.add_row(edit self, file: File, row: Row, today: Date) {
+fn Loader.add_row(edit self, file: File, row: Row) {
   claim if succeeds { has_gained(old @network, @network, file, 1) }
 
-  claim if file is :tests and warns_of_the_doubtful(old @network, old @warnings) {
-    warns_of_the_doubtful(@network, @warnings)
-  }
+  // A test's warnings will be given this line.
+  claim if succeeds and file is :tests { @test_lines == old @test_lines + [row.line] }
+  claim if file is not :tests { @test_lines == old @test_lines }
 
   // No row rewrites an earlier one, so a later pass can't erase a failure.
   claim every at, each in old @network.radios { @network.radios.get(at) == each }
@@ -136,7 +124,7 @@ fn Loader.add_row(edit self, file: File, row: Row, today: Date) {
   match file {
     :radios => @add_radio(row)
     :repeaters => @add_repeater(row)
-    :tests => @add_test(row, today)
+    :tests => @add_test(row)
   }
 }
 
@@ -237,7 +225,7 @@ fn Loader.add_repeater(edit self, row: Row) {
   @names[key] = :repeater(RepeaterId.at(@network.repeaters, @network.repeaters.size - 1))
 }
 
-fn Loader.add_test(edit self, row: Row, today: Date) {
+fn Loader.add_test(edit self, row: Row) {
   claim if succeeds {
     @network.tests.last() is some(added)
       and row.says("heard", added.was_heard)
@@ -245,40 +233,11 @@ fn Loader.add_test(edit self, row: Row, today: Date) {
       and @is_station_of(row.text("to"), added.path.to)
   }
 
-  // The row gets one warning that it's impossible if it is, and otherwise none. The same goes for
-  // being on a repeater's frequency.
-  claim if succeeds {
-    @network.tests.last() is some(added)
-      and @warnings.starts_with(old @warnings)
-      and (every warning in @warnings[(old @warnings).size..] { warning.line == row.line })
-      and @warnings[(old @warnings).size..].count(warning => warning.doubt is :impossible(_))
-        == Int(not could_be_tested(@network.radios, added.path))
-      and @warnings[(old @warnings).size..].count(warning => warning.doubt is :on_repeater(_))
-        == Int(is_simplex_on_repeater(@network.repeaters, added.path))
-  }
-
   path = @read_path(row)
   was_heard = row.is_yes("heard")
-  var date = row.optional("date", "a date, such as 2027-01-31", text => Date.parse(text))
-
-  // A mistyped year would outrank every real failure. It isn't refused, since a laptop's clock may
-  // be wrong after a power cut. The day's grace is for time zones.
-  if date is some(day) and time.days_between(today, day) > 1 {
-    @warnings.push(Warning { line: row.line, doubt: :in_future(day) })
-    date = none
-  }
-
-  // This is probably a typo, but there's no telling what was meant, so the row counts as written.
-  if first_lack(@network, path) is some(lack) {
-    @warnings.push(Warning { line: row.line, doubt: :impossible(lack) })
-  }
-
-  // People do use simplex on a repeater's frequency, so this row counts as written too.
-  if repeater_channel(@network, path) is some(channel) {
-    @warnings.push(Warning { line: row.line, doubt: :on_repeater(channel) })
-  }
-
+  date = row.optional("date", "a date, such as 2027-01-31", text => Date.parse(text))
   @network.tests.push(RangeTest { path, was_heard, date })
+  @test_lines.push(row.line)
 }
 
 // Whether a station is the repeater with this name, or a radio of the volunteer with this call.
