@@ -1,4 +1,5 @@
 // Compares the App with the plain model on small random networks, from the files' text on.
+import ./coverage { Power }
 import ./model { fewest_steps, is_off, no_chain }
 import ./world { World, people, random_world, world_with_outage }
 
@@ -8,7 +9,7 @@ fn check_world(world: World, power: Power) {
   state.switch(world.stations_off())
   if power is :blackout { state.toggle_blackout() }
   for a in 0..people {
-    tally = state.tallies()[a]
+    tally = state.situation.tallies()[a]
     lost = List
       .filled_by(
         people,
@@ -17,14 +18,15 @@ fn check_world(world: World, power: Power) {
       .count(is_lost => is_lost)
     expect tally.direct == steps[a].count(n => n == 1)
     expect tally.relayed == steps[a].count(n => 1 < n < no_chain)
-    expect state.lost(a) == lost
-      and state.is_cut_off(a) == (not is_off(world, a) and usual[a].has(1) and not steps[a].has(1))
+    expect lost_by(state.situation, a) == lost
+      and is_cut_off(state.situation, a)
+        == (not is_off(world, a) and usual[a].has(1) and not steps[a].has(1))
 
     state.move_to(state.listed.find(a) else panic("everyone is on the roster"))
     state.pick()
     for b in 0..people {
       expect state.listed.has(b) == (0 < usual[a][b] < no_chain)
-      expect (tally.group is not none and tally.group == state.tallies()[b].group)
+      expect (tally.group is not none and tally.group == state.situation.tallies()[b].group)
           == (steps[a][b] < no_chain)
         or a == b
       expect (state.standing(b) is :off_air(_)) == is_off(world, b)

@@ -52,6 +52,16 @@ pub spec fn is_right(
   }
 }
 
+pub spec fn are_standings_of(
+  net: Network,
+  conditions: Conditions,
+  start: Int,
+  standings: [Standing],
+) -> Bool {
+  standings.size == net.volunteers.size
+    and every end, standing in standings { is_right(net, conditions, start, end, standing) }
+}
+
 // No chain has fewer people, and it lasts unless all those that do have more.
 spec fn is_preferred(
   net: Network,

@@ -4,6 +4,7 @@ import extra/tui { Style }
 import ./app { App }
 import ./contact { is_contact }
 import ./coverage { as_usual }
+import ./losses { is_cut_off, lost_by, step_to_blame }
 import ./network { Person }
 import ./reach { cuts_off }
 import ./report
@@ -101,7 +102,7 @@ fn roster(edit state: App) {
   if is_forward_pressed("pick") or is_chosen { state.pick() }
   list_keys(edit state)
   if state.place.query is not none { return }
-  if not state.warnings().is_empty() and ui.is_pressed(:char('w'), help: "warnings") {
+  if not state.warnings.value.is_empty() and ui.is_pressed(:char('w'), help: "warnings") {
     state.open_warnings()
   }
 
@@ -110,9 +111,9 @@ fn roster(edit state: App) {
 
 // A long one is cut short to leave the roster its border, its headings, any search and one person.
 fn first_warning(state: App, rows: Size) {
-  [earliest, ..] = state.warnings() else return
+  [earliest, ..] = state.warnings.value else return
   first = words.warning(state.net(), earliest)
-  others = state.warnings().size - 1
+  others = state.warnings.value.size - 1
   kept = if state.place.query is none { 4 } else { 5 }
   ui.column(height: :at_most(max(rows - kept, 1)), () => {
     ui.text(if others == 0 { " {first}" } else { " {first} (and {others} more)" }, style: caution)
@@ -123,8 +124,8 @@ fn first_warning(state: App, rows: Size) {
 // was scrolled. Only its own keys work while it's open.
 fn warnings(edit state: App) {
   ui.dialog("warnings", "Warnings", width: :fill, height: :fill, () => {
-    ui.scroll_list("page", state.warnings().size, at => {
-      ui.text(words.warning(state.net(), state.warnings()[at]))
+    ui.scroll_list("page", state.warnings.value.size, at => {
+      ui.text(words.warning(state.net(), state.warnings.value[at]))
     })
 
     page_keys(edit state)
@@ -134,14 +135,14 @@ fn warnings(edit state: App) {
 }
 
 fn roster_summary(state: App) -> Text {
-  groups = state.tallies().filter_map(tally => tally.group).max() else 0
-  volunteers = state.tallies().size.with_noun("volunteer", "volunteers")
+  groups = state.situation.tallies().filter_map(tally => tally.group).max() else 0
+  volunteers = state.situation.tallies().size.with_noun("volunteer", "volunteers")
   summary = "{volunteers}, {groups.with_noun("group", "groups")}"
 
   everyone = state.net().everyone()
-  cut_off = everyone.count(person => state.is_cut_off(person))
-  off_air = everyone.count(person => state.is_off_air(person))
-  alone = state.tallies().count(tally => tally.reached() == 0) - cut_off - off_air
+  cut_off = everyone.count(person => is_cut_off(state.situation, person))
+  off_air = everyone.count(person => state.situation.is_off_air(person))
+  alone = state.situation.tallies().count(tally => tally.reached() == 0) - cut_off - off_air
   if state.conditions().is_usual() { return "{summary}, {alone} with no contacts" }
   "{summary}, {losses(cut_off, off_air)}, {alone} with no contacts anyway"
 }
@@ -151,16 +152,17 @@ fn losses(cut_off: Int, off_air: Int) -> Text {
 }
 
 fn roster_cell(state: App, person: Person, column: Size) {
-  tally = state.tallies()[person]
+  tally = state.situation.tallies()[person]
   match column {
     0 => ui.label(state.volunteer(person).call)
     1 => ui.label(state.volunteer(person).name)
     2 => ui.label("{tally.direct}", align: :right)
     3 => ui.label("{tally.relayed}", align: :right)
     4 => ui.label(if tally.group is some(number) { "{number}" } else { "-" }, align: :right)
-    _ if state.is_off_air(person) => ui.label("OFF AIR", style: absent)
-    _ if state.is_cut_off(person) => ui.label("CUT OFF", style: bad)
-    _ if state.lost(person) > 0 => ui.label("loses {state.lost(person)}", style: caution)
+    _ if state.situation.is_off_air(person) => ui.label("OFF AIR", style: absent)
+    _ if is_cut_off(state.situation, person) => ui.label("CUT OFF", style: bad)
+    _ if lost_by(state.situation, person) > 0 =>
+      ui.label("loses {lost_by(state.situation, person)}", style: caution)
     else => ui.label(if tally.reached() == 0 { "no contacts" } else { "" }, style: faint)
   }
 }
@@ -215,12 +217,13 @@ fn contacts(edit state: App, picked: Person) {
 }
 
 fn contacts_summary(state: App, picked: Person) -> Text {
-  tally = state.tallies()[picked]
+  tally = state.situation.tallies()[picked]
   summary = "{tally.direct} direct, {tally.relayed} through relays"
 
-  cut_off = state.lost(picked)
-  off_air = state.net().everyone().count(person => person != picked and state.is_off_air(person))
-  others = state.tallies().size - 1 - tally.reached() - cut_off - off_air
+  cut_off = lost_by(state.situation, picked)
+  off_air =
+    state.net().everyone().count(person => person != picked and state.situation.is_off_air(person))
+  others = state.situation.tallies().size - 1 - tally.reached() - cut_off - off_air
   if state.conditions().is_usual() { return "{summary}, {others} out of reach" }
   "{summary}, {losses(cut_off, off_air)}, {others} out of reach"
 }
@@ -251,11 +254,12 @@ fn contact_cell(state: App, picked: Person, person: Person, column: Size) {
       :off_air(_) => ui.label("OFF AIR", style: absent)
     }
     else => match state.standing(person) {
-      :reached([_, _]) => ui.label(words.route(state.net(), state.links(picked, person)[0]))
+      :reached([_, _]) =>
+        ui.label(words.route(state.net(), state.situation.links(picked, person)[0]))
       :reached(chain) => ui.label(words.relays(state.net(), chain))
       :cut_off(usual) => {
-        (near, far) = state.step_to_blame(usual)
-        ui.label(report.broken_step(state.air(), state.conditions(), near, far))
+        (near, far) = step_to_blame(state.situation, state.standings.value, usual)
+        ui.label(report.broken_step(state.situation.air(), state.conditions(), near, far))
       }
       :out_of_reach => ui.label("open to see why", style: faint)
       :off_air(_) => ui.label("")
@@ -294,7 +298,7 @@ fn contents(state: App, picked: Person, person: Person) -> (Text, List<report.Li
       and chain == shortest
   }
 
-  air = state.air()
+  air = state.situation.air()
   if state.standing(person) is :reached([_, _]) {
     return ("Settings, in MHz", report.direct(air, state.conditions(), picked, person))
   }
