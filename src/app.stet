@@ -1,22 +1,21 @@
 // Where the user is in the network, and how each action moves them. It knows nothing of the screen.
-import text_search
-import unicode { name_key }
 import ./coverage { Conditions, as_usual }
 import ./doubt { Warning }
+import ./entry { Entry }
+import ./lists
 import ./load { Loaded }
-import ./losses { is_cut_off, lost_by }
 import ./network { Network, Person, Station, Volunteer }
 import ./reach { can_raise }
 import ./roll { Roll, are_rows_for }
+import ./search { best_match }
 import ./situation { Situation }
 import ./strand { are_stranded }
 import ./survey { Standing, are_standings_of, is_right }
-import ./words
 
 pub type Screen =
   | roster
   | warnings
-  | stations(roll: Roll, left_on: Person?)  // `left_on` is where the roster's cursor was
+  | stations(roll: Roll, left_on: Entry?)  // `left_on` is where the roster's cursor was
   | contacts(picked: Person)
   | opened(picked: Person, contact: Person)
 
@@ -33,7 +32,7 @@ pub type App {
   pub readonly warnings: Frozen<List<Warning>>,
   pub readonly place: Place,
   pub readonly standings: Frozen<List<Standing>>,  // with the picked volunteer
-  pub readonly listed: List<Size>,  // people, or on the page of stations, positions in its rows
+  pub readonly listed: List<Entry>,
   pub readonly cursor: Size,  // a position in `listed`
 }
   claim is_current(@situation.net(), @situation.conditions(), @place, @standings.value)
@@ -55,11 +54,11 @@ spec fn is_current(
 }
 
 // Only a search hides anyone. Those who are lost or off the air stay on a volunteer's list.
-spec fn is_list_for(net: Network, place: Place, listed: [Person]) -> Bool {
+spec fn is_list_for(net: Network, place: Place, listed: [Entry]) -> Bool {
   place.query is not none or every person in 0..net.volunteers.size {
     match place.screen {
-      :roster | :warnings => listed.has(person)
-      :contacts(picked) => listed.has(person)
+      :roster | :warnings => listed.has(:volunteer(person))
+      :contacts(picked) => listed.has(:volunteer(person))
         == (person != picked
           and (place.lists_out_of_reach or can_raise(net, as_usual, picked, person)))
       :stations(_, _) | :opened(_, _) => true
@@ -73,12 +72,12 @@ pub fn App.new(take loaded: Loaded) -> App {
   App.at(Situation(loaded.network), Frozen.of(loaded.warnings), Place {}, none)
 }
 
-// Lists the people or the rows for a place, with the cursor on `keep` if they're among them.
+// Makes the list for a place, with the cursor on `keep` if that's in it.
 fn App.at(
   take situation: Situation,
   take warnings: Frozen<List<Warning>>,
   take place: Place,
-  keep: Size?,
+  keep: Entry?,
 ) -> App {
   proved require if place.screen is :stations(roll, _) {
     are_rows_for(situation.net(), situation.conditions(), roll.rows.value)
@@ -87,62 +86,25 @@ fn App.at(
   claim result.place == old place
   claim identical(result.situation, old situation) and identical(result.warnings, old warnings)
 
-  var listed = matching_people(situation.net(), place.query), standings = List<Standing>()
-  match place.screen {
-    :roster | :warnings => listed.sort_by(person => {
-      if situation.is_off_air(person) { return (2, 0) }
-      (Int(not is_cut_off(situation, person)), -lost_by(situation, person))
-    })
-    :stations(roll, _) => listed = roll.matching(situation.net(), place.query)
+  net = situation.net()
+  var standings = List<Standing>()
+  listed = match place.screen {
+    :roster | :warnings => lists.roster(situation, place.query)
+    :stations(roll, _) => lists.stations(net, roll, place.query)
     :contacts(picked) | :opened(picked, _) => {
       standings = situation.standings(picked)
       prove every person, standing in standings {
-        standing.is_usually_reached() == can_raise(situation.net(), as_usual, picked, person)
+        standing.is_usually_reached() == can_raise(net, as_usual, picked, person)
       } by {
-        survey.standing_tells_the_usual_reach(
-          situation.net(),
-          situation.conditions(),
-          picked,
-          person,
-          standing,
-        )
+        survey.standing_tells_the_usual_reach(net, situation.conditions(), picked, person, standing)
       }
 
-      listed.retain(person => {
-        person != picked and (place.lists_out_of_reach or standings[person].is_usually_reached())
-      })
-
-      listed.sort_by(person => rank(standings[person]))
+      lists.contacts(net, picked, standings, place.lists_out_of_reach, place.query)
     }
   }
 
-  cursor = listed.find_where(person => person == keep) else 0
+  cursor = listed.find_where(entry => entry == keep) else 0
   App { situation, warnings, place, standings: Frozen.of(standings), listed, cursor }
-}
-
-// Those whose call or name contains `query`, or else everyone, in order of call sign.
-fn matching_people(net: Network, query: Str?) -> List<Person> {
-  claim if query is none {
-    every person in 0..net.volunteers.size { result.has(person) }
-  }
-
-  var people = net.everyone()
-  if query is some(typed) {
-    people.retain(person => text_search.contains(words.full_name(net.volunteers[person]), typed))
-  }
-
-  people.sort_by(person => name_key(net.volunteers[person].call))
-  people
-}
-
-// Those who are cut off come first, so that a long list can't hide them.
-fn rank(standing: Standing) -> (Int, Int) {
-  match standing {
-    :cut_off(_) => (0, 0)
-    :reached(chain) => (1, chain.size)
-    :out_of_reach => (2, 0)
-    :off_air(_) => (3, 0)
-  }
 }
 
 pub fn App.net(self) -> read Network { @situation.net() }
@@ -159,8 +121,8 @@ pub fn App.standing(self, person: Person) -> read Standing {
   @standings.value[person]
 }
 
-// The person or the row under the cursor, unless the list is empty.
-pub fn App.current(self) -> Size? { @listed.get(@cursor) }
+// What's under the cursor, unless the list is empty.
+pub fn App.current(self) -> Entry? { @listed.get(@cursor) }
 
 pub fn App.move_to(edit self, row: Size) {
   if row < @listed.size { @cursor = row }
@@ -168,13 +130,13 @@ pub fn App.move_to(edit self, row: Size) {
 
 // Narrows the roster to those whom the person under the cursor can raise.
 pub fn App.pick(edit self) {
-  person = @current() else return
+  some(:volunteer(person)) = @current() else return
   @go_to(Place { ..@place, screen: :contacts(person), query: none }, none)
 }
 
 // Opens the contact under the cursor.
 pub fn App.open(edit self) {
-  if @place.screen is :contacts(picked) and @current() is some(person) {
+  if @place.screen is :contacts(picked) and @current() is some(:volunteer(person)) {
     @place = Place { ..@place, screen: :opened(picked, person), query: none }
   }
 }
@@ -200,8 +162,9 @@ pub fn App.go_back(edit self) {
     :roster => {}
     :warnings => @place.screen = :roster
     :stations(_, left_on) => @go_to(Place { ..@place, screen: :roster }, left_on)
-    :contacts(picked) => @go_to(Place { ..@place, screen: :roster }, picked)
-    :opened(picked, person) => @go_to(Place { ..@place, screen: :contacts(picked) }, person)
+    :contacts(picked) => @go_to(Place { ..@place, screen: :roster }, :volunteer(picked))
+    :opened(picked, person) =>
+      @go_to(Place { ..@place, screen: :contacts(picked) }, :volunteer(person))
   }
 }
 
@@ -224,8 +187,8 @@ pub fn App.switch_row(edit self) {
   }
 
   :stations(roll, _) = @place.screen else return
-  at = @current() else return
-  @switch(copy roll.rows.value[at].stations)
+  entry = @current() else return
+  @switch(copy roll.row(entry).stations)
   @search(none)
 }
 
@@ -271,33 +234,11 @@ pub fn App.search(edit self, take query: Text?) {
   claim identical(@situation, old @situation)
 
   @go_to(Place { ..@place, query }, @current())
-  if @place.query is some(typed) and @best_match(typed) is some(row) { @move_to(row) }
+  typed = @place.query else return
+  if best_match(@net(), @listed, @current(), typed) is some(row) { @move_to(row) }
 }
 
-// The position of the row that has just this name. Failing that, a volunteer is likelier to be
-// meant than the radio of theirs that's under the cursor.
-fn App.best_match(self, typed: Str) -> Size? {
-  if typed.is_empty() { return none }
-  if @listed.find_where(each => is_just(@name_of(each), typed)) is some(named) { return named }
-
-  :stations(roll, _) = @place.screen else return none
-  rows = roll.rows.value
-  owner = try rows[try @current()].owner
-  @listed.find_where(at => rows[at].owner == owner and rows[at].name == @volunteer(owner).call)
-}
-
-// The call sign or the station's name of something that's listed.
-fn App.name_of(self, listed: Size) -> Text {
-  :stations(roll, _) = @place.screen else return @volunteer(listed).call
-  roll.rows.value[listed].name
-}
-
-// A name's key ignores spaces at its ends, but in a search they count.
-fn is_just(name: Str, typed: Str) -> Bool {
-  typed == unicode.trim(typed) and name_key(typed) == name_key(name)
-}
-
-fn App.go_to(edit self, take place: Place, keep: Size?) {
+fn App.go_to(edit self, take place: Place, keep: Entry?) {
   proved require if place.screen is :stations(roll, _) {
     are_rows_for(@net(), @conditions(), roll.rows.value)
   }

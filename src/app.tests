@@ -1,5 +1,6 @@
 // Compares the App with the plain model on small random networks, from the files' text on.
 import ./coverage { Power }
+import ./losses { is_cut_off, lost_by }
 import ./model { fewest_steps, is_off, no_chain }
 import ./world { World, people, random_world, world_with_outage }
 
@@ -22,10 +23,10 @@ fn check_world(world: World, power: Power) {
       and is_cut_off(state.situation, a)
         == (not is_off(world, a) and usual[a].has(1) and not steps[a].has(1))
 
-    state.move_to(state.listed.find(a) else panic("everyone is on the roster"))
+    state.move_to(state.listed.find(:volunteer(a)) else panic("everyone is on the roster"))
     state.pick()
     for b in 0..people {
-      expect state.listed.has(b) == (0 < usual[a][b] < no_chain)
+      expect state.listed.has(:volunteer(b)) == (0 < usual[a][b] < no_chain)
       expect (tally.group is not none and tally.group == state.situation.tallies()[b].group)
           == (steps[a][b] < no_chain)
         or a == b

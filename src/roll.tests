@@ -1,8 +1,8 @@
-import ./fixtures { example, network_from, survey_of }
+import ./fixtures { network_from, survey_of }
 
 fn roll_of(now: Survey) -> Roll { Roll.new(now, tally.tallies(now)) }
 
-fn names(roll: Roll, shown: [Size]) -> List<Text> { shown.map(at => roll.rows.value[at].name) }
+fn names(roll: Roll) -> List<Text> { roll.order.map(entry => roll.row(entry).name) }
 
 // Nobody here has a contact, so no row strands anyone.
 fn quiet_network() -> Network {
@@ -15,20 +15,11 @@ fn quiet_network() -> Network {
 
 test "a radio has its own row only if its owner has several, and names sort in any case" {
   roll = roll_of(survey_of(quiet_network(), :normal))
-  expect names(roll, roll.order) == ["alder", "kb", "KC", "KC's mobile", "KC's Truck", "Zenith"]
+  expect names(roll) == ["alder", "kb", "KC", "KC's mobile", "KC's Truck", "Zenith"]
 }
 
 test "rows that are off the air come last" {
   off = Set.of([Station.radio(network.RadioId(1)), Station.repeater(RepeaterId(1))])
   roll = roll_of(survey_of(quiet_network(), :normal).without(off))
-  expect names(roll, roll.order) == ["kb", "KC", "KC's Truck", "Zenith", "alder", "KC's mobile"]
-}
-
-test "a search matches a row's name or its owner's, and not those that it strands" {
-  roll = roll_of(survey_of(example(), :normal))
-  expect names(roll, roll.matching(example(), "kx1kit")) == ["KX1KIT"]
-  expect names(roll, roll.matching(example(), "KNOB")) == ["Bald Knob"]
-  expect names(roll, roll.matching(example(), "ada's b")) == ["KX1ADA's Base"]
-  expect names(roll, roll.matching(example(), "okafor"))
-    == ["KX1ADA", "KX1ADA's Handheld", "KX1ADA's Base"]
+  expect names(roll) == ["kb", "KC", "KC's Truck", "Zenith", "alder", "KC's mobile"]
 }

@@ -40,6 +40,14 @@ test "a long list scrolls to the call sign that's typed" {
   expect screen_after("/k1a", files).highlighted.words().has("K1A")
 }
 
+test "a search matches a row's name or its owner's, and not those that it strands" {
+  expect stations_after("s/kx1kit") == ["KX1KIT 1 KX1LOU"]
+  expect stations_after("s/KNOB") == ["Bald Knob 4 KX1DEV, KX1HAL, KX1KIT, KX1LOU"]
+  expect stations_after("s/ada's b") == ["KX1ADA's Base 0"]
+  expect stations_after("s/okafor")
+    == ["KX1ADA 2 KX1CHO, KX1IDA", "KX1ADA's Handheld 2 KX1CHO, KX1IDA", "KX1ADA's Base 0"]
+}
+
 test "Enter in a search switches the row under the cursor, and ends the search" {
   rows = stations_after("s/fay{down}\r")
   expect rows.size == 18
@@ -77,7 +85,7 @@ test "a name with accents matches in any case, in the files and in a search" {
 }
 
 // The random searches are on networks whose names are parts of each other. They read the rows and
-// the cursor off the screen after every key, and compare them with `matches` and `cursor_for`.
+// the cursor off the screen after every key, and compare them with a model of their own.
 const volunteers: [(Str, Str)] = [
   ("K1A", "Bas"),
   ("AK1A", "Hanna"),
@@ -101,48 +109,48 @@ fn files_for(seed: u64) -> Files {
 }
 
 // `person` has the call sign and the name of whoever the row is about.
-data Entry { name: Text, person: Text = "", owner: Text? = none }
+data ListRow { name: Text, person: Text = "", owner: Text? = none }
 
-fn entries() -> List<Entry> {
-  var all = repeaters.map(name => Entry { name })
+fn every_row() -> List<ListRow> {
+  var all = repeaters.map(name => ListRow { name })
   for (call, name) in volunteers {
     person = "{call} {name}"
-    all.push(Entry { name: call, person })
-    all += ["Base", "Handheld"].map(rig => Entry { name: "{call}'s {rig}", person, owner: call })
+    all.push(ListRow { name: call, person })
+    all += ["Base", "Handheld"].map(rig => ListRow { name: "{call}'s {rig}", person, owner: call })
   }
 
   all
 }
 
-fn Entry.matches(self, typed: Str) -> Bool {
+fn ListRow.is_found_by(self, typed: Str) -> Bool {
   [@name, @person].any(text => text.lower_ascii().contains(typed.lower_ascii()))
 }
 
 // The row that a line of a list shows, if it shows one.
-fn entry_on(line: Str) -> Entry? {
-  entries()
-    .filter(entry => line.trim_chars(" ").starts_with("{entry.name} "))
-    .max_by(entry => entry.name.size)
+fn row_on(line: Str) -> ListRow? {
+  every_row()
+    .filter(row => line.trim_chars(" ").starts_with("{row.name} "))
+    .max_by(row => row.name.size)
 }
 
-data ShownList { title: Text, rows: List<Entry>, cursor: Entry?, is_cursor_off_air: Bool }
+data ShownList { title: Text, rows: List<ListRow>, cursor: ListRow?, is_cursor_off_air: Bool }
 
 fn browser_for(seed: u64) -> Browser { Browser(loaded_from(files_for(seed)), (80, 30)) }
 
 fn Browser.list_after(edit self, keys: Str) -> ShownList {
   screen = @press(keys)
   lines = screen.lines()
-  selected = screen.highlighted.lines().first_where(line => entry_on(line) is not none)
+  selected = screen.highlighted.lines().first_where(line => row_on(line) is not none)
   ShownList {
     title: lines[0],
-    rows: lines[1..].filter_map(line => entry_on(line)),
-    cursor: entry_on(selected else ""),
+    rows: lines[1..].filter_map(line => row_on(line)),
+    cursor: row_on(selected else ""),
     is_cursor_off_air: (selected else "").contains("OFF AIR"),
   }
 }
 
 // Where the cursor belongs, once what's typed has changed and left these rows.
-fn cursor_for(typed: Str, rows: [Entry], before: Entry?) -> Entry? {
+fn cursor_for(typed: Str, rows: [ListRow], before: ListRow?) -> ListRow? {
   if rows.first_where(row => row.name.equals_no_case_ascii(typed)) is some(named) { return named }
   nearest = try (rows.first_where(row => row == before) else rows.first())
   if typed.is_empty() { return nearest }
@@ -173,7 +181,7 @@ fn Browser.search(edit self, edit rng: random.Rng, text: Str) -> ShownList {
       if key == backspace { _ = typed.pop() } else { typed += key }
       before = screen.cursor
       screen = @list_after(key)
-      expect screen.rows == whole.rows.filter(row => row.matches(typed))
+      expect screen.rows == whole.rows.filter(row => row.is_found_by(typed))
       expect screen.cursor == cursor_for(typed, screen.rows, before)
     }
   }
@@ -188,7 +196,7 @@ table Page | keys: Str {
 }
 
 // Opens a list on either power, and leaves the cursor on any of its rows.
-fn Browser.open(edit self, edit rng: random.Rng, page: Page) -> List<Entry> {
+fn Browser.open(edit self, edit rng: random.Rng, page: Page) -> List<ListRow> {
   rows = @list_after("{["", "b"][rng.below(2)]}{page.keys}").rows
   _ = @press("j".repeat(rng.below(rows.size)))
   rows

@@ -4,6 +4,7 @@ import extra/tui { Style }
 import ./app { App }
 import ./contact { is_contact }
 import ./coverage { as_usual }
+import ./entry { Entry }
 import ./losses { is_cut_off, lost_by, step_to_blame }
 import ./network { Person }
 import ./reach { cuts_off }
@@ -94,8 +95,10 @@ fn roster(edit state: App) {
   ui.with_size((_, all_rows) => {
     first_warning(state, all_rows)
     ui.with_size((_, rows) => {
-      is_chosen = listed_table(edit state, "Roster", roster_columns, roster_cell)
-      if state.current() is some(person) { equipment(state, person, rows - min_roster_rows) }
+      is_chosen = people_table(edit state, "Roster", roster_columns, roster_cell)
+      if state.current() is some(:volunteer(person)) {
+        equipment(state, person, rows - min_roster_rows)
+      }
     })
   })
 
@@ -178,8 +181,8 @@ fn equipment(state: App, person: Person, spare_rows: Int) {
 }
 
 fn stations(edit state: App, roll: Roll) {
-  is_chosen = listed_table(edit state, "Stations", station_columns, (shown, at, column) => {
-    station_cell(shown, roll.rows.value[at], column)
+  is_chosen = listed_table(edit state, "Stations", station_columns, (shown, entry, column) => {
+    station_cell(shown, roll.row(entry), column)
   })
 
   if ui.is_pressed(:enter, help: "off/on") or is_chosen { state.switch_row() }
@@ -204,7 +207,7 @@ fn station_cell(state: App, row: Row, column: Size) {
 
 fn contacts(edit state: App, picked: Person) {
   ui.label(" {contacts_summary(state, picked)}")
-  is_chosen = listed_table(edit state, "Contacts", contact_columns, (shown, person, column) => {
+  is_chosen = people_table(edit state, "Contacts", contact_columns, (shown, person, column) => {
     contact_cell(shown, picked, person, column)
   })
 
@@ -326,12 +329,25 @@ fn is_forward_pressed(help: Str) -> Bool {
 
 fn is_back_pressed() -> Bool { ui.is_pressed(:escape, help: "back") or ui.is_pressed(:left) }
 
+// Like `listed_table`, for the roster or a volunteer's list.
+fn people_table(
+  edit state: App,
+  heading: Str,
+  columns: [ui.TableColumn],
+  cell: fn(App, Person, Size),
+) -> Bool {
+  listed_table(edit state, heading, columns, (shown, entry, column) => {
+    :volunteer(person) = entry else panic("only the page of stations lists equipment")
+    cell(shown, person, column)
+  })
+}
+
 // Draws what's listed, below the search box if it's open. Returns true at Enter in that box.
 fn listed_table(
   edit state: App,
   heading: Str,
   columns: [ui.TableColumn],
-  cell: fn(App, Size, Size),
+  cell: fn(App, Entry, Size),
 ) -> Bool {
   var is_chosen = false
   ui.panel(heading, height: :fill, () => {

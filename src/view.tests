@@ -226,7 +226,8 @@ test "from 60 by 9 up, the person under the cursor is on the screen" {
       var browser = Browser(crowded(radios, name), (columns, rows))
       shown = browser.press(keys).highlighted
       state = browser.state
-      expect state.current() is some(person) and shown.contains(state.volunteer(person).call)
+      expect state.current() is some(:volunteer(person))
+        and shown.contains(state.volunteer(person).call)
     }
   }
 }

@@ -2,9 +2,10 @@
 import ./contact { Link }
 import ./coverage { Conditions, Leg }
 import ./doubt { RepeaterChannel, Warning }
+import ./entry { Entry }
 import ./lack { Lack }
 import ./load { tests_file }
-import ./network { Network, Person, Radio, Repeater, Station, Volunteer }
+import ./network { Network, Person, Radio, RadioId, Repeater, Station, Volunteer }
 import ./sheet { Problem }
 import ./signal { frequency_text }
 
@@ -58,9 +59,22 @@ pub fn station(net: Network, which: Station) -> Text {
     :radio(id) => {
       owner = net.volunteers.first_where(each => each.radios.has(id))
         else panic("every radio has an owner")
-      "{owner.call}'s {net.radios[id].name}"
+      radio_name(net, owner, id)
     }
   }
+}
+
+// A row's call sign or station name.
+pub fn entry(net: Network, which: Entry) -> Text {
+  match which {
+    :volunteer(person) => net.volunteers[person].call
+    :radio(owner, id) => radio_name(net, net.volunteers[owner], id)
+    :repeater(id) => net.repeaters[id].name
+  }
+}
+
+fn radio_name(net: Network, owner: Volunteer, id: RadioId) -> Text {
+  "{owner.call}'s {net.radios[id].name}"
 }
 
 pub fn lack(net: Network, missing: Lack) -> Text {
