@@ -101,7 +101,10 @@ pub fn off_air(net: Network, person: Person) -> List<Line> {
 pub fn cut_off(air: Coverage, conditions: Conditions, usual: [Person]) -> List<Line> {
   when = if conditions.off.is_empty() { "With mains power" } else { "Usually" }
   var lines: List<Line> = [
-    Line { text: verdict(conditions.power, not conditions.off.is_empty()), emphasis: :bad },
+    Line {
+      text: cut_off_headline(conditions.power, not conditions.off.is_empty()),
+      emphasis: :bad,
+    },
     blank,
     Line { text: "{when}: {words.calls(air.net, usual)}", emphasis: :heading },
   ]
@@ -119,7 +122,7 @@ pub fn cut_off(air: Coverage, conditions: Conditions, usual: [Person]) -> List<L
   lines + [blank]
 }
 
-table verdict(power: Power, is_anything_off: Bool) -> Str {
+table cut_off_headline(power: Power, is_anything_off: Bool) -> Str {
   :normal   | _     => "Cut off. No chain works with what's left on the air."
   :blackout | false => "Cut off in a blackout. No chain works on batteries alone."
   :blackout | true  => "Cut off. No chain works on batteries with what's left on the air."

@@ -7,10 +7,11 @@ import ./coverage { as_usual }
 import ./entry { Entry }
 import ./losses { is_cut_off, lost_by, step_to_blame }
 import ./network { Person }
+import ./page
 import ./reach { cuts_off }
 import ./report
 import ./roll { Roll, Row }
-import ./why
+import ./totals
 import ./words
 
 const strong = Style { bold: true }
@@ -31,8 +32,15 @@ const roster_columns = [
   ui.TableColumn { title: "", width: :fixed(12) },
 ]
 
-// What the roster keeps for its border, its headings and five people, before radios are shown.
-const min_roster_rows = 8
+const border_rows = 2
+const search_box_rows = 1
+
+// A table's border and its headings.
+const table_frame_rows = border_rows + 1
+
+// The roster keeps room for five people before any radios are shown.
+const min_roster_rows = table_frame_rows + 5
+const max_radio_lines = 8
 
 const contact_columns = [
   ui.TableColumn { title: "Call", width: :at_most(16) },
@@ -117,7 +125,7 @@ fn first_warning(state: App, rows: Size) {
   [earliest, ..] = state.warnings.value else return
   first = words.warning(state.net(), earliest)
   others = state.warnings.value.size - 1
-  kept = if state.place.query is none { 4 } else { 5 }
+  kept = table_frame_rows + 1 + if state.place.query is none { 0 } else { search_box_rows }
   ui.column(height: :at_most(max(rows - kept, 1)), () => {
     ui.text(if others == 0 { " {first}" } else { " {first} (and {others} more)" }, style: caution)
   })
@@ -138,19 +146,14 @@ fn warnings(edit state: App) {
 }
 
 fn roster_summary(state: App) -> Text {
-  groups = state.situation.tallies().filter_map(tally => tally.group).max() else 0
-  volunteers = state.situation.tallies().size.with_noun("volunteer", "volunteers")
-  summary = "{volunteers}, {groups.with_noun("group", "groups")}"
-
-  everyone = state.net().everyone()
-  cut_off = everyone.count(person => is_cut_off(state.situation, person))
-  off_air = everyone.count(person => state.situation.is_off_air(person))
-  alone = state.situation.tallies().count(tally => tally.reached() == 0) - cut_off - off_air
-  if state.conditions().is_usual() { return "{summary}, {alone} with no contacts" }
-  "{summary}, {losses(cut_off, off_air)}, {alone} with no contacts anyway"
+  total = totals.of_roster(state.situation)
+  volunteers = total.volunteers.with_noun("volunteer", "volunteers")
+  summary = "{volunteers}, {total.groups.with_noun("group", "groups")}"
+  if state.conditions().is_usual() { return "{summary}, {total.alone} with no contacts" }
+  "{summary}, {loss_summary(total.cut_off, total.off_air)}, {total.alone} with no contacts anyway"
 }
 
-fn losses(cut_off: Int, off_air: Int) -> Text {
+fn loss_summary(cut_off: Int, off_air: Int) -> Text {
   if off_air == 0 { "{cut_off} cut off" } else { "{cut_off} cut off, {off_air} off the air" }
 }
 
@@ -171,9 +174,10 @@ fn roster_cell(state: App, person: Person, column: Size) {
 }
 
 fn equipment(state: App, person: Person, spare_rows: Int) {
-  if spare_rows < 3 { return }  // Its border takes two.
+  if spare_rows <= border_rows { return }
   volunteer = state.volunteer(person)
-  ui.panel(words.full_name(volunteer), height: :at_most(min(spare_rows, 10)), () => {
+  rows = min(spare_rows, border_rows + max_radio_lines)
+  ui.panel(words.full_name(volunteer), height: :at_most(rows), () => {
     for id in volunteer.radios {
       ui.text(words.radio_summary(state.net().radios[id], state.conditions().off.has(:radio(id))))
     }
@@ -220,15 +224,10 @@ fn contacts(edit state: App, picked: Person) {
 }
 
 fn contacts_summary(state: App, picked: Person) -> Text {
-  tally = state.situation.tallies()[picked]
-  summary = "{tally.direct} direct, {tally.relayed} through relays"
-
-  cut_off = lost_by(state.situation, picked)
-  off_air =
-    state.net().everyone().count(person => person != picked and state.situation.is_off_air(person))
-  others = state.situation.tallies().size - 1 - tally.reached() - cut_off - off_air
-  if state.conditions().is_usual() { return "{summary}, {others} out of reach" }
-  "{summary}, {losses(cut_off, off_air)}, {others} out of reach"
+  total = totals.of_contacts(state.situation, picked)
+  summary = "{total.direct} direct, {total.relayed} through relays"
+  if state.conditions().is_usual() { return "{summary}, {total.out_of_reach} out of reach" }
+  "{summary}, {loss_summary(total.cut_off, total.off_air)}, {total.out_of_reach} out of reach"
 }
 
 fn contact_cell(state: App, picked: Person, person: Person, column: Size) {
@@ -271,7 +270,7 @@ fn contact_cell(state: App, picked: Person, person: Person, column: Size) {
 }
 
 fn opened(edit state: App, picked: Person, person: Person) {
-  (heading, lines) = contents(state, picked, person)
+  page.Page { heading, lines } = page.of_contact(state, picked, person)
   ui.panel(heading, height: :fill, padding: (1, 0), () => {
     ui.scroll_list(
       "page",
@@ -288,32 +287,6 @@ fn page_keys(edit state: App) {
   if ui.is_pressed(:char('j')) { ui.scroll_by("page", 1) }
   if ui.is_pressed(:char('k')) { ui.scroll_by("page", -1) }
   if is_back_pressed() { state.go_back() }
-}
-
-fn contents(state: App, picked: Person, person: Person) -> (Text, List<report.Line>) {
-  claim before report.direct(_, conditions, near, far) {
-    identical(conditions, state.conditions()) and near == picked and far == person
-  }
-
-  claim before report.relayed(_, conditions, chain) {
-    identical(conditions, state.conditions())
-      and state.standing(person) is :reached(shortest)
-      and chain == shortest
-  }
-
-  air = state.situation.air()
-  if state.standing(person) is :reached([_, _]) {
-    return ("Settings, in MHz", report.direct(air, state.conditions(), picked, person))
-  }
-
-  reasons = why.no_direct_contact(air, state.conditions(), picked, person)
-  match state.standing(person) {
-    :reached(chain) =>
-      ("Relay chain, in MHz", report.relayed(air, state.conditions(), chain) + reasons)
-    :cut_off(usual) => ("Cut off", report.cut_off(air, state.conditions(), usual) + reasons)
-    :out_of_reach => ("Out of reach, even through relays", reasons)
-    :off_air(_) => ("Off the air", report.off_air(air.net, person) + reasons)
-  }
 }
 
 table style_of(emphasis: report.Emphasis) -> Style {

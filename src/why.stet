@@ -100,12 +100,13 @@ fn reason(net: Network, leg: Leg, obstacle: Obstacle) -> Text {
     :lacks(missing) => words.lack(net, missing)
     :cant_send_tone(tone) => "{sender} can't send the tone, {tone}"
     :repeater_lacks_tone(tone) => "{receiver} needs {tone}, which the repeater doesn't send"
-    :unproven(path) => "{station(net, path.from)} to {station(net, path.to)} {verdict(net, path)}"
+    :unproven(path) =>
+      "{station(net, path.from)} to {station(net, path.to)} {test_history(net, path)}"
   }
 }
 
 // What the tests say of a path that they don't prove.
-fn verdict(net: Network, path: Path) -> Text {
+fn test_history(net: Network, path: Path) -> Text {
   failures = net.tests.filter(tried => tried.path == path and not tried.was_heard)
   if failures.is_empty() { return "hasn't been tested" }
   if failures.any(failure => failure.date is none) { return "failed an undated test" }
