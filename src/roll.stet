@@ -16,9 +16,11 @@ pub data Row { entry: Entry, name: Text, stations: Set<Station>, stranded: List<
 pub data Roll { rows: Frozen<Map<Entry, Row>>, order: List<Entry> }
 
 pub spec fn are_rows_for(net: Network, now: Conditions, rows: Map<Entry, Row>) -> Bool {
-  every _, row in rows {
-    if now.without(row.stations) returns after { are_stranded(net, now, after, row.stranded) }
-  }
+  every _, row in rows { is_row_for(net, now, row) }
+}
+
+spec fn is_row_for(net: Network, now: Conditions, row: Row) -> Bool {
+  if now.without(row.stations) returns after { are_stranded(net, now, after, row.stranded) }
 }
 
 // `counted` has the tallies of `now`.
@@ -32,16 +34,21 @@ pub fn Roll.new(now: Survey, counted: [Tally]) -> Roll {
     any station in stations { has_passed_both_ways(now.air.net.tests, station) }
   }
 
-  net = now.air.net
-  var rows = entries(net).map(entry => {
-    stations = entry.stations(net)
-    stranded = strand.stranded(now, counted, stations)
-      .sorted_by(person => name_key(net.volunteers[person].call))
-    Row { entry, name: words.entry(net, entry), stations, stranded }
-  })
-
+  var rows = entries(now.air.net).map(entry => Row(now, counted, entry))
   rows.sort_by(row => (row.is_off(now.conditions), -row.stranded.size, name_key(row.name)))
   Roll { rows: Frozen.of(Map.of(rows, row => (row.entry, row))), order: rows.map(row => row.entry) }
+}
+
+fn Row.new(now: Survey, counted: [Tally], entry: Entry) -> Row {
+  proved require are_tallies_of(now.air.net, now.conditions, counted)
+
+  claim is_row_for(now.air.net, now.conditions, result)
+
+  net = now.air.net
+  stations = entry.stations(net)
+  stranded = strand.stranded(now, counted, stations)
+    .sorted_by(person => name_key(net.volunteers[person].call))
+  Row { entry, name: words.entry(net, entry), stations, stranded }
 }
 
 // Each repeater, each volunteer, and each radio of those who have several.

@@ -2,7 +2,7 @@
 part proofs/survey
 
 import ./contact { can_talk }
-import ./coverage { Conditions, Coverage, as_usual, is_off_air }
+import ./coverage { Conditions, Coverage, as_usual, is_no_better, is_off_air }
 import ./network { Network, Person, Station }
 import ./reach { can_raise, can_relay, chain_raises }
 import ./relay { Chain, Route, is_chain, shortest_chains }
@@ -116,6 +116,7 @@ fn talk_table(air: Coverage, conditions: Conditions) -> List<List<Bool>> {
 // have used them, since the page of stations needs one of these for every row.
 pub fn Survey.without(self, stations: Set<Station>) -> Survey {
   claim result.air.net == @air.net and identical(result.conditions, @conditions.without(stations))
+  claim is_no_better(result.conditions, @conditions)
 
   conditions = @conditions.without(stations)
   has_repeater = stations.any(station => station is :repeater(_))
