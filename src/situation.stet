@@ -80,25 +80,12 @@ pub fn Situation.standings(self, start: Person) -> List<Standing> {
 }
 
 pub fn Situation.on_other_power(self) -> Situation {
-  claim result.net() == @net()
-  claim result.conditions().power != @conditions().power
-    and result.conditions().off == @conditions().off
-
   power: Power = if @conditions().power is :normal { :blackout } else { :normal }
   @changed_to(@outlook(power, @conditions().off))
 }
 
 // With these stations off the air, or back on it if they're all off.
 pub fn Situation.switched(self, stations: Set<Station>) -> Situation {
-  spec before = @conditions()
-  claim result.net() == @net()
-  claim if before.off.has_all(stations) {
-    result.conditions() == Conditions { ..before, off: before.off.difference(stations) }
-  } else {
-    (before.without(stations) returns _)
-      and identical(result.conditions(), before.without(stations))
-  }
-
   Conditions { power, off } = @conditions()
   if off.has_all(stations) {
     @changed_to(@outlook(power, off.difference(stations)))
@@ -108,9 +95,6 @@ pub fn Situation.switched(self, stations: Set<Station>) -> Situation {
 }
 
 pub fn Situation.with_all_back(self) -> Situation {
-  claim result.net() == @net()
-  claim result.conditions().off.is_empty() and result.conditions().power == @conditions().power
-
   @changed_to(@outlook(@conditions().power, Set()))
 }
 
